@@ -1,0 +1,106 @@
+// All of the storm's water, counted in whole milligrams. It's in droplets, in hailstones or in
+// fallen rain, and other modules can only move it between those through the methods here.
+import ./air { Place }
+import ./stone { Milligrams, Stone, Waypoint, has_grown_from }
+
+pub const total = 24_000_000
+
+// The cloud is made of this many puffs, and each holds its own droplets.
+pub const puff_count = 720
+
+pub type PuffId = Int where 0 <= it < puff_count
+pub type StoneId = Int
+
+pub type Water {
+  pub readonly droplets: List<Milligrams>,
+  pub readonly stones: Map<StoneId, Stone> = Map(),
+  pub readonly rain: Milligrams,
+  next_id: StoneId = 1,
+} where droplets.size == puff_count
+  claim @droplets.sum() + @stones.values().sum(stone => stone.mass) + @rain == total
+  claim every id, _ in @stones { id < @next_id }
+
+  // Whatever happens to the water, a stone that's still there has kept its layers in their order.
+  claim every method {
+    every id, before in old @stones {
+      if @stones.get(id) is some(now) { has_grown_from(now, before) }
+    }
+  }
+
+pub fn Water.new() -> Water { Water { droplets: List.filled(puff_count, 0), rain: total } }
+
+// The three figures that the page shows.
+pub data Tally { droplets: Int, ice: Int, rain: Int }
+
+pub fn Water.tally(self) -> Tally {
+  claim result.droplets + result.ice + result.rain == total
+  claim result.droplets == @droplets.sum() and result.rain == @rain
+
+  ice = @stones.map((_, stone) => stone.mass).sum()
+  Tally { droplets: @droplets.sum(), ice, rain: @rain }
+}
+
+pub fn Water.stone(self, id: StoneId) -> read Stone {
+  @stones.get(id) else panic("stone {id} has melted")
+}
+
+// Fallen rain evaporates, and condenses in a puff.
+pub fn Water.lift(edit self, puff: PuffId, wanted: Milligrams) {
+  claim @droplets[puff] == old @droplets[puff] + min(wanted, old @rain)
+  claim @rain == old @rain - min(wanted, old @rain)
+
+  amount = min(wanted, @rain)
+  @rain -= amount
+  @droplets[puff] += amount
+}
+
+// A puff's droplets fall as rain. Returns how much fell.
+pub fn Water.shed(edit self, puff: PuffId, wanted: Milligrams) -> Milligrams {
+  claim result == min(wanted, old @droplets[puff])
+  claim @droplets[puff] == old @droplets[puff] - result and @rain == old @rain + result
+
+  amount = min(wanted, @droplets[puff])
+  @droplets[puff] -= amount
+  @rain += amount
+  amount
+}
+
+// Some of a puff's droplets freeze into a new stone, if it has enough and the air is cold enough.
+pub fn Water.freeze_pellet(edit self, puff: PuffId, place: Place, mass: Milligrams) -> StoneId? {
+  claim (result is not none) == (0 < mass <= old @droplets[puff] and place.celsius() <= 0)
+  claim if result is some(id) {
+    not (old @stones).has(id)
+      and @stones.get(id)?.mass == mass
+      and @droplets[puff] == old @droplets[puff] - mass
+  } else {
+    identical(self, old self)
+  }
+
+  claim every id, stone in old @stones { @stones.get(id) == stone }
+
+  if mass > @droplets[puff] { return none }
+  @stones[@next_id] = try Stone.pellet(place, mass)
+  @droplets[puff] -= mass
+  @next_id += 1
+  @next_id - 1
+}
+
+// A stone moves on to a place, and sweeps up what it can of the droplets that it wants from a puff.
+pub fn Water.sweep(edit self, id: StoneId, place: Place, puff: PuffId, wanted: Milligrams) {
+  spec frozen = if place.celsius() <= 0 { min(wanted, old @droplets[puff]) } else { 0 }
+  claim @droplets[puff] == old @droplets[puff] - frozen and @rain == old @rain
+  claim @stone(id).path == (old self).stone(id).path + [Waypoint { place, frozen }]
+  claim every other, stone in old @stones { other == id or @stones.get(other) == stone }
+
+  edit stone = @stones.get(id) else panic("stone {id} has melted")
+  @droplets[puff] -= stone.pass_through(place, min(wanted, @droplets[puff]))
+}
+
+// A stone melts away, and joins the fallen rain.
+pub fn Water.melt(edit self, id: StoneId) {
+  claim not @stones.has(id) and @rain == old @rain + (old self).stone(id).mass
+  claim every other, stone in old @stones { other == id or @stones.get(other) == stone }
+
+  stone = @stones.swap_remove(id) else panic("stone {id} has melted already")
+  @rain += stone.mass
+}
