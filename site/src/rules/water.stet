@@ -3,7 +3,7 @@
 import ./air { Place }
 import ./stone { Milligrams, Stone, Waypoint, has_grown_from }
 
-pub const total = 24_000_000
+pub const total = 30_000_000
 
 // The cloud is made of this many puffs, and each holds its own droplets.
 pub const puff_count = 720

@@ -8,8 +8,9 @@ pub const meters_per_second: F32 = 15
 
 const resting_strength: F32 = 1.9
 const held_strength: F32 = 3.1
-const half_width: F32 = 1.5
-const half_height: F32 = 3.3
+const half_width: F32 = 1.3
+const reach_above: F32 = 2.9
+const reach_below: F32 = 4.2
 const ceiling: F32 = 12.5
 
 // `anchor` is where the core was last put. It wanders around there once it's let go, and `wander`
@@ -51,6 +52,6 @@ pub fn Updraft.wind(self, at: Vec2) -> Vec2 {
 fn Updraft.stream(self, at: Vec2) -> F32 {
   offset = at - @core
   across = half_width * tanh(offset.x / half_width) / (1 + offset.x * offset.x / 60)
-  along = exp(-(offset.y / half_height).powi(2))
-  @strength * across * along * smoothstep(0, 2.5, at.y) * smoothstep(ceiling, ceiling - 2.5, at.y)
+  along = exp(-(offset.y / (if offset.y > 0 { reach_above } else { reach_below })).powi(2))
+  @strength * across * along * smoothstep(0, 2, at.y) * smoothstep(ceiling, ceiling - 2.5, at.y)
 }

@@ -1,0 +1,82 @@
+// How hailstones move. What they're made of is kept in the Water, under each one's id.
+import math { pi }
+import shading { Vec2, vec2 }
+import ../rules/air { Place }
+import ../rules/stone { Milligrams }
+import ../rules/water { StoneId, Water, puff_count }
+import ./cloud { Cloud, milligrams }
+import ./dice { Dice }
+import ./updraft { Updraft }
+
+pub const most_aloft = 32
+const pellet_mass = 30
+const milligrams_per_cubic_centimeter: F32 = 900
+
+// How fast a stone's diameter grows in typical cloud, in centimeters for each kilometer of air that
+// it falls through.
+const growth_rate: F32 = 0.08
+
+// How quickly a stone takes up the speed of the air around it.
+const agility: F32 = 22
+
+pub data Flier { id: StoneId, at: Vec2, velocity: Vec2 = Vec2.zero() }
+
+pub type Hail { pub readonly aloft: List<Flier> = [] }
+
+pub fn Hail.new() -> Hail { Hail {} }
+
+// The width of a ball of ice, in centimeters.
+pub fn diameter(mass: Milligrams) -> F32 {
+  (F32(mass) / milligrams_per_cubic_centimeter * 6 / pi).cbrt()
+}
+
+// How fast a stone sinks through the air around it. It only rises where the air rises faster.
+pub fn fall_speed(mass: Milligrams) -> F32 { 0.8 * diameter(mass).sqrt() }
+
+pub fn place_of(at: Vec2) -> Place { Place { east: meters(at.x), height: meters(at.y) } }
+
+fn meters(kilometers: F32) -> air.Meters { (kilometers * 1000).to_int_clamped(-100_000, 100_000) }
+
+pub fn position_of(place: Place) -> Vec2 { vec2(F32(place.east), F32(place.height)) / 1000 }
+
+// Moves every stone, and returns those that have reached the ground.
+pub fn Hail.fly(edit self, water: Water, updraft: Updraft, seconds: F32) -> List<Flier> {
+  // A long step is taken in short hops, so that a stone's course doesn't depend on its length.
+  hops = (seconds * 60).round().to_int_clamped(1, 60)
+  for edit flier in @aloft {
+    sinking = vec2(0, fall_speed(water.stone(flier.id).mass))
+    for _ in 0..hops {
+      flier.hop(updraft.wind(flier.at) - sinking, seconds / F32(hops))
+    }
+  }
+
+  landed = @aloft.filter(flier => flier.at.y <= 0)
+  @aloft.retain(flier => flier.at.y > 0)
+  landed
+}
+
+// A stone is slow to follow the wind, so each loop flings it a little wider than the last.
+fn Flier.hop(edit self, wanted: Vec2, seconds: F32) {
+  @velocity = @velocity.mix(wanted, seconds * agility)
+  @at += @velocity * seconds
+}
+
+// Each stone sweeps up the droplets that it has fallen through, and adds a waypoint to its path.
+pub fn Hail.sweep(self, edit water: Water, cloud: Cloud, seconds: F32) {
+  for flier in @aloft {
+    mass = water.stone(flier.id).mass
+    droplets = cloud.droplets_at(water, flier.at)
+    growth = growth_rate * droplets.richness * fall_speed(mass) * seconds
+    wanted = F32(mass) * ((1 + growth / diameter(mass)).powi(3) - 1)
+    water.sweep(flier.id, place_of(flier.at), droplets.wettest, milligrams(wanted.ceil()))
+  }
+}
+
+// Now and then, a pellet freezes in a puff that's near the core.
+pub fn Hail.seed(edit self, edit water: Water, edit dice: Dice, cloud: Cloud, core: Vec2) {
+  puff = dice.below(puff_count)
+  at = cloud.puffs[puff].at
+  if @aloft.size >= most_aloft or (at - core).length() > 2.8 { return }
+  id = water.freeze_pellet(puff, place_of(at), pellet_mass) else return
+  @aloft.push(Flier { id, at })
+}

@@ -1,0 +1,62 @@
+// The whole storm: its water, its wind, its cloud, and the hail in the air and on the ground.
+import shading { Vec2, vec2 }
+import ../rules/water { StoneId, Water }
+import ./cloud { Cloud }
+import ./dice { Dice }
+import ./hail { Flier, Hail }
+import ./updraft { Updraft }
+
+// Stones sweep up droplets this often, so it's also the time between a path's waypoints.
+pub const beat_seconds: F32 = 0.1
+
+// A stone on the ground. It melts once its `age` reaches its `lifetime`.
+pub data Fallen { id: StoneId, x: F32, lifetime: F32, age: F32 = 0 }
+
+pub type Storm {
+  pub readonly water: Water,
+  pub readonly cloud: Cloud,
+  pub readonly updraft: Updraft = Updraft {},
+  pub readonly hail: Hail = Hail(),
+  pub readonly fallen: List<Fallen> = [],
+  pub readonly time: F64 = 0.0,
+  since_beat: F32 = 0,
+  dice: Dice,
+}
+
+pub fn Storm.new(seed: Int) -> Storm {
+  var water = Water(), dice = Dice(seed)
+  cloud = Cloud(edit water, edit dice)
+  Storm { water, cloud, dice }
+}
+
+// `seconds` is at most a beat, and `hand` is where someone is holding the core, if they are.
+pub fn Storm.step(edit self, seconds: F32, hand: Vec2?) {
+  @time += seconds
+  @updraft.step(F32(@time), seconds, hand)
+  @cloud.step(edit @water, edit @dice, @updraft, seconds)
+  for flier in @hail.fly(@water, @updraft, seconds) { @land(flier) }
+  @thaw(seconds)
+
+  @since_beat += seconds
+  if @since_beat >= beat_seconds {
+    @since_beat -= beat_seconds
+    @hail.sweep(edit @water, @cloud, beat_seconds)
+    @hail.seed(edit @water, edit @dice, @cloud, @updraft.core)
+  }
+}
+
+// The stone's path ends with a waypoint on the ground, where it sweeps up nothing.
+fn Storm.land(edit self, flier: Flier) {
+  @water.sweep(flier.id, hail.place_of(vec2(flier.at.x, 0)), 0, 0)
+  lifetime = 4 + hail.diameter(@water.stone(flier.id).mass) * 6
+  @fallen.push(Fallen { id: flier.id, x: flier.at.x, lifetime })
+}
+
+fn Storm.thaw(edit self, seconds: F32) {
+  for edit stone in @fallen {
+    stone.age += seconds
+    if stone.age >= stone.lifetime { @water.melt(stone.id) }
+  }
+
+  @fallen.retain(stone => stone.age < stone.lifetime)
+}

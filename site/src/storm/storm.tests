@@ -1,0 +1,79 @@
+import ../rules/air { Ice }
+import ../rules/stone { Stone }
+
+// Every stone that lands in the next while, with the core held wherever `hand` says.
+fn harvest(edit storm: Storm, seconds: u16, hand: fn(Storm) -> Vec2?) -> List<Stone> {
+  var landed = Map<StoneId, Stone>()
+  for _ in 0..Int(seconds) * 10 {
+    storm.step(beat_seconds, hand(storm))
+    for stone in storm.fallen {
+      if not landed.has(stone.id) { landed[stone.id] = storm.water.stone(stone.id) }
+    }
+  }
+
+  landed.values()
+}
+
+fn biggest(stones: [Stone]) -> Stone { stones.max_by(stone => stone.mass) else panic("no hail") }
+
+fn share_of(ice: Ice, stones: [Stone]) -> F64 {
+  layers = stones.flat_map(stone => stone.layers)
+  F64(layers.filter(layer => layer.ice == ice).sum(layer => layer.mass))
+    / F64(layers.sum(layer => layer.mass))
+}
+
+fn harvest_with(hand: Vec2?) -> List<Stone> {
+  var storm = Storm(1)
+  harvest(edit storm, 120, _ => hand)
+}
+
+test "left alone, the storm drops stones that have made several round trips" {
+  stones = harvest_with(none)
+  expect stones.count(stone => stone.layers.size >= 5) >= 10
+  expect 4 < hail.diameter(biggest(stones).mass) < 8
+  expect stones.all(stone => stone.path.last()?.place.height == 0)
+}
+
+test "holding the core grows far heavier stones" {
+  expect biggest(harvest_with(vec2(0, 6))).mass > biggest(harvest_with(none)).mass * 3
+}
+
+// Even a stone from the top of the cloud picks up a clear coat on its last fall.
+test "a high core makes mostly white ice, and a low one mostly clear" {
+  expect share_of(:white, harvest_with(vec2(0, 8.5))) > 0.66
+  expect share_of(:clear, harvest_with(vec2(0, 4))) > 0.75
+}
+
+test "stones on the ground melt" {
+  var storm = Storm(1)
+  _ = harvest(edit storm, 40, _ => none)
+  lying = storm.fallen.map(stone => stone.id)
+  _ = harvest(edit storm, 50, _ => none)
+  expect not lying.is_empty() and lying.all(id => not storm.water.stones.has(id))
+}
+
+data Move { x: i8, y: i8, is_held: Bool, beats: u8 }
+
+test "however it's steered, every stone is either in the air or on the ground" (
+  seed: u8,
+  moves: [Move; 3],
+) {
+  set_time_limit(2m)
+  var storm = Storm(seed)
+  for move in moves {
+    hand = if move.is_held { some(vec2(F32(move.x), F32(move.y)) / 10) } else { none }
+    for _ in 0..move.beats { storm.step(beat_seconds, hand) }
+
+    seen = storm.hail.aloft.map(flier => flier.id) + storm.fallen.map(stone => stone.id)
+    expect seen.sorted() == storm.water.stones.keys().sorted()
+  }
+}
+
+test "even the strongest core drops every stone in the end" {
+  set_time_limit(2m)
+  var storm = Storm(1)
+  height = each(3, 6, 9)
+  stones = harvest(edit storm, 300, _ => vec2(0, F32(height)))
+  expect stones.size > 100
+  expect storm.hail.aloft.all(flier => storm.water.stone(flier.id).path.size < 2000)
+}
