@@ -1,6 +1,6 @@
 // The cloud is a crowd of puffs. Each condenses at the base, climbs the tower, spreads into the
 // anvil and rains itself out, and then starts again.
-import shading { Vec2, clamp, fract, mix, smoothstep, vec2 }
+import shading { Vec2, clamp, fract, mix, noise, sign, smoothstep, vec2 }
 import ../rules/water { PuffId, Water, puff_count }
 import ./dice { Dice }
 import ./updraft { Updraft }
@@ -17,9 +17,9 @@ const raining_share: F32 = 0.12
 pub const full_puff: F32 = 22_000
 
 // A puff keeps to its `lane`, which runs from -1.0 to 1.0 across the tower, and beyond that for the
-// lower clouds on its flanks. `progress` runs from 0.0 to 1.0 as it climbs to its `top`, and `seed`
-// is a random number that gives it its shape.
-pub data Puff { at: Vec2, lane: F32, top: F32, progress: F32, seed: F32 }
+// lower clouds on its flanks. `progress` runs from 0.0 to 1.0 as it climbs to its `top`. `born` is
+// when it set out, and `seed` is a random number that gives it its shape.
+pub data Puff { at: Vec2, lane: F32, top: F32, progress: F32, born: F32, seed: F32 }
 
 // `rainfall` is how hard it has been raining lately, in milligrams a second.
 pub type Cloud { pub readonly puffs: List<Puff>, pub readonly rainfall: F32 = 0 }
@@ -29,24 +29,33 @@ pub type Cloud { pub readonly puffs: List<Puff>, pub readonly rainfall: F32 = 0 
 pub fn Cloud.new(edit water: Water, edit dice: Dice) -> Cloud {
   var puffs = List<Puff>()
   for id in 0..puff_count {
-    puffs.push(Puff.new(id, fract(F32(id) * 0.618034), 0, edit dice))
+    progress = fract(F32(id) * 0.618034)
+    puffs.push(Puff.new(id, progress, -progress * puff_seconds, 0, edit dice))
     water.lift(id, milligrams(full_puff))
   }
 
   Cloud { puffs }
 }
 
-fn Puff.new(id: PuffId, progress: F32, core_x: F32, edit dice: Dice) -> Puff {
-  // The flanks are low, so their lanes are twice as far apart.
+fn Puff.new(id: PuffId, progress: F32, born: F32, core_x: F32, edit dice: Dice) -> Puff {
+  // The flanks are low, so their lanes are farther apart.
   share = mix(-1.32, 1.14, F32(id) / F32(puff_count))
   beyond = share - clamp(share, -1, 1)
   top = if beyond == 0 {
     anvil_height + dice.between(-0.5, 0.2) + smoothstep(0.4, 0, (share + 0.15).abs()) * 0.6
   } else {
-    7 - beyond.abs() * 13 + dice.between(-0.7, 0.7)
+    6.6 - beyond.abs() * 13 + dice.between(-0.7, 0.7)
   }
 
-  var puff = Puff { at: Vec2.zero(), lane: share + beyond, top, progress, seed: dice.between(0, 1) }
+  var puff = Puff {
+    at: Vec2.zero(),
+    lane: share + beyond * 1.6,
+    top,
+    progress,
+    born,
+    seed: dice.between(0, 1),
+  }
+
   puff.at = puff.home(core_x)
   puff
 }
@@ -57,7 +66,10 @@ fn Puff.home(self, core_x: F32) -> Vec2 {
   height = mix(@top, base_height - 0.3, (1 - @progress).pow(1.6))
   foot = smoothstep(5, 1.5, height)
   anvil = smoothstep(8, 12.6, min(height, anvil_height)).powi(2)
-  width = 4.1 + foot * 0.9 + anvil * 5.5
+
+  // Bulges ride up each side with the puffs, since the noise is fixed by when they were born.
+  bulge = (noise(vec2(@born * 0.24, sign(@lane) * 9)) - 0.5) * 1.7
+  width = 4.2 + foot * 1.1 + anvil * 5.5 + bulge * (1 - anvil)
   vec2(core_x * (1 - anvil * 0.4) + anvil * 2.4 + @lane * width, height)
 }
 
@@ -69,7 +81,7 @@ pub fn Cloud.step(edit self, edit water: Water, edit dice: Dice, updraft: Updraf
     puff.progress += aging
     if puff.progress >= 1 {
       fallen += water.shed(id, water.droplets[id])
-      puff = Puff.new(id, puff.progress - 1, updraft.core.x, edit dice)
+      puff = Puff.new(id, puff.progress - 1, puff.born + puff_seconds, updraft.core.x, edit dice)
     } else if puff.progress > 1 - raining_share {
       left = (1 - puff.progress) / aging + 1
       fallen += water.shed(id, milligrams(F32(water.droplets[id]) / left))

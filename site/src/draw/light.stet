@@ -1,0 +1,34 @@
+// The evening light, which colors everything in the picture. The sun sinks and climbs again, so
+// the storm goes from gold through rose to dusk and back.
+import math { tau }
+import shading { Rgb, Vec2, cos, rgb, smoothstep, vec2 }
+
+const evening_seconds: F32 = 300
+
+// The two kinds of ice have these colors wherever they're marked.
+pub const white_ice: Rgb = rgb(1, 0.9, 0.8)
+pub const clear_ice: Rgb = rgb(0.05, 0.72, 0.9)
+
+// `dusk` runs from 0.0 to 1.0, and `pixel` is the size of a pixel in kilometers.
+pub data Light { time: F32, pixel: F32, dusk: F32, sun: Rgb, zenith: Rgb, horizon: Rgb }
+
+pub fn Light.new(time: F32, pixel: F32) -> Light {
+  dusk = 0.5 - 0.5 * cos((time - 40) / evening_seconds * tau)
+  Light {
+    time,
+    pixel,
+    dusk,
+    sun: through(rgb(2, 1.25, 0.62), rgb(1.7, 0.58, 0.36), rgb(0.42, 0.24, 0.42), dusk),
+    zenith: through(rgb(0.03, 0.11, 0.3), rgb(0.025, 0.05, 0.19), rgb(0.006, 0.013, 0.06), dusk),
+    horizon: through(rgb(1.25, 0.72, 0.3), rgb(1.15, 0.36, 0.16), rgb(0.34, 0.1, 0.13), dusk),
+  }
+}
+
+fn through(gold: Rgb, rose: Rgb, twilight: Rgb, dusk: F32) -> Rgb {
+  gold.mix(rose, smoothstep(0, 0.6, dusk)).mix(twilight, smoothstep(0.55, 1, dusk))
+}
+
+pub fn Light.sun_at(self) -> Vec2 { vec2(-9.2, 1.7 - @dusk * 3.2) }
+
+// How much of a pixel a shape covers, if its edge is this many kilometers away. Inside is negative.
+pub fn Light.cover(self, distance: F32) -> F32 { smoothstep(@pixel, -@pixel, distance) }

@@ -1,0 +1,60 @@
+// Runs the world: passes it the page's input, steps it 60 times a second, and draws it.
+import browser
+import gpu
+import graphics
+import shading { vec2 }
+import ./draw/painter { Painter }
+import ./world { Input, World }
+
+const step_seconds = 1.0 / 60.0
+
+pub var has_gpu: Bool? = none
+var inputs: List<Input> = []
+
+pub fn send(input: Input) {
+  if @has_gpu == true { @inputs.push(input) }
+}
+
+// A browser may take its GPU away, as after a long sleep. The storm waits until it's back.
+pub fn run(canvas: HTMLCanvasElement) {
+  var world = World(1)
+  loop {
+    _ = await Window.next_frame()
+    if @has_gpu == true { await play(edit world, canvas) }
+  }
+}
+
+task find_gpu {
+  loop {
+    @has_gpu = await gpu.start()
+    if @has_gpu == true {
+      await gpu.lost()
+      @has_gpu = none
+    }
+
+    await sleep(2s)
+  }
+}
+
+fn play(edit world: World, canvas: HTMLCanvasElement) {
+  painter = Painter()
+  var last_frame = await Window.next_frame(), unspent = step_seconds / 4.0
+  loop {
+    now = await Window.next_frame()
+    if @has_gpu != true { return }
+
+    graphics.resize_to_display(canvas, most_pixels: 2_600_000)
+    world.resize(vec2(F32(max(canvas.client_width, 1)), F32(max(canvas.client_height, 1))))
+    for input in replace(edit @inputs, []) { world.handle(input) }
+
+    // Steps are all the same length. A hidden tab gets no frames, so the gap is limited.
+    unspent = min(unspent + (now - last_frame) / 1000.0, 6.25 * step_seconds)
+    last_frame = now
+    while unspent >= step_seconds {
+      world.step(F32(step_seconds))
+      unspent -= step_seconds
+    }
+
+    painter.draw(world, canvas)
+  }
+}
