@@ -37,7 +37,7 @@ task find_gpu {
 }
 
 fn play(edit world: World, canvas: HTMLCanvasElement) {
-  painter = Painter()
+  var painter = Painter(world.storm)
   var last_frame = await Window.next_frame(), unspent = step_seconds / 4.0
   loop {
     now = await Window.next_frame()

@@ -9,6 +9,7 @@ import shading {
 import ../rules/water { puff_count }
 import ../storm/cloud { base_height, full_puff }
 import ../storm/storm { Storm }
+import ../storm/updraft { Updraft }
 import ./billows
 import ./light { Light }
 
@@ -76,7 +77,7 @@ pub fn render_light_map(edit frame: g.Frame, puffs: gpu.Buffer<Billow>) -> g.Tex
       }
 
       // Light that has been scattered gets much deeper into a cloud than direct light does.
-      sun = exp(-toward_sun * 0.42) * 0.92 + exp(-toward_sun * 0.2) * 0.08
+      sun = exp(-toward_sun * 0.55) * 0.96 + exp(-toward_sun * 0.2) * 0.04
       rgb(sun, exp(-overhead * 0.27), read_map(thickness, at).thickness)
     })
   })
@@ -88,6 +89,7 @@ pub fn draw(
   sheet: g.Texture,
   map: g.Texture,
   light: Light,
+  updraft: Updraft,
 ) {
   pass.draw_quads(
     puffs,
@@ -98,14 +100,14 @@ pub fn draw(
       uv = billows.place_on_sheet(puff.seed, pixel.uv)
       texel = pixel.sample_with_bias(sheet, uv, puff.anvil * 2.2)
       if texel.a < 0.01 { return none }
-      puff.color_at(pixel.position_2d(), texel, map, light)
+      puff.color_at(pixel.position_2d(), texel, map, light, core_glow(updraft, pixel.position_2d()))
     },
   )
 }
 
 const toward_light: Vec2 = vec2(-0.8, 0.6)
 
-fn Billow.color_at(self, at: Vec2, texel: Rgba, map: g.Texture, light: Light) -> Rgba {
+fn Billow.color_at(self, at: Vec2, texel: Rgba, map: g.Texture, light: Light, glow: Rgb) -> Rgba {
   facing = (texel.rg() / texel.a).rotate(@turn) * (1 - @anvil * 0.5)
   lit = read_map(map, at.mix(@at, 0.35) + facing * 0.3)
   sunward = saturate(0.45 + facing.dot(toward_light) * 0.75)
@@ -114,7 +116,7 @@ fn Billow.color_at(self, at: Vec2, texel: Rgba, map: g.Texture, light: Light) ->
   sun = light.sun * (lit.sun * sunward * mix(0.3, 0.95, smoothstep(1, 9, at.y - light.dusk * 2)))
   sky = (light.zenith * 0.7 + light.horizon * 0.06 + rgb(0.03, 0.03, 0.04))
     * (lit.sky * (0.7 + facing.y * 0.5))
-  color = sun + sky + inner_glow(at.y) * (0.62 + sunward * 0.42)
+  color = sun + sky + (inner_glow(at.y) + glow) * (0.62 + sunward * 0.42)
 
   // The side that's in shadow fades out, so that puffs merge there and show edges only in the
   // light.
@@ -130,4 +132,10 @@ fn inner_glow(height: F32) -> Rgb {
   rgb(0.025, 0.035, 0.065)
     .mix(rgb(0.016, 0.07, 0.125), smoothstep(2.2, 4.4, height))
     .mix(rgb(0.06, 0.062, 0.16), smoothstep(5.6, 6.4, height))
+}
+
+// The core lights the cloud from within, more brightly the harder it blows.
+fn core_glow(updraft: Updraft, at: Vec2) -> Rgb {
+  nearness = exp(-((at - updraft.core) * vec2(1.1, 0.42)).length_squared())
+  rgb(0.13, 0.055, 0.005) * (nearness * (0.6 + updraft.boost()))
 }

@@ -9,6 +9,9 @@ const evening_seconds: F32 = 300
 pub const white_ice: Rgb = rgb(1, 0.9, 0.8)
 pub const clear_ice: Rgb = rgb(0.05, 0.72, 0.9)
 
+// This marks the stretches where a stone gathered nothing.
+pub const no_ice: Rgb = rgb(0.3, 0.3, 0.38)
+
 // `dusk` runs from 0.0 to 1.0, and `pixel` is the size of a pixel in kilometers.
 pub data Light { time: F32, pixel: F32, dusk: F32, sun: Rgb, zenith: Rgb, horizon: Rgb }
 
@@ -28,7 +31,7 @@ fn through(gold: Rgb, rose: Rgb, twilight: Rgb, dusk: F32) -> Rgb {
   gold.mix(rose, smoothstep(0, 0.6, dusk)).mix(twilight, smoothstep(0.55, 1, dusk))
 }
 
-pub fn Light.sun_at(self) -> Vec2 { vec2(-9.2, 1.7 - @dusk * 3.2) }
+pub fn Light.sun_at(self) -> Vec2 { vec2(-8.3, 1.35 - @dusk * 2.4) }
 
 // How much of a pixel a shape covers, if its edge is this many kilometers away. Inside is negative.
 pub fn Light.cover(self, distance: F32) -> F32 { smoothstep(@pixel, -@pixel, distance) }

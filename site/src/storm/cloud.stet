@@ -99,6 +99,9 @@ pub fn Cloud.step(edit self, edit water: Water, edit dice: Dice, updraft: Updraf
   @rainfall = mix(@rainfall, F32(fallen) / seconds, seconds * 0.3)
 }
 
+// How far east the cloud stands, which lags behind the core.
+pub fn Cloud.middle(self) -> F32 { @puffs.sum(puff => puff.at.x) / F32(puff_count) }
+
 pub fn milligrams(amount: F32) -> Size { amount.to_int_clamped(0, 1_000_000) }
 
 // A puff is far too big to ride the core as a stone does, so the wind only bends its course.

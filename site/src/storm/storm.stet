@@ -1,5 +1,5 @@
 // The whole storm: its water, its wind, its cloud, and the hail in the air and on the ground.
-import shading { Vec2, vec2 }
+import shading { Vec2, exp, sin, vec2 }
 import ../rules/water { StoneId, Water }
 import ./cloud { Cloud }
 import ./dice { Dice }
@@ -9,8 +9,14 @@ import ./updraft { Updraft }
 // Stones sweep up droplets this often, so it's also the time between a path's waypoints.
 pub const beat_seconds: F32 = 0.1
 
-// A stone on the ground. It melts once its `age` reaches its `lifetime`.
-pub data Fallen { id: StoneId, x: F32, lifetime: F32, age: F32 = 0 }
+// A stone that has reached the ground at `x`. It bounces on to `rest`, which is a little nearer
+// the viewer, and melts once its `age` reaches its `lifetime`.
+pub data Fallen { id: StoneId, x: F32, rest: Vec2, lifetime: F32, age: F32 = 0 }
+
+pub fn Fallen.at(self) -> Vec2 {
+  unsettled = exp(-@age * 2.2)
+  @rest.mix(vec2(@x, 0), unsettled) + vec2(0, sin(@age * 6).abs() * unsettled * 0.7)
+}
 
 pub type Storm {
   pub readonly water: Water,
@@ -49,7 +55,8 @@ pub fn Storm.step(edit self, seconds: F32, hand: Vec2?) {
 fn Storm.land(edit self, flier: Flier) {
   @water.sweep(flier.id, hail.place_of(vec2(flier.at.x, 0)), 0, 0)
   lifetime = 4 + hail.diameter(@water.stone(flier.id).mass) * 6
-  @fallen.push(Fallen { id: flier.id, x: flier.at.x, lifetime })
+  rest = vec2(flier.at.x + @dice.between(-2.4, 2.4), @dice.between(-0.5, 0.1))
+  @fallen.push(Fallen { id: flier.id, x: flier.at.x, rest, lifetime })
 }
 
 fn Storm.thaw(edit self, seconds: F32) {
