@@ -71,6 +71,20 @@ pub fn Stone.pass_through(edit self, place: Place, droplets: Milligrams) -> Mill
   frozen
 }
 
+// The layer that was outermost at a moment of the path, counting from the center.
+pub fn Stone.ring_at(self, moment: Int) -> Int {
+  require 0 <= moment < @path.size
+  claim 0 <= result < @layers.size and @layers[result].from <= moment < @layers[result].to
+
+  var ring = 0
+  while @layers[ring].to <= moment {
+    invariant 0 <= ring < @layers.size and @layers[ring].from <= moment
+    ring += 1
+  }
+
+  ring
+}
+
 // Ice that has been buried never changes, and the layer that was outermost can only get thicker.
 pub spec fn has_grown_from(now: Stone, before: Stone) -> Bool {
   outer = before.layers.size - 1

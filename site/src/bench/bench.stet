@@ -1,0 +1,101 @@
+// The watcher's bench: a tray of the stones that she has kept, and the one that she's reading.
+import ../rules/water { StoneId }
+import ./specimen { Specimen }
+
+pub const tray_size = 5
+
+// The two halves take this long to come apart, and then the stone's journey is replayed.
+const cutting_seconds: F32 = 1.3
+const replay_moments_per_second: F32 = 26
+
+// A person is taken to be still reading for this long after they last touched the bench.
+const linger_seconds: F32 = 5
+
+// `playhead` is the moment of the open stone's path that's being shown, and `since_cut` is how long
+// that stone has been open.
+pub type Bench {
+  pub readonly tray: List<Specimen> = [],
+  open_id: StoneId? = none,
+  pub readonly playhead: F32 = 0,
+  since_cut: F32 = 0,
+  is_pointed_at: Bool = false,
+  linger: F32 = 0,
+}
+
+pub fn Bench.new() -> Bench { Bench {} }
+
+pub fn Bench.open_slot(self) -> Size? { @tray.find_where(specimen => specimen.id == @open_id) }
+
+pub fn Bench.specimen(self) -> read Specimen? { @tray.get(try @open_slot()) }
+
+pub fn Bench.moment(self) -> Int { @playhead.to_int_clamped() }
+
+pub fn Bench.ring(self) -> Int? { (try @specimen()).stone.ring_at(@moment()) }
+
+// How far the halves have come apart, from 0.0 to 1.0.
+pub fn Bench.parting(self) -> F32 { min(@since_cut / cutting_seconds, 1) }
+
+pub fn Bench.is_being_read(self) -> Bool { @is_pointed_at or @linger > 0 }
+
+pub fn Bench.is_replaying(self) -> Bool {
+  @specimen() is some(specimen) and @moment() < specimen.last_moment()
+}
+
+pub fn Bench.heaviest(self) -> Int { @tray.map(specimen => specimen.stone.mass).max() else 0 }
+
+// Puts a new stone on the tray, and opens it unless that would interrupt a reader. If there's no
+// room, this returns the stone that has to go: the lightest, apart from the new and the open ones.
+pub fn Bench.receive(edit self, take specimen: Specimen) -> StoneId? {
+  id = specimen.id
+  @tray.push(specimen)
+  if not @is_being_read() or @open_id is none { @cut(id) }
+  if @tray.size <= tray_size { return none }
+
+  others = @tray.filter_map(kept => {
+    if kept.id == id or kept.id == @open_id { none } else { some((kept.stone.mass, kept.id)) }
+  })
+
+  (_, lightest) = others.min() else panic("the tray holds more than two stones")
+  @tray.retain(kept => kept.id != lightest)
+  lightest
+}
+
+// Opens a stone from the tray, if it's still there, and replays its journey.
+pub fn Bench.cut(edit self, id: StoneId) {
+  if not @tray.any(specimen => specimen.id == id) { return }
+  (@open_id, @playhead, @since_cut, @linger) = (id, 0, 0, 0)
+}
+
+pub fn Bench.show_moment(edit self, moment: Int) {
+  specimen = @specimen() else return
+  @playhead = F32(moment.clamp(0, specimen.last_moment()))
+  @linger = linger_seconds
+}
+
+// Moves this many rings outward, to the middle of that ring's stretch.
+pub fn Bench.turn_rings(edit self, count: Int) {
+  specimen = @specimen() else return
+  ring = (specimen.stone.ring_at(@moment()) + count).clamp(0, specimen.stone.layers.size - 1)
+  layer = specimen.stone.layers[ring]
+  @show_moment((layer.from + layer.to) / 2)
+}
+
+// `depth` is where the pointer is in the cut face, which is over 1.0 outside it.
+pub fn Bench.point_at(edit self, depth: F32) {
+  specimen = @specimen() else return
+  if depth > 1.05 { return @point_away() }
+  @show_moment(specimen.moment_at(depth))
+  @is_pointed_at = true
+}
+
+pub fn Bench.point_away(edit self) { @is_pointed_at = false }
+
+pub fn Bench.stop_reading(edit self) { (@is_pointed_at, @linger) = (false, 0) }
+
+pub fn Bench.step(edit self, seconds: F32) {
+  @since_cut += seconds
+  if not @is_pointed_at { @linger = max(@linger - seconds, 0) }
+  if @is_being_read() or @parting() < 1 { return }
+  last = (@specimen() else return).last_moment()
+  @playhead = min(@playhead + seconds * replay_moments_per_second, F32(last))
+}

@@ -1,0 +1,66 @@
+import ./specimen { four_rings, specimen_of }
+
+fn weighing(id: StoneId, mass: Size) -> Specimen { specimen_of(id, 5000, [(5000, mass), (0, 0)]) }
+
+fn bench_with(take first: Specimen) -> Bench {
+  var bench = Bench()
+  _ = bench.receive(first)
+  bench
+}
+
+fn run_for(edit bench: Bench, tenths: u8) {
+  for _ in 0..tenths { bench.step(0.1) }
+}
+
+test "a new stone is cut, and then its journey is replayed to the end" {
+  var bench = bench_with(four_rings())
+  run_for(edit bench, 10)
+  expect bench.ring() == 0 and bench.is_replaying() and 0 < bench.parting() < 1
+
+  run_for(edit bench, 10)
+  expect bench.ring() == 3 and bench.moment() == 6 and not bench.is_replaying()
+}
+
+test "the ring under the pointer stays put, and a new stone doesn't interrupt its reader" {
+  var bench = bench_with(four_rings())
+  bench.point_at(0.6)
+  run_for(edit bench, 200)
+  _ = bench.receive(weighing(2, 900))
+  expect bench.specimen()?.id == 1 and bench.ring() == 2
+
+  bench.point_away()
+  run_for(edit bench, 60)
+  _ = bench.receive(weighing(3, 900))
+  expect bench.specimen()?.id == 3
+}
+
+test "turning through the rings stops at the center and at the surface" {
+  var bench = bench_with(four_rings()), seen = List<Int?>()
+  for count in [-1, 1, 1, 1, 1, -1] {
+    bench.turn_rings(count)
+    seen.push(bench.ring())
+  }
+
+  expect seen == [0, 1, 2, 3, 3, 2]
+}
+
+test "a full tray gives up its lightest stone, but never the one being read" {
+  var bench = bench_with(weighing(1, 10))
+  bench.point_at(0.5)
+  for (id, mass) in [(2, 500), (3, 200), (4, 400), (5, 300)] {
+    expect bench.receive(weighing(id, mass)) is none
+  }
+
+  expect bench.receive(weighing(6, 20)) == 3
+  expect bench.tray.map(kept => kept.id) == [1, 2, 4, 5, 6]
+}
+
+test "an empty bench ignores its controls" {
+  var bench = Bench()
+  bench.point_at(0.5)
+  bench.turn_rings(1)
+  bench.show_moment(9)
+  bench.cut(4)
+  bench.step(0.1)
+  expect bench.ring() is none and not bench.is_being_read()
+}
