@@ -111,3 +111,14 @@ test "hail is white high up and blue lower down, and circles an amber core" {
     is_amber(color_near(tab, storm.updraft.core + vec2(F32(k) / 31, 0)))
   })
 }
+
+test "the watcher stands in the field, in a yellow coat under a red umbrella" {
+  set_time_limit(3m)
+  tab = open_storm()
+  draw_frame(tab)
+  feet = twin_after(1).watcher.pose.at
+  (coat, umbrella) =
+    (color_near(tab, feet + vec2(-0.08, 0.5)), color_near(tab, feet + vec2(0, 1.33)))
+  expect coat.r > 170 and coat.g > 120 and coat.b < 80
+  expect umbrella.r > 150 and umbrella.g < 80
+}

@@ -1,16 +1,28 @@
-// The storm, and what a person is doing to it. Nothing here needs a GPU.
+// The storm, the watcher and her bench, and what a person is doing to them. Nothing here needs a
+// GPU.
 import shading { Vec2, vec2 }
+import ./bench/bench { Bench }
+import ./bench/specimen { Specimen }
 import ./layout { Layout }
+import ./rules/water { StoneId }
 import ./storm/storm { Storm, beat_seconds }
+import ./watcher { Watcher }
 
 // The storm has been going this long when the page opens, so that there's already hail to see.
 const head_start_beats = 550
 
-// `hand` is the place in the storm where the core is being held.
+// A press below this height asks for a stone, and one above it takes hold of the core.
+const ground_height: F32 = 0.8
+
+// `hand` is the place in the storm where the core is being held. `asked_for` is the stone that a
+// person has sent the watcher to fetch.
 pub type World {
   pub readonly storm: Storm,
+  pub readonly watcher: Watcher = Watcher(),
+  pub readonly bench: Bench = Bench(),
   pub readonly layout: Layout = Layout(vec2(960, 600)),
   pub readonly hand: Vec2? = none,
+  asked_for: StoneId? = none,
 }
 
 pub fn World.new(seed: Int) -> World {
@@ -26,10 +38,36 @@ pub fn World.resize(edit self, window: Vec2) { @layout = Layout(window) }
 
 pub fn World.handle(edit self, input: Input) {
   match input {
-    :press(point) => @hand = @layout.to_storm(point)
+    :press(point) => @press(@layout.to_storm(point))
     :move(point) => if @hand is not none { @hand = @layout.to_storm(point) }
     :release => @hand = none
   }
 }
 
-pub fn World.step(edit self, seconds: F32) { @storm.step(seconds, @hand) }
+fn World.press(edit self, place: Vec2) {
+  @bench.stop_reading()
+  if place.y > ground_height {
+    @hand = place
+  } else if @storm.fallen_nearest(place) is some(id) {
+    @ask_for(id)
+  }
+}
+
+fn World.ask_for(edit self, id: StoneId) {
+  @asked_for = id
+  @storm.preserve(id)
+  @watcher.send_for(id)
+}
+
+pub fn World.step(edit self, seconds: F32) {
+  @storm.step(seconds, @hand)
+  @bench.step(seconds)
+  if @watcher.step(@storm, @bench.heaviest(), seconds) is some(id) { @collect(id) }
+}
+
+// A stone on the tray is still part of the storm's ice, until it's put out to melt.
+fn World.collect(edit self, id: StoneId) {
+  @storm.pick_up(id)
+  if @bench.receive(Specimen(id, @storm.water.stone(id))) is some(spare) { @storm.discard(spare) }
+  if id == @asked_for { @bench.cut(id) }
+}

@@ -9,6 +9,7 @@ import ../storm/storm { Storm }
 import ../world { World }
 import ./billows
 import ./clouds
+import ./figure
 import ./land { Land }
 import ./light { Light }
 import ./rain { Rain }
@@ -48,6 +49,7 @@ pub fn Painter.draw(edit self, world: World, canvas: HTMLCanvasElement) {
     wind.draw_isotherms(edit pass, light)
     wind.draw_core(edit pass, storm.updraft, light)
     ribbons.draw(edit pass, stones.trails(storm), light.pixel)
+    figure.draw(edit pass, world.watcher.pose, light)
     stones.draw(edit pass, stones.on_the_ground(storm) + stones.aloft(storm), light)
   })
 

@@ -35,7 +35,9 @@ pub fn Rain.veil(self, behind: Rgb, light: Light, map: g.Texture, at: Vec2) -> R
 
   // The far side of the cloud fills any gap between the puffs.
   if at.y > base_height + 1 {
-    return behind.mix(slate * 2.5, smoothstep(0.22, 0.4, clouds.read_map(map, at).thickness))
+    (west, east) =
+      (clouds.read_map(map, at - vec2(0.7, 0)), clouds.read_map(map, at + vec2(0.7, 0)))
+    return behind.mix(slate * 3.5, smoothstep(0.12, 0.25, min(west.thickness, east.thickness)))
   }
 
   shadow = overcast(map, at.x) * smoothstep(base_height + 1, base_height + 0.4, at.y)

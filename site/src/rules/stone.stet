@@ -79,6 +79,7 @@ pub fn Stone.ring_at(self, moment: Int) -> Int {
   var ring = 0
   while @layers[ring].to <= moment {
     invariant 0 <= ring < @layers.size and @layers[ring].from <= moment
+
     ring += 1
   }
 

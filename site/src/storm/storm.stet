@@ -67,3 +67,21 @@ fn Storm.thaw(edit self, seconds: F32) {
 
   @fallen.retain(stone => stone.age < stone.lifetime)
 }
+
+// The stone on the ground that's nearest to a place, if any is near enough to have been meant.
+pub fn Storm.fallen_nearest(self, place: Vec2) -> StoneId? {
+  nearest = try @fallen.min_by(stone => ((stone.at() - place).length() * 1000).to_int_clamped())
+  if (nearest.at() - place).length() < 1.5 { nearest.id } else { none }
+}
+
+// Keeps a stone from melting for long enough to be fetched.
+pub fn Storm.preserve(edit self, id: StoneId) {
+  for edit stone in @fallen {
+    if stone.id == id { stone.lifetime = max(stone.lifetime, stone.age + 12) }
+  }
+}
+
+// A stone that has been picked up stays frozen until it's discarded.
+pub fn Storm.pick_up(edit self, id: StoneId) { @fallen.retain(stone => stone.id != id) }
+
+pub fn Storm.discard(edit self, id: StoneId) { @water.melt(id) }

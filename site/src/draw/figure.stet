@@ -1,0 +1,91 @@
+// Draws the watcher, in a yellow raincoat under a red umbrella.
+import gpu
+import graphics as g
+import shading {
+  Quad, Rgb, Rgba, Vec2, cos, direction, exp, rgb, sin, smoothstep, transparent, vec2,
+}
+import ../watcher { Pose }
+import ./light { Light }
+import ./shapes { disc, stroke }
+
+// Her height in the picture, in kilometers, with the umbrella.
+const stature: F32 = 1.5
+
+pub fn draw(edit pass: g.RenderPass, pose: Pose, light: Light) {
+  pass.draw_quads(
+    gpu.Buffer.of([pose]),
+    :premultiplied,
+    one => Quad.square(one.at + vec2(0, stature * 0.4), stature * 0.8),
+    (pixel, one) => color_at(
+      one,
+      (pixel.position_2d() - one.at) * vec2(one.facing, 1) / stature,
+      light,
+    ),
+  )
+}
+
+// `at` is measured from her feet, with x forward and her height as 1.0.
+fn color_at(pose: Pose, at: Vec2, light: Light) -> Rgba {
+  hip = vec2(
+    -pose.stoop * 0.06,
+    0.3 - pose.stoop * 0.1 + sin(pose.stride).abs() * pose.pace * 0.025,
+  )
+
+  // Everything above her hips leans with her.
+  upper = (at - hip).rotate(direction(pose.pace * 0.22 + pose.stoop * 0.85))
+  lit = max(0.85 - upper.x * pose.facing * 1.6, 0.3)
+  free_hand = vec2(0.02 + sin(pose.stride) * pose.pace * 0.1 + pose.stoop * 0.22, 0.03)
+  hair = vec2(-0.11 - pose.pace * 0.03, 0.3 + sin(light.time * 5) * 0.012 + pose.pace * 0.04)
+
+  var picture = pool_of_light(at)
+  paint(edit picture, legs(pose, at, hip), rgb(0.02, 0.025, 0.05), light)
+  paint(edit picture, stroke(upper, vec2(-0.04, 0.37), hair, 0.02), rgb(0.2, 0.05, 0.02), light)
+  paint(
+    edit picture,
+    stroke(upper, vec2(0.1, 0.15), vec2(0.03, 0.7), 0.007),
+    rgb(0.3, 0.3, 0.3),
+    light,
+  )
+  paint(edit picture, coat(upper), rgb(1.15, 0.66, 0.04) * lit, light)
+  paint(edit picture, disc(upper, vec2(0.005, 0.355), 0.056), rgb(0.85, 0.45, 0.3), light)
+  paint(
+    edit picture,
+    max(disc(upper, vec2(-0.005, 0.365), 0.062), upper.x * 0.8 - upper.y + 0.36),
+    rgb(0.2, 0.05, 0.02),
+    light,
+  )
+  paint(edit picture, stroke(upper, vec2(0, 0.24), free_hand, 0.022), rgb(0.8, 0.42, 0.02), light)
+  paint(
+    edit picture,
+    umbrella(upper),
+    rgb(0.85, 0.07, 0.06) * (lit + cos(upper.x * 36) * 0.15),
+    light,
+  )
+  picture
+}
+
+fn paint(edit picture: Rgba, distance: F32, color: Rgb, light: Light) {
+  picture = picture.mix(color.opaque(), light.cover(distance * stature))
+}
+
+// A glow on the grass picks her out from the dark field.
+fn pool_of_light(at: Vec2) -> Rgba {
+  (rgb(0.16, 0.12, 0.03) * exp(-(at * vec2(2.6, 11)).length_squared() * 1.5)).with_alpha(0)
+}
+
+fn legs(pose: Pose, at: Vec2, hip: Vec2) -> F32 {
+  swing = vec2(sin(pose.stride) * 0.16 * pose.pace + 0.03, cos(pose.stride) * 0.06 * pose.pace)
+  min(
+    stroke(at, hip, vec2(swing.x, 0.02 + max(swing.y, 0)), 0.024),
+    stroke(at, hip, vec2(-swing.x, 0.02 + max(-swing.y, 0)), 0.024),
+  )
+}
+
+fn coat(upper: Vec2) -> F32 {
+  max(stroke(upper, vec2(0, 0.25), vec2(-0.01, -0.1), 0.108 - upper.y * 0.24), -0.08 - upper.y)
+}
+
+fn umbrella(upper: Vec2) -> F32 {
+  hem = 0.51 + sin(upper.x * 27).abs() * 0.018 + upper.x * 0.12
+  max(disc(upper, vec2(0.06, 0.38), 0.29), hem - upper.y)
+}

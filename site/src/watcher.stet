@@ -1,0 +1,87 @@
+// The weather watcher, who waits in the field and runs for the best stones.
+import shading { Vec2, mix, sign, vec2 }
+import ./rules/water { StoneId }
+import ./storm/storm { Fallen, Storm }
+
+const running_speed: F32 = 3.4
+const stooping_seconds: F32 = 0.6
+
+// She waits this long between stones, so that there's time to read each one.
+const resting_seconds: F32 = 21
+
+// She stands this far west of the core, where the hail misses her.
+const safe_distance: F32 = 3.4
+
+// `facing` is 1.0 for east and -1.0 for west, `stride` is the angle that her legs have reached in
+// their cycle, and `stoop` runs from 0.0 to 1.0 as she bends down.
+pub data Pose { at: Vec2, facing: F32 = 1, pace: F32 = 0, stride: F32 = 0, stoop: F32 = 0 }
+
+pub type Watcher {
+  pub readonly pose: Pose = Pose { at: vec2(-safe_distance, -0.45) },
+  pub readonly errand: StoneId? = none,
+  rested: F32 = 0,
+}
+
+pub fn Watcher.new() -> Watcher { Watcher {} }
+
+pub fn Watcher.send_for(edit self, id: StoneId) { @errand = id }
+
+// Returns the stone that she has just picked up, if any. One that's heavier than `record` is worth
+// cutting her rest short for.
+pub fn Watcher.step(edit self, storm: Storm, record: Int, seconds: F32) -> StoneId? {
+  @rested += seconds
+  if @errand is none { @errand = @choose(storm, record) }
+
+  // The stone that she was going for may have melted.
+  stone = storm.fallen.first_where(fallen => fallen.id == @errand) else {
+    @errand = none
+    @pose.stoop = max(@pose.stoop - seconds / stooping_seconds, 0)
+    @keep_watch(storm.updraft.core.x, seconds)
+    return none
+  }
+
+  if not @pose.walk(stone.rest - vec2(0.3, 0.05), running_speed, seconds) { return none }
+  @pose.facing = 1
+  @pose.stoop = min(@pose.stoop + seconds / stooping_seconds, 1)
+  if @pose.stoop < 1 { return none }
+
+  (@errand, @rested) = (none, 0)
+  stone.id
+}
+
+fn Watcher.choose(self, storm: Storm, record: Int) -> StoneId? {
+  within_reach = storm.fallen.filter(fallen => fallen.lifetime - fallen.age > 5)
+  heaviest = try within_reach.max_by(fallen => storm.water.stone(fallen.id).mass)
+  if @rested > 4 and storm.water.stone(heaviest.id).mass > record { return heaviest.id }
+  if @rested < resting_seconds { return none }
+  within_reach.max_by(fallen => interest(storm, fallen))?.id
+}
+
+// She likes large stones, and those with many rings even more.
+fn interest(storm: Storm, fallen: Fallen) -> Int {
+  stone = storm.water.stone(fallen.id)
+  stone.layers.size * F32(stone.mass).cbrt().to_int_clamped(0, 1000)
+}
+
+// She doesn't move for every small shift of the storm.
+fn Watcher.keep_watch(edit self, core_x: F32, seconds: F32) {
+  post = vec2(if core_x < -2.5 { core_x + safe_distance } else { core_x - safe_distance }, -0.45)
+  is_content = @pose.pace < 0.1 and (post - @pose.at).length() < 1.2
+  if @pose.walk(if is_content { @pose.at } else { post }, running_speed * 0.3, seconds) {
+    @pose.facing = if core_x < @pose.at.x { -1 } else { 1 }
+  }
+}
+
+// Returns true once she's there.
+fn Pose.walk(edit self, goal: Vec2, speed: F32, seconds: F32) -> Bool {
+  way = goal - @at
+  has_arrived = way.length() < 0.01
+  @pace = mix(@pace, if has_arrived { 0 } else { (speed / running_speed).sqrt() }, seconds * 9)
+  if has_arrived { return true }
+
+  @at += way.normalize_or_zero() * min(speed * seconds, way.length())
+  @stride += seconds * (4 + speed * 3.5)
+  @stoop = max(@stoop - seconds * 3, 0)
+  if way.x != 0 { @facing = sign(way.x) }
+  false
+}

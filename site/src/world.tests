@@ -1,0 +1,56 @@
+import ./bench/bench { tray_size }
+
+fn run_for(edit world: World, seconds: u8) {
+  for _ in 0..Int(seconds) * 10 { world.step(beat_seconds) }
+}
+
+fn press_at(edit world: World, place: Vec2) { world.handle(:press(world.layout.to_window(place))) }
+
+// The ice that's counted is the ice that can be seen: in the air, on the ground or on the tray.
+fn expect_all_ice_is_in_sight(world: World) {
+  in_sight = world.storm.hail.aloft.map(flier => flier.id)
+    + world.storm.fallen.map(stone => stone.id)
+    + world.bench.tray.map(specimen => specimen.id)
+  expect in_sight.sorted() == world.storm.water.stones.keys().sorted()
+  for specimen in world.bench.tray {
+    expect specimen.stone == world.storm.water.stone(specimen.id)
+  }
+}
+
+test "left alone, the watcher fills her tray, and keeps her heaviest stone" {
+  var world = World(1), record = 0
+  expect world.bench.specimen() is not none
+  for _ in 0..25 {
+    run_for(edit world, 10)
+    expect world.bench.heaviest() >= record
+    record = world.bench.heaviest()
+    expect_all_ice_is_in_sight(world)
+  }
+
+  expect world.bench.tray.size == tray_size
+}
+
+test "a press on a fallen stone has it fetched and cut, even if it was about to melt" {
+  var world = World(1)
+  stone =
+    world.storm.fallen.min_by(one => (one.lifetime - one.age).to_int_clamped()) else panic("none")
+  press_at(edit world, stone.at())
+  expect world.hand is none
+
+  run_for(edit world, 4)
+  expect world.bench.specimen()?.id == stone.id
+}
+
+test "the core is held from a press in the sky until it's released" {
+  var world = World(1)
+  world.handle(:move(vec2(10, 10)))
+  expect world.hand is none
+
+  press_at(edit world, vec2(0, 6))
+  world.handle(:move(world.layout.to_window(vec2(3, 8))))
+  run_for(edit world, 3)
+  expect (world.storm.updraft.core - vec2(3, 8)).length() < 0.01
+
+  world.handle(:release)
+  expect world.hand is none
+}
