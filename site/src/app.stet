@@ -1,12 +1,13 @@
 // The page: a canvas that shows the world, and the words and controls that lie over it.
 import browser
 import shading { Vec2, vec2 }
+import ./bench_panel { BenchPanel }
 import ./session
 
 fn point_of(event: PointerEvent) -> Vec2 { vec2(F32(event.x), F32(event.y)) }
 
 view Page() {
-  <main>
+  <main class="dark">
     <canvas
       role="img"
       aria-label="A thundercloud at sunset. Drag its rising core to keep hailstones in the air."
@@ -16,6 +17,9 @@ view Page() {
       on.pointerup={session.send(:release)}
       on.pointercancel={session.send(:release)}
     ></canvas>
-    if session.has_gpu == false { <p role="alert">"This page needs a browser with WebGPU."</p> }
+    <div id="stage">
+      if session.has_gpu == false { <p role="alert">"This page needs a browser with WebGPU."</p> }
+    </div>
+    <BenchPanel reading={session.report.reading} tray={session.report.tray}/>
   </main>
 }

@@ -1,124 +1,135 @@
-import shading { vec2 }
-import test_tabs { BrowserTab, TestColor, css, open_blank_tab, open_tab, role, wait }
-import ./layout { Layout }
-import ./world { World }
+import test_tabs { BrowserTab, css, open_tab, role, wait }
+import ./bench/specimen { Specimen }
+import ./bench/words
+import ./browsing {
+  brightness, color_near, color_of, draw_frame, frame, is_amber, is_blue_sky, is_ice_blue, is_white,
+  layout_of, open_storm, point_at, text_of, twin_after,
+}
+import ./rules/air { Ice }
+import ./storm/storm { Storm }
 
 with test_tabs
 
-// The GPU is drawn in software, so the window is small and frames are few.
-const screen = Layout(vec2(800, 480))
-const frame = 100ms
-
-fn open_storm() -> BrowserTab {
-  tab = open_blank_tab()
-  tab.add_gpu()
-  tab.resize(160, 100)
-  tab.set_frame_rate(10)
-  tab.visit("/")
-  wait(frame * 3)
-  tab.set_gpu_drawing(false)
-  tab.resize(800, 480)
-  wait(frame)
-  tab
-}
-
-// Draws one frame, for the test to look at.
-fn draw_frame(tab: BrowserTab) {
-  tab.set_gpu_drawing(true)
-  wait(frame)
-  tab.set_gpu_drawing(false)
-}
-
-fn color_of(tab: BrowserTab, point: Vec2) -> TestColor {
-  tab.color_at(css("canvas"), F64(point.x), F64(point.y))
-}
-
-// The color at a place in the storm, which is in kilometers.
-fn color_in_storm(tab: BrowserTab, x: F32, y: F32) -> TestColor {
-  color_of(tab, screen.to_window(vec2(x, y)))
-}
-
-fn brightness(color: TestColor) -> Int { (color.r + color.g + color.b) / 3 }
-
-fn point_at(tab: BrowserTab, point: Vec2) {
-  tab.point_at(css("canvas"), F64(point.x), F64(point.y))
-}
-
-// A copy of the page's world, as it is this many frames after the four of open_storm.
-fn twin_after(frames: u8) -> World {
-  var twin = World(1)
-  for _ in 0..(Int(frames) + 4) * 6 { twin.step(1.0 / 60.0) }
-  twin
-}
-
-fn color_near(tab: BrowserTab, place: Vec2) -> TestColor { color_in_storm(tab, place.x, place.y) }
-
-fn is_ice_blue(color: TestColor) -> Bool { color.b > 170 and color.b > color.r + 50 }
-
-fn is_white(color: TestColor) -> Bool { min(color.r, min(color.g, color.b)) > 190 }
-
-fn is_amber(color: TestColor) -> Bool { color.r > 190 and color.r > color.b + 50 }
-
-fn is_blue_sky(color: TestColor) -> Bool { color.b > 130 and color.b > color.r + 40 }
-
-test "the cloud stands in a blue sky, and its tower follows a drag" {
-  set_time_limit(3m)
+// Opening the page and drawing it are slow, so one picture serves for all of these.
+test "the first screen shows the cloud, the land, the hail and the watcher" {
+  set_time_limit(5m)
   tab = open_storm()
   draw_frame(tab)
-  expect is_blue_sky(color_in_storm(tab, 7, 7.5))
-  (top, base) = (color_in_storm(tab, -0.5, 12.2), color_in_storm(tab, 1, 2.7))
-  expect top.r > 150 and brightness(base) < 80
+  twin = twin_after(1)
+  expect_cloud(tab)
+  expect_land(tab)
+  expect_hail(tab, twin.storm)
+  expect_watcher(tab, twin.watcher.pose.at)
+}
 
-  point_at(tab, screen.to_window(vec2(0, 6)))
+// The cloud stands in a blue sky, with a sunlit top and a dark base.
+fn expect_cloud(tab: BrowserTab) {
+  expect is_blue_sky(color_near(tab, vec2(7, 7.5)))
+  expect color_near(tab, vec2(-0.5, 12.2)).r > 150
+  expect brightness(color_near(tab, vec2(4, 2.5))) < 80
+}
+
+// There's a field, a pond and a barn, and it's gloomy under the cloud.
+fn expect_land(tab: BrowserTab) {
+  (field, pond) = (color_near(tab, vec2(-7, -0.8)), color_near(tab, vec2(2.6, -1.05)))
+  expect field.g > field.b + 20 and pond.b > pond.g + 10
+  expect brightness(color_near(tab, vec2(-4.75, 0.55))) < 40
+  expect brightness(color_near(tab, vec2(3.5, 1.1)))
+    < brightness(color_near(tab, vec2(-8.3, 0.8))) - 40
+}
+
+// Hail is white high up and blue lower down, circles an amber ring, and lies on the ground.
+fn expect_hail(tab: BrowserTab, storm: Storm) {
+  large = storm.hail.aloft.filter(flier => storm.water.stone(flier.id).mass > 3000)
+  (high, low) = (large.filter(one => one.at.y > 6.3), large.filter(one => 3 < one.at.y < 5.7))
+  expect high.size >= 2 and high.all(flier => is_white(color_near(tab, flier.at)))
+  expect low.size >= 2 and low.all(flier => color_near(tab, flier.at).b > 200)
+  expect low.count(flier => is_ice_blue(color_near(tab, flier.at))) > low.size / 2
+  expect [14, 15, 16, 17, 18].any(k => {
+    is_amber(color_near(tab, storm.updraft.core + vec2(F32(k) / 36, 0)))
+  })
+
+  lying = storm.fallen.filter(stone => 2 < stone.age < stone.lifetime - 3)
+  expect lying.size >= 2 and lying.all(stone => brightness(color_near(tab, stone.at())) > 130)
+}
+
+// She wears a yellow coat, and carries a red umbrella.
+fn expect_watcher(tab: BrowserTab, feet: Vec2) {
+  coat = color_near(tab, feet + vec2(-0.08, 0.5))
+  umbrella = color_near(tab, feet + vec2(0, 1.33))
+  expect coat.r > 170 and coat.g > 120 and coat.b < 80
+  expect umbrella.r > 150 and umbrella.g < 80
+}
+
+test "the cloud's tower follows a drag" {
+  set_time_limit(5m)
+  tab = open_storm()
+  point_at(tab, layout_of(tab).to_window(vec2(0, 6)))
   tab.pointer_down()
-  point_at(tab, screen.to_window(vec2(5, 6)))
+  point_at(tab, layout_of(tab).to_window(vec2(5, 6)))
   wait(5s)
   draw_frame(tab)
-  expect not is_blue_sky(color_in_storm(tab, 7, 7.5))
-  expect is_blue_sky(color_in_storm(tab, -3, 7.5))
+  expect not is_blue_sky(color_near(tab, vec2(7, 7.5)))
+  expect is_blue_sky(color_near(tab, vec2(-3, 7.5)))
+}
+
+// The point of the cut face that's in the middle of a ring, straight below the center.
+fn middle_of_ring(tab: BrowserTab, specimen: Specimen, ring: Int) -> Vec2 {
+  (inner, outer) = specimen.edges(ring)
+  layout_of(tab).from_slice(specimen.outline().point_at((inner + outer) / 2, vec2(0, 1)))
+}
+
+test "the cut stone shows each ring as its kind of ice, and names the one that's pointed at" {
+  set_time_limit(5m)
+  tab = open_storm()
+  draw_frame(tab)
+  specimen = twin_after(1).bench.specimen() else panic("she has cut one already")
+  expect text_of(tab, "#bench h2") == words.title(specimen.stone.mass)
+  expect text_of(tab, "#bench hgroup p") == words.summary(specimen)
+
+  var kinds_seen = Set<Ice>()
+  for ring, layer in specimen.stone.layers {
+    if specimen.edges(ring).1 - specimen.edges(ring).0 < 0.07 { continue }
+    point = middle_of_ring(tab, specimen, ring)
+    color = color_of(tab, point)
+    expect if layer.ice == :white { color.r > 170 } else { color.r < 140 and color.b > 70 }
+    _ = kinds_seen.add(layer.ice)
+
+    point_at(tab, point)
+    wait(frame)
+    expect text_of(tab, "#ring h3") == words.ring_name(specimen, ring)
+    expect text_of(tab, "#ring p") == words.ring_story(specimen, ring)
+  }
+
+  expect kinds_seen.size == 2
+  expect_tray(tab)
+}
+
+// A stone is drawn in each slot, with the bench showing between them.
+fn expect_tray(tab: BrowserTab) {
+  for slot in 0..5 {
+    place = layout_of(tab).tray_slot(slot)
+    expect color_of(tab, place.center()).b > 70 and color_of(tab, place.at + vec2(1, 2)).b < 60
+  }
+}
+
+test "a stone on the tray can be opened, and read with buttons" {
+  set_time_limit(5m)
+  tab = open_storm()
+  first = twin_after(0).bench.tray[0]
+  tab.click("Read stone {first.id}, {words.width(first.stone.mass)}")
+  tab.click("Outer ring")
+  wait(frame)
+  expect tab.texts(css("#tray [aria-pressed=true]")) == [words.width(first.stone.mass)]
+  expect text_of(tab, "#ring h3") == words.ring_name(first, 1)
+
+  tab.click("Inner ring")
+  wait(frame)
+  expect text_of(tab, "#ring h3") == words.ring_name(first, 0)
 }
 
 test "a browser with no GPU is told so" {
   tab = open_tab("/")
   wait(1s)
   expect tab.texts(role(:alert)) == ["This page needs a browser with WebGPU."]
-}
-
-test "fields, a farm and a pond lie under the cloud, and it's gloomy there" {
-  set_time_limit(3m)
-  tab = open_storm()
-  draw_frame(tab)
-  (field, pond) = (color_in_storm(tab, -7, -0.8), color_in_storm(tab, 2.6, -1.05))
-  expect field.g > field.b + 20 and pond.b > pond.g + 10
-  expect brightness(color_in_storm(tab, -4.75, 0.55)) < 40
-  expect brightness(color_in_storm(tab, 3.5, 1.1)) < brightness(color_in_storm(tab, 11, 1.1)) - 40
-}
-
-test "hail is white high up and blue lower down, and circles an amber core" {
-  set_time_limit(3m)
-  tab = open_storm()
-  draw_frame(tab)
-  storm = twin_after(1).storm
-  large = storm.hail.aloft.filter(flier => storm.water.stone(flier.id).mass > 3000)
-  (high, low) = (large.filter(one => one.at.y > 6.3), large.filter(one => 3 < one.at.y < 5.7))
-  expect high.size >= 2 and high.all(flier => is_white(color_near(tab, flier.at)))
-  expect low.size >= 2 and low.all(flier => color_near(tab, flier.at).b > 200)
-  expect low.count(flier => is_ice_blue(color_near(tab, flier.at))) > low.size / 2
-
-  lying = storm.fallen.filter(stone => 2 < stone.age < stone.lifetime - 3)
-  expect lying.size >= 2 and lying.all(stone => brightness(color_near(tab, stone.at())) > 130)
-  expect [12, 13, 14, 15, 16].any(k => {
-    is_amber(color_near(tab, storm.updraft.core + vec2(F32(k) / 31, 0)))
-  })
-}
-
-test "the watcher stands in the field, in a yellow coat under a red umbrella" {
-  set_time_limit(3m)
-  tab = open_storm()
-  draw_frame(tab)
-  feet = twin_after(1).watcher.pose.at
-  (coat, umbrella) =
-    (color_near(tab, feet + vec2(-0.08, 0.5)), color_near(tab, feet + vec2(0, 1.33)))
-  expect coat.r > 170 and coat.g > 120 and coat.b < 80
-  expect umbrella.r > 150 and umbrella.g < 80
 }

@@ -1,18 +1,29 @@
-// Where things go in the window. Sizes here are in CSS pixels, with y running down.
+// Where things are in the window. The style sheet decides that, and the page measures it, so that
+// what the GPU draws lines up with the words around it. Sizes are in CSS pixels, with y running
+// down.
 import shading { Camera2d, Vec2, vec2 }
+import ./bench/bench { tray_size }
 
-pub data Rect { at: Vec2, size: Vec2 }
+pub data Rect { at: Vec2 = Vec2.zero(), size: Vec2 = vec2(960, 600) }
+
+pub fn Rect.center(self) -> Vec2 { @at + @size / 2 }
+
+// The radius of the largest circle that fits inside.
+pub fn Rect.radius(self) -> F32 { min(@size.x, @size.y) / 2 }
 
 // The stage always shows at least this many kilometers, including a strip of foreground.
-const stage_width: F32 = 15
+const stage_width: F32 = 14
 const stage_height: F32 = 15.6
 const foreground: F32 = 2
 
-// The stage is the part of the window that the storm is fitted into.
-pub data Layout { window: Vec2, stage: Rect }
-
-pub fn Layout.new(window: Vec2) -> Layout {
-  Layout { window, stage: Rect { at: Vec2.zero(), size: window } }
+// The stage is the part of the window that the storm is fitted into, and the rest are the parts of
+// the bench.
+pub data Layout {
+  window: Rect = Rect {},
+  stage: Rect = Rect {},
+  bench: Rect = Rect {},
+  slice: Rect = Rect {},
+  tray: Rect = Rect {},
 }
 
 pub fn Layout.pixels_per_km(self) -> F32 {
@@ -34,5 +45,20 @@ fn Layout.origin(self) -> Vec2 {
 
 // The camera's height is negative, since the storm's y runs up.
 pub fn Layout.storm_camera(self) -> Camera2d {
-  Camera2d { top_left: @to_storm(Vec2.zero()), size: @window * vec2(1, -1) / @pixels_per_km() }
+  Camera2d { top_left: @to_storm(Vec2.zero()), size: @window.size * vec2(1, -1) / @pixels_per_km() }
+}
+
+pub fn Layout.window_camera(self) -> Camera2d {
+  Camera2d { top_left: Vec2.zero(), size: @window.size }
+}
+
+// A point of the window as an offset in the cut face, whose radius is 1.0.
+pub fn Layout.to_slice(self, point: Vec2) -> Vec2 { (point - @slice.center()) / @slice.radius() }
+
+pub fn Layout.from_slice(self, offset: Vec2) -> Vec2 { @slice.center() + offset * @slice.radius() }
+
+// The part of a tray's slot that holds its stone, above the label.
+pub fn Layout.tray_slot(self, slot: Int) -> Rect {
+  width = @tray.size.x / F32(tray_size)
+  Rect { at: @tray.at + vec2(width * F32(slot), 4), size: vec2(width, @tray.size.y * 0.62) }
 }

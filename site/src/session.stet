@@ -2,13 +2,17 @@
 import browser
 import gpu
 import graphics
+import page
 import shading { vec2 }
 import ./draw/painter { Painter }
+import ./layout { Layout, Rect }
+import ./report { Report }
 import ./world { Input, World }
 
 const step_seconds = 1.0 / 60.0
 
 pub var has_gpu: Bool? = none
+pub var report = Report { reading: none, tray: [] }
 var inputs: List<Input> = []
 
 pub fn send(input: Input) {
@@ -44,7 +48,7 @@ fn play(edit world: World, canvas: HTMLCanvasElement) {
     if @has_gpu != true { return }
 
     graphics.resize_to_display(canvas, most_pixels: 2_600_000)
-    world.resize(vec2(F32(max(canvas.client_width, 1)), F32(max(canvas.client_height, 1))))
+    world.arrange(measure_layout())
     for input in replace(edit @inputs, []) { world.handle(input) }
 
     // Steps are all the same length. A hidden tab gets no frames, so the gap is limited.
@@ -56,5 +60,26 @@ fn play(edit world: World, canvas: HTMLCanvasElement) {
     }
 
     painter.draw(world, canvas)
+    latest = Report.of(world)
+    if latest != @report { @report = latest }
+  }
+}
+
+fn measure_layout() -> Layout {
+  Layout {
+    window: measure("canvas"),
+    stage: measure("#stage"),
+    bench: measure("#bench"),
+    slice: measure("#slice"),
+    tray: measure("#tray"),
+  }
+}
+
+// Nothing is smaller than a pixel, so that it's safe to divide by a size.
+fn measure(selector: Str) -> Rect {
+  box = page.rect(selector) else panic("the page has no {selector}")
+  Rect {
+    at: vec2(F32(box.x), F32(box.y)),
+    size: vec2(F32(box.width), F32(box.height)).max(vec2(1, 1)),
   }
 }

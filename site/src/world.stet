@@ -1,6 +1,6 @@
 // The storm, the watcher and her bench, and what a person is doing to them. Nothing here needs a
 // GPU.
-import shading { Vec2, vec2 }
+import shading { Vec2 }
 import ./bench/bench { Bench }
 import ./bench/specimen { Specimen }
 import ./layout { Layout }
@@ -9,7 +9,7 @@ import ./storm/storm { Storm, beat_seconds }
 import ./watcher { Watcher }
 
 // The storm has been going this long when the page opens, so that there's already hail to see.
-const head_start_beats = 550
+const head_start_beats = 770
 
 // A press below this height asks for a stone, and one above it takes hold of the core.
 const ground_height: F32 = 0.8
@@ -20,7 +20,7 @@ pub type World {
   pub readonly storm: Storm,
   pub readonly watcher: Watcher = Watcher(),
   pub readonly bench: Bench = Bench(),
-  pub readonly layout: Layout = Layout(vec2(960, 600)),
+  pub readonly layout: Layout = Layout {},
   pub readonly hand: Vec2? = none,
   asked_for: StoneId? = none,
 }
@@ -32,15 +32,26 @@ pub fn World.new(seed: Int) -> World {
 }
 
 // Points are in the window's pixels.
-pub type Input = press(Vec2) | move(Vec2) | release
+pub type Input =
+  | press(Vec2)
+  | move(Vec2)
+  | release
+  | point_into_slice(Vec2)
+  | point_away
+  | turn_rings(Int)
+  | cut(StoneId)
 
-pub fn World.resize(edit self, window: Vec2) { @layout = Layout(window) }
+pub fn World.arrange(edit self, layout: Layout) { @layout = layout }
 
 pub fn World.handle(edit self, input: Input) {
   match input {
     :press(point) => @press(@layout.to_storm(point))
     :move(point) => if @hand is not none { @hand = @layout.to_storm(point) }
     :release => @hand = none
+    :point_into_slice(point) => @bench.point_at(@layout.to_slice(point))
+    :point_away => @bench.point_away()
+    :turn_rings(count) => @bench.turn_rings(count)
+    :cut(id) => @bench.cut(id)
   }
 }
 

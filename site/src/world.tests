@@ -1,3 +1,4 @@
+import shading { vec2 }
 import ./bench/bench { tray_size }
 
 fn run_for(edit world: World, seconds: u8) {

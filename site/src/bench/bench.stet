@@ -1,4 +1,5 @@
 // The watcher's bench: a tray of the stones that she has kept, and the one that she's reading.
+import shading { Vec2 }
 import ../rules/water { StoneId }
 import ./specimen { Specimen }
 
@@ -80,9 +81,10 @@ pub fn Bench.turn_rings(edit self, count: Int) {
   @show_moment((layer.from + layer.to) / 2)
 }
 
-// `depth` is where the pointer is in the cut face, which is over 1.0 outside it.
-pub fn Bench.point_at(edit self, depth: F32) {
+// `offset` is from the center of the cut face, whose radius is 1.0.
+pub fn Bench.point_at(edit self, offset: Vec2) {
   specimen = @specimen() else return
+  depth = specimen.outline().depth_at(offset)
   if depth > 1.05 { return @point_away() }
   @show_moment(specimen.moment_at(depth))
   @is_pointed_at = true

@@ -1,3 +1,4 @@
+import shading { vec2 }
 import ./specimen { four_rings, specimen_of }
 
 fn weighing(id: StoneId, mass: Size) -> Specimen { specimen_of(id, 5000, [(5000, mass), (0, 0)]) }
@@ -23,7 +24,7 @@ test "a new stone is cut, and then its journey is replayed to the end" {
 
 test "the ring under the pointer stays put, and a new stone doesn't interrupt its reader" {
   var bench = bench_with(four_rings())
-  bench.point_at(0.6)
+  bench.point_at(four_rings().outline().point_at(0.6, vec2(0, 1)))
   run_for(edit bench, 200)
   _ = bench.receive(weighing(2, 900))
   expect bench.specimen()?.id == 1 and bench.ring() == 2
@@ -46,7 +47,7 @@ test "turning through the rings stops at the center and at the surface" {
 
 test "a full tray gives up its lightest stone, but never the one being read" {
   var bench = bench_with(weighing(1, 10))
-  bench.point_at(0.5)
+  bench.point_at(vec2(0.5, 0))
   for (id, mass) in [(2, 500), (3, 200), (4, 400), (5, 300)] {
     expect bench.receive(weighing(id, mass)) is none
   }
@@ -57,7 +58,7 @@ test "a full tray gives up its lightest stone, but never the one being read" {
 
 test "an empty bench ignores its controls" {
   var bench = Bench()
-  bench.point_at(0.5)
+  bench.point_at(vec2(0.5, 0))
   bench.turn_rings(1)
   bench.show_moment(9)
   bench.cut(4)

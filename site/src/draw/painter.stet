@@ -15,6 +15,7 @@ import ./light { Light }
 import ./rain { Rain }
 import ./ribbons
 import ./sky
+import ./slices
 import ./stones
 import ./wind
 
@@ -54,7 +55,13 @@ pub fn Painter.draw(edit self, world: World, canvas: HTMLCanvasElement) {
   })
 
   frame.render_to_screen(black, (edit pass) => {
-    pass.fill(pixel => develop(pixel.sample(scene, pixel.uv).rgb(), pixel))
+    pass.camera = world.layout.window_camera()
+    pane = world.layout.bench
+    pass.fill(pixel => {
+      slices.smoked(develop(pixel.sample(scene, pixel.uv).rgb(), pixel), pixel.position_2d(), pane)
+    })
+
+    slices.draw(edit pass, world.bench, world.layout)
   })
 }
 

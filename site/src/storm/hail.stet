@@ -14,7 +14,7 @@ const milligrams_per_cubic_centimeter: F32 = 900
 
 // How fast a stone's diameter grows in typical cloud, in centimeters for each kilometer of air that
 // it falls through.
-const growth_rate: F32 = 0.08
+const growth_rate: F32 = 0.07
 
 // How quickly a stone takes up the speed of the air around it.
 const agility: F32 = 22

@@ -6,19 +6,22 @@ import shading { Vec2, clamp, exp, mix, sin, smoothstep, tanh, vec2 }
 // The wind that a speed of 1.0 stands for.
 pub const meters_per_second: F32 = 15
 
-const resting_strength: F32 = 1.9
+const resting_strength: F32 = 2.1
 const held_strength: F32 = 3.1
 const half_width: F32 = 1.3
 const reach_above: F32 = 2.9
 const reach_below: F32 = 4.2
 const ceiling: F32 = 12.5
 
+// From here, the stones circle across the height at which clear ice gives way to white.
+const home: Vec2 = vec2(0, 6.9)
+
 // `anchor` is where the core was last put. It wanders around there once it's let go, and `wander`
 // grows from 0.0 to 1.0 as it does.
 pub data Updraft {
-  core: Vec2 = vec2(0, 6),
+  core: Vec2 = home,
   strength: F32 = resting_strength,
-  anchor: Vec2 = vec2(0, 6),
+  anchor: Vec2 = home,
   wander: F32 = 1,
 }
 
@@ -27,11 +30,11 @@ pub fn Updraft.step(edit self, time: F32, seconds: F32, hand: Vec2?) {
   if hand is some(place) {
     (@anchor, @wander) = (within_reach(place), 0)
   } else {
-    @anchor = @anchor.mix(vec2(0, 6), seconds * 0.03 * @wander)
+    @anchor = @anchor.mix(home, seconds * 0.03 * @wander)
     @wander = min(@wander + seconds * 0.15, 1)
   }
 
-  drift = vec2(sin(time * 0.11) * 1.1 + sin(time * 0.29) * 0.3, sin(time * 0.19) * 0.7)
+  drift = vec2(sin(time * 0.11) * 1.1 + sin(time * 0.29) * 0.3, sin(time * 0.19) * 0.5)
   @core = @core.mix(within_reach(@anchor + drift * @wander), seconds * 4)
 
   gust = sin(time * 0.13) * 0.25 + sin(time * 0.37) * 0.12

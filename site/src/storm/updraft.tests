@@ -16,7 +16,7 @@ test "the core goes to the hand and strengthens, and weakens when it's let go" {
   expect (updraft.core - vec2(-3, 8)).length() < 0.01 and updraft.strength > 3
 
   run_for(edit updraft, 5, none)
-  expect updraft.core.x < -1 and updraft.strength < 2.3
+  expect updraft.core.x < -1 and updraft.strength < resting_strength + 0.4
 }
 
 test "the core can't be dragged out of the sky" {

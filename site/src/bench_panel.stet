@@ -1,0 +1,59 @@
+// The bench's words and controls. The GPU draws the stones, in the gaps that are left for them
+// here.
+import icons { Icon }
+import shading { vec2 }
+import ./report { Reading, Slot }
+import ./session
+
+fn point_into_slice(event: PointerEvent) {
+  session.send(:point_into_slice(vec2(F32(event.client_x), F32(event.client_y))))
+}
+
+pub view BenchPanel(reading: Reading?, tray: List<Slot>) {
+  <section id="bench" aria-label="The watcher’s bench">
+    <hgroup>
+      <h2>{reading?.title else "Waiting for hail"}</h2>
+      <p class="muted">{reading?.summary else ""}</p>
+    </hgroup>
+    <div
+      id="slice"
+      role="img"
+      aria-label="The cut face of a hailstone. Point at a ring to see where it formed."
+      on.pointerdown={point_into_slice(event)}
+      on.pointermove={point_into_slice(event)}
+      on.pointerleave={session.send(:point_away)}
+    ></div>
+    <div id="ring">
+      <header>
+        <h3>{reading?.ring_name else ""}</h3>
+        <button
+          class="ghost icon small"
+          aria-label="Inner ring"
+          on.click={session.send(:turn_rings(-1))}
+        >
+          <Icon name={icons.chevron_left}/>
+        </button>
+        <button
+          class="ghost icon small"
+          aria-label="Outer ring"
+          on.click={session.send(:turn_rings(1))}
+        >
+          <Icon name={icons.chevron_right}/>
+        </button>
+      </header>
+      <p class="muted">{reading?.ring_story else ""}</p>
+    </div>
+    <div id="tray" role="group" aria-label="Stones that she has kept">
+      for slot in tray {
+        <button
+          class="plain"
+          aria-label="Read stone {slot.id}, {slot.width}"
+          aria-pressed={slot.is_open}
+          on.click={session.send(:cut(slot.id))}
+        >
+          {slot.width}
+        </button>
+      }
+    </div>
+  </section>
+}

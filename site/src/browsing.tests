@@ -1,0 +1,73 @@
+// Helpers for the tests that open the page with a GPU.
+import shading { Vec2, vec2 }
+import test_tabs { BrowserTab, TestColor, css, open_blank_tab, wait }
+import ./layout { Layout, Rect }
+import ./world { World }
+
+// The GPU is drawn in software, so the window is small and frames are few.
+pub const frame = 100ms
+
+pub fn open_storm(width: Int = 960, height: Int = 560) -> BrowserTab {
+  tab = open_blank_tab()
+  tab.add_gpu()
+  tab.resize(160, 100)
+  tab.set_frame_rate(10)
+  tab.visit("/")
+  wait(frame * 3)
+  tab.set_gpu_drawing(false)
+  tab.resize(width, height)
+  wait(frame)
+  tab
+}
+
+// A copy of the page's world, as it is this many frames after the four of open_storm.
+pub fn twin_after(frames: u8) -> World {
+  var twin = World(1)
+  for _ in 0..(Int(frames) + 4) * 6 { twin.step(1.0 / 60.0) }
+  twin
+}
+
+// Draws one frame, for the test to look at.
+pub fn draw_frame(tab: BrowserTab) {
+  tab.set_gpu_drawing(true)
+  wait(frame)
+  tab.set_gpu_drawing(false)
+}
+
+pub fn rect_of(tab: BrowserTab, selector: Str) -> Rect {
+  box = tab.bounding_box(css(selector))
+  Rect { at: vec2(F32(box.x), F32(box.y)), size: vec2(F32(box.width), F32(box.height)) }
+}
+
+pub fn layout_of(tab: BrowserTab) -> Layout {
+  Layout {
+    stage: rect_of(tab, "#stage"),
+    slice: rect_of(tab, "#slice"),
+    tray: rect_of(tab, "#tray"),
+  }
+}
+
+pub fn text_of(tab: BrowserTab, selector: Str) -> Text { tab.texts(css(selector)).join("") }
+
+pub fn point_at(tab: BrowserTab, point: Vec2) {
+  tab.point_at(css("main"), F64(point.x), F64(point.y))
+}
+
+pub fn color_of(tab: BrowserTab, point: Vec2) -> TestColor {
+  tab.color_at(css("canvas"), F64(point.x), F64(point.y))
+}
+
+// The color at a place in the storm, which is in kilometers.
+pub fn color_near(tab: BrowserTab, place: Vec2) -> TestColor {
+  color_of(tab, layout_of(tab).to_window(place))
+}
+
+pub fn brightness(color: TestColor) -> Int { (color.r + color.g + color.b) / 3 }
+
+pub fn is_blue_sky(color: TestColor) -> Bool { color.b > 130 and color.b > color.r + 40 }
+
+pub fn is_ice_blue(color: TestColor) -> Bool { color.b > 170 and color.b > color.r + 50 }
+
+pub fn is_white(color: TestColor) -> Bool { min(color.r, min(color.g, color.b)) > 190 }
+
+pub fn is_amber(color: TestColor) -> Bool { color.r > 190 and color.r > color.b + 50 }
