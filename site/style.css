@@ -14,7 +14,7 @@ main { position: fixed; inset: 0; display: grid; grid-template-columns: 1fr 22re
 
 #bench {
   position: relative; display: grid; gap: 0.6rem; min-height: 0; margin: 0.75rem; padding: 1rem;
-  grid-template: "name" auto "slice" minmax(0, 1fr) "ring" auto "tray" auto / minmax(0, 1fr);
+  grid-template: "name" auto "slice" minmax(0, 1fr) "chart" auto "ring" auto "tray" auto / minmax(0, 1fr);
   align-self: center; height: min(100% - 1.5rem, 44rem); box-sizing: border-box;
 }
 #bench hgroup { grid-area: name; }
@@ -22,6 +22,12 @@ main { position: fixed; inset: 0; display: grid; grid-template-columns: 1fr 22re
 #bench h3 { flex: 1; font-size: 0.95rem; color: #ffd84d; }
 #bench p { font-size: 0.84rem; line-height: 1.4; color: #aebbd0; font-variant-numeric: tabular-nums; }
 #slice { grid-area: slice; touch-action: none; cursor: crosshair; }
+/* The chart of the journey is a slider, whose own track and thumb are hidden. */
+#chart { grid-area: chart; width: 100%; height: 5.5rem; margin: 0; padding: 0; border: 0; appearance: none; background: none; cursor: ew-resize; touch-action: none; }
+#chart::-webkit-slider-runnable-track { background: none; }
+#chart::-webkit-slider-thumb { appearance: none; width: 1px; opacity: 0; }
+#chart::-moz-range-track, #chart::-moz-range-progress { background: none; }
+#chart::-moz-range-thumb { width: 1px; border: 0; opacity: 0; }
 #ring { grid-area: ring; }
 #ring header { display: flex; align-items: center; }
 #ring p { height: 4.2em; }
@@ -32,11 +38,12 @@ main { position: fixed; inset: 0; display: grid; grid-template-columns: 1fr 22re
 
 /* In a small window, the cut stone goes beside its words. */
 @media (max-aspect-ratio: 1/1), (max-height: 34rem) {
-  #bench { grid-template: "name name" auto "slice ring" minmax(0, 1fr) "tray tray" auto / 43% minmax(0, 1fr); gap: 0.3rem 0.6rem; margin: 0.4rem; padding: 0.6rem 0.75rem; height: calc(100% - 0.8rem); }
+  #bench { grid-template: "name name" auto "slice ring" minmax(0, 1fr) "slice chart" auto "tray tray" auto / 43% minmax(0, 1fr); gap: 0.3rem 0.6rem; margin: 0.4rem; padding: 0.6rem 0.75rem; height: calc(100% - 0.8rem); }
   #bench h2 { font-size: 1.15rem; }
   #bench h3 { font-size: 0.8rem; }
   #bench p { font-size: 0.75rem; }
   #ring p { height: auto; }
+  #chart { height: 2.8rem; }
   #tray { height: 3.5rem; }
 }
 @media (max-aspect-ratio: 1/1) {

@@ -6,6 +6,8 @@ import ./browsing {
   layout_of, open_storm, point_at, text_of, twin_after,
 }
 import ./rules/air { Ice }
+import ./rules/stone { Waypoint }
+import ./storm/hail
 import ./storm/storm { Storm }
 
 with test_tabs
@@ -132,4 +134,36 @@ test "a browser with no GPU is told so" {
   tab = open_tab("/")
   wait(1s)
   expect tab.texts(role(:alert)) == ["This page needs a browser with WebGPU."]
+}
+
+test "a ring points to its own stretch of the path, and the storm dims behind it" {
+  set_time_limit(5m)
+  tab = open_storm()
+  specimen = twin_after(0).bench.specimen() else panic("she has cut one already")
+  (ring, other_ring) = (specimen.stone.layers.size - 1, 1)
+  point_at(tab, middle_of_ring(tab, specimen, ring))
+  wait(1s)
+  draw_frame(tab)
+  expect is_marked(tab, middle_of(specimen.stretch(ring)))
+  expect not is_marked(tab, middle_of(specimen.stretch(other_ring)))
+  expect brightness(color_near(tab, middle_of(specimen.stretch(other_ring)))) > 130
+  expect color_near(tab, vec2(7, 7.5)).b < 100
+
+  // The slider goes the other way, from a moment of the path to its ring.
+  tab.type("Moment of the journey", "{specimen.stone.layers[other_ring].from}")
+  point_at(tab, vec2(5, 5))
+  wait(frame)
+  draw_frame(tab)
+  expect text_of(tab, "#ring h3") == words.ring_name(specimen, other_ring)
+  expect is_marked(tab, middle_of(specimen.stretch(other_ring)))
+}
+
+fn middle_of(stretch: [Waypoint]) -> Vec2 { hail.position_of(stretch[stretch.size / 2].place) }
+
+// Whether the marker's amber outline passes within a few pixels of a place.
+fn is_marked(tab: BrowserTab, place: Vec2) -> Bool {
+  center = layout_of(tab).to_window(place)
+  [vec2(1, 0), vec2(-1, 0), vec2(0, 1), vec2(0, -1)].any(side => {
+    is_amber(color_of(tab, center + side * 4)) or is_amber(color_of(tab, center + side * 5))
+  })
 }

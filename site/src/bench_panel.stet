@@ -23,6 +23,15 @@ pub view BenchPanel(reading: Reading?, tray: List<Slot>) {
       on.pointermove={point_into_slice(event)}
       on.pointerleave={session.send(:point_away)}
     ></div>
+    <input
+      id="chart"
+      type="range"
+      aria-label="Moment of the journey"
+      min="0"
+      max={reading?.last_moment else 1}
+      value={reading?.moment else 0}
+      on.input={session.send(:show_moment(value))}
+    />
     <div id="ring">
       <header>
         <h3>{reading?.ring_name else ""}</h3>

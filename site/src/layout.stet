@@ -23,6 +23,7 @@ pub data Layout {
   stage: Rect = Rect {},
   bench: Rect = Rect {},
   slice: Rect = Rect {},
+  chart: Rect = Rect {},
   tray: Rect = Rect {},
 }
 

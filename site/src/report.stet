@@ -4,7 +4,14 @@ import ./bench/words
 import ./rules/water { StoneId }
 import ./world { World }
 
-pub data Reading { title: Text, summary: Text, ring_name: Text, ring_story: Text }
+pub data Reading {
+  title: Text,
+  summary: Text,
+  ring_name: Text,
+  ring_story: Text,
+  moment: Int,
+  last_moment: Int,
+}
 
 pub data Slot { key id: StoneId, width: Text, is_open: Bool }
 
@@ -30,5 +37,7 @@ fn reading_of(bench: Bench) -> Reading? {
     summary: words.summary(specimen),
     ring_name: words.ring_name(specimen, ring),
     ring_story: words.ring_story(specimen, ring),
+    moment: bench.moment(),
+    last_moment: specimen.last_moment(),
   }
 }

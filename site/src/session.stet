@@ -71,6 +71,7 @@ fn measure_layout() -> Layout {
     stage: measure("#stage"),
     bench: measure("#bench"),
     slice: measure("#slice"),
+    chart: measure("#chart"),
     tray: measure("#tray"),
   }
 }

@@ -1,6 +1,6 @@
 // The storm, the watcher and her bench, and what a person is doing to them. Nothing here needs a
 // GPU.
-import shading { Vec2 }
+import shading { Vec2, mix }
 import ./bench/bench { Bench }
 import ./bench/specimen { Specimen }
 import ./layout { Layout }
@@ -15,7 +15,8 @@ const head_start_beats = 770
 const ground_height: F32 = 0.8
 
 // `hand` is the place in the storm where the core is being held. `asked_for` is the stone that a
-// person has sent the watcher to fetch.
+// person has sent the watcher to fetch. `path_shown` fades the open stone's path in and out, and
+// `dimming` fades the storm behind it. Both run from 0.0 to 1.0.
 pub type World {
   pub readonly storm: Storm,
   pub readonly watcher: Watcher = Watcher(),
@@ -23,6 +24,8 @@ pub type World {
   pub readonly layout: Layout = Layout {},
   pub readonly hand: Vec2? = none,
   asked_for: StoneId? = none,
+  pub readonly path_shown: F32 = 0,
+  pub readonly dimming: F32 = 0,
 }
 
 pub fn World.new(seed: Int) -> World {
@@ -39,6 +42,7 @@ pub type Input =
   | point_into_slice(Vec2)
   | point_away
   | turn_rings(Int)
+  | show_moment(Int)
   | cut(StoneId)
 
 pub fn World.arrange(edit self, layout: Layout) { @layout = layout }
@@ -51,6 +55,7 @@ pub fn World.handle(edit self, input: Input) {
     :point_into_slice(point) => @bench.point_at(@layout.to_slice(point))
     :point_away => @bench.point_away()
     :turn_rings(count) => @bench.turn_rings(count)
+    :show_moment(moment) => @bench.show_moment(moment)
     :cut(id) => @bench.cut(id)
   }
 }
@@ -74,6 +79,14 @@ pub fn World.step(edit self, seconds: F32) {
   @storm.step(seconds, @hand)
   @bench.step(seconds)
   if @watcher.step(@storm, @bench.heaviest(), seconds) is some(id) { @collect(id) }
+  @fade_path(seconds)
+}
+
+// The path shows while it's being replayed or read, but keeps out of the way of someone steering.
+fn World.fade_path(edit self, seconds: F32) {
+  is_wanted = @bench.parting() == 1 and (@bench.is_replaying() or @bench.is_being_read())
+  @path_shown = mix(@path_shown, if is_wanted and @hand is none { 1 } else { 0 }, seconds * 5)
+  @dimming = mix(@dimming, if @bench.is_being_read() { 1 } else { 0 }, seconds * 5)
 }
 
 // A stone on the tray is still part of the storm's ice, until it's put out to melt.

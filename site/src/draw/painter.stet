@@ -10,6 +10,7 @@ import ../world { World }
 import ./billows
 import ./clouds
 import ./figure
+import ./journey
 import ./land { Land }
 import ./light { Light }
 import ./rain { Rain }
@@ -56,12 +57,17 @@ pub fn Painter.draw(edit self, world: World, canvas: HTMLCanvasElement) {
 
   frame.render_to_screen(black, (edit pass) => {
     pass.camera = world.layout.window_camera()
-    pane = world.layout.bench
+    (pane, exposure) = (world.layout.bench, 1 - world.dimming * 0.7)
     pass.fill(pixel => {
-      slices.smoked(develop(pixel.sample(scene, pixel.uv).rgb(), pixel), pixel.position_2d(), pane)
+      slices.smoked(
+        develop(pixel.sample(scene, pixel.uv).rgb(), pixel) * exposure,
+        pixel.position_2d(),
+        pane,
+      )
     })
 
     slices.draw(edit pass, world.bench, world.layout)
+    journey.draw(edit pass, world)
   })
 }
 
