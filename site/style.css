@@ -12,6 +12,25 @@ main { position: fixed; inset: 0; display: grid; grid-template-columns: 1fr 22re
 #stage { position: relative; min-width: 0; min-height: 0; pointer-events: none; }
 #stage > [role=alert] { position: absolute; inset: 45% 1rem auto; text-align: center; }
 
+#masthead, .isotherm, #water { position: absolute; text-shadow: 0 1px 3px #050a18, 0 0 10px #050a1899; }
+#masthead { inset: 0.7rem 5.5rem auto 1.1rem; }
+#masthead h1 { font-size: clamp(1.15rem, 2.2vw, 1.7rem); line-height: 1.25; }
+#hint { font-size: 0.85rem; color: #dbe6f7; font-variant-numeric: tabular-nums; }
+.isotherm { right: 0.25rem; translate: 0 calc(-100% - 3px); padding: 0 0.4rem; border-radius: 0.6rem; font-size: 0.72rem; background: #0b142866; }
+.isotherm.white { color: #fff3e6; }
+.isotherm.clear { color: #8fe6fa; }
+
+#water { inset: auto auto 0.6rem 1.1rem; width: min(25rem, 100% - 2.2rem); }
+#water dl { display: grid; grid-template-columns: repeat(4, 1fr); gap: 0; margin: 0 0 0.25rem; font-size: 0.75rem; line-height: 1.25; white-space: nowrap; }
+#water dl > div { display: block; }
+#water dt { color: inherit; }
+#water dd { margin: 0; font-variant-numeric: tabular-nums; color: #eef3fb; }
+#water .droplets { color: #c9b8f5; }
+#water .ice { color: #ffffff; }
+#water .rain { color: #6fb1ff; }
+#water .shares { display: flex; gap: 2px; height: 4px; }
+#water .shares span { border-radius: 2px; background: currentColor; }
+
 #bench {
   position: relative; display: grid; gap: 0.6rem; min-height: 0; margin: 0.75rem; padding: 1rem;
   grid-template: "name" auto "slice" minmax(0, 1fr) "chart" auto "ring" auto "tray" auto / minmax(0, 1fr);

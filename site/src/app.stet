@@ -2,6 +2,7 @@
 import browser
 import shading { Vec2, vec2 }
 import ./bench_panel { BenchPanel }
+import ./overlay { Masthead, WaterCount }
 import ./session
 
 fn point_of(event: PointerEvent) -> Vec2 { vec2(F32(event.x), F32(event.y)) }
@@ -19,7 +20,11 @@ view Page() {
     ></canvas>
     <div id="stage">
       if session.has_gpu == false { <p role="alert">"This page needs a browser with WebGPU."</p> }
+      if session.report is some(report) {
+        <Masthead gauges={report.gauges}/>
+        <WaterCount tally={report.tally}/>
+      }
     </div>
-    <BenchPanel reading={session.report.reading} tray={session.report.tray}/>
+    <BenchPanel reading={session.report?.reading} tray={session.report?.tray else []}/>
   </main>
 }

@@ -3,7 +3,7 @@ import ./bench/specimen { Specimen }
 import ./bench/words
 import ./browsing {
   brightness, color_near, color_of, draw_frame, frame, is_amber, is_blue_sky, is_ice_blue, is_white,
-  layout_of, open_storm, point_at, text_of, twin_after,
+  layout_of, open_storm, point_at, rect_of, text_of, twin_after,
 }
 import ./rules/air { Ice }
 import ./rules/stone { Waypoint }
@@ -166,4 +166,29 @@ fn is_marked(tab: BrowserTab, place: Vec2) -> Bool {
   [vec2(1, 0), vec2(-1, 0), vec2(0, 1), vec2(0, -1)].any(side => {
     is_amber(color_of(tab, center + side * 4)) or is_amber(color_of(tab, center + side * 5))
   })
+}
+
+fn milligrams_in(figure: Str) -> Int {
+  figure.replace(",", "").replace(".", "").replace(" g", "").to_int() else panic("not a mass")
+}
+
+test "the water that's shown adds up to the milligram, and the gauges follow the storm" {
+  set_time_limit(5m)
+  tab = open_storm()
+  tally = twin_after(0).storm.water.tally()
+  expect tab.texts(css("#water dt")) == ["Droplets", "+ Ice", "+ Fallen rain", "= Always"]
+  expect tab.texts(css("#water dd")).map(milligrams_in)
+    == [tally.droplets, tally.ice, tally.rain, 30_000_000]
+  expect text_of(tab, "#hint").starts_with("Drag the amber core")
+  for (label, height) in [(".isotherm.white", 6), (".isotherm.clear", 3)] {
+    box = rect_of(tab, label)
+    expect 0 < layout_of(tab).to_window(vec2(0, F32(height))).y - box.at.y - box.size.y < 6
+  }
+
+  point_at(tab, layout_of(tab).to_window(vec2(0, 7)))
+  tab.pointer_down()
+  wait(6s)
+  figures = tab.texts(css("#water dd")).map(milligrams_in)
+  expect figures[..3].sum() == 30_000_000 and figures[1] != tally.ice
+  expect text_of(tab, "#hint").starts_with("Updraft 46 m/s · largest stone aloft ")
 }

@@ -1,7 +1,10 @@
 // All that the page's words and controls show of the world.
 import ./bench/bench { Bench }
 import ./bench/words
-import ./rules/water { StoneId }
+import ./rules/air
+import ./rules/water { StoneId, Tally }
+import ./storm/hail
+import ./storm/updraft { meters_per_second }
 import ./world { World }
 
 pub data Reading {
@@ -15,11 +18,22 @@ pub data Reading {
 
 pub data Slot { key id: StoneId, width: Text, is_open: Bool }
 
-pub data Report { reading: Reading?, tray: List<Slot> }
+// The two lines are in pixels from the top of the window.
+pub data Gauges {
+  wind_speed: Int,
+  heaviest_aloft: Size,
+  has_been_steered: Bool,
+  white_line: Int,
+  freezing_line: Int,
+}
+
+pub data Report { reading: Reading?, tray: List<Slot>, gauges: Gauges, tally: Tally }
 
 pub fn Report.of(world: World) -> Report {
   bench = world.bench
   Report {
+    gauges: gauges_of(world),
+    tally: world.storm.water.tally(),
     reading: reading_of(bench),
     tray: bench.tray.map(kept => Slot {
       id: kept.id,
@@ -40,4 +54,19 @@ fn reading_of(bench: Bench) -> Reading? {
     moment: bench.moment(),
     last_moment: specimen.last_moment(),
   }
+}
+
+fn gauges_of(world: World) -> Gauges {
+  storm = world.storm
+  Gauges {
+    wind_speed: (storm.updraft.strength * meters_per_second).round().to_int_clamped(),
+    heaviest_aloft: storm.hail.aloft.map(flier => storm.water.stone(flier.id).mass).max() else 0,
+    has_been_steered: world.has_been_steered,
+    white_line: line_at(world, air.white_ice_height),
+    freezing_line: line_at(world, air.freezing_height),
+  }
+}
+
+fn line_at(world: World, height: air.Meters) -> Int {
+  world.layout.to_window(hail.position_of(air.Place { east: 0, height })).y.to_int_clamped()
 }

@@ -11,8 +11,11 @@ import ./world { Input, World }
 
 const step_seconds = 1.0 / 60.0
 
+// Figures that changed at every frame would be a blur.
+const report_milliseconds = 90.0
+
 pub var has_gpu: Bool? = none
-pub var report = Report { reading: none, tray: [] }
+pub var report: Report? = none
 var inputs: List<Input> = []
 
 pub fn send(input: Input) {
@@ -43,12 +46,14 @@ task find_gpu {
 fn play(edit world: World, canvas: HTMLCanvasElement) {
   var painter = Painter(world.storm)
   var last_frame = await Window.next_frame(), unspent = step_seconds / 4.0
+  var last_report = last_frame - report_milliseconds
   loop {
     now = await Window.next_frame()
     if @has_gpu != true { return }
 
     graphics.resize_to_display(canvas, most_pixels: 2_600_000)
     world.arrange(measure_layout())
+    has_input = not @inputs.is_empty()
     for input in replace(edit @inputs, []) { world.handle(input) }
 
     // Steps are all the same length. A hidden tab gets no frames, so the gap is limited.
@@ -60,8 +65,9 @@ fn play(edit world: World, canvas: HTMLCanvasElement) {
     }
 
     painter.draw(world, canvas)
-    latest = Report.of(world)
-    if latest != @report { @report = latest }
+    if has_input or now - last_report >= report_milliseconds {
+      (@report, last_report) = (Report.of(world), now)
+    }
   }
 }
 

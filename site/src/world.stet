@@ -23,6 +23,7 @@ pub type World {
   pub readonly bench: Bench = Bench(),
   pub readonly layout: Layout = Layout {},
   pub readonly hand: Vec2? = none,
+  pub readonly has_been_steered: Bool = false,
   asked_for: StoneId? = none,
   pub readonly path_shown: F32 = 0,
   pub readonly dimming: F32 = 0,
@@ -63,7 +64,7 @@ pub fn World.handle(edit self, input: Input) {
 fn World.press(edit self, place: Vec2) {
   @bench.stop_reading()
   if place.y > ground_height {
-    @hand = place
+    (@hand, @has_been_steered) = (place, true)
   } else if @storm.fallen_nearest(place) is some(id) {
     @ask_for(id)
   }
