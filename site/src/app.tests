@@ -1,4 +1,4 @@
-import test_tabs { BrowserTab, css, open_tab, role, wait }
+import test_tabs { BrowserTab, becomes_true, css, open_tab, role, wait }
 import ./bench/specimen { Specimen }
 import ./bench/words
 import ./browsing {
@@ -191,4 +191,53 @@ test "the water that's shown adds up to the milligram, and the gauges follow the
   figures = tab.texts(css("#water dd")).map(milligrams_in)
   expect figures[..3].sum() == 30_000_000 and figures[1] != tally.ice
   expect text_of(tab, "#hint").starts_with("Updraft 46 m/s · largest stone aloft ")
+}
+
+test "the storm can be paused, and the help lists the keys" {
+  set_time_limit(5m)
+  tab = open_storm()
+  tab.click("Pause")
+  wait(frame)
+  figures = tab.texts(css("#water dd"))
+  wait(1s)
+  expect tab.texts(css("#water dd")) == figures
+
+  tab.press("p")
+  wait(1s)
+  expect tab.texts(css("#water dd")) != figures and tab.is_visible("Pause")
+
+  tab.press("?")
+  expect tab.has_text(role(:dialog), "Cut the largest stone on the ground")
+  tab.click("Back to the storm")
+  expect tab.count(role(:dialog)) == 0
+}
+
+test "the keys steer the core and send for a stone" {
+  set_time_limit(5m)
+  tab = open_storm()
+  storm = twin_after(0).storm
+  largest = storm.water.stone(storm.fallen_largest() else panic("some hail has fallen"))
+  tab.press("c")
+  tab.press("up")
+  wait(4s)
+  expect text_of(tab, "#bench hgroup p").contains(words.grams(largest.mass))
+  expect text_of(tab, "#hint").starts_with("Updraft")
+}
+
+test "a record stone is announced" {
+  set_time_limit(5m)
+  tab = open_storm(400, 300)
+  expect tab.count(css(".toast")) == 0
+  expect becomes_true(40s, () => tab.has_text(css("main"), "A record stone: "))
+}
+
+test "the storm outlasts a lost GPU, and is drawn again" {
+  set_time_limit(5m)
+  tab = open_storm(400, 300)
+  summary = text_of(tab, "#bench hgroup p")
+  tab.lose_gpu(missing_for: 1s)
+  tab.set_gpu_drawing(true)
+  wait(2.5s)
+  expect text_of(tab, "#bench hgroup p") == summary
+  expect color_near(tab, vec2(-0.5, 12.2)).r > 150
 }

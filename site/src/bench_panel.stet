@@ -31,6 +31,7 @@ pub view BenchPanel(reading: Reading?, tray: List<Slot>) {
       max={reading?.last_moment else 1}
       value={reading?.moment else 0}
       on.input={session.send(:show_moment(value))}
+      on.keydown={if event.key.starts_with("Arrow") { event.stop_propagation() }}
     />
     <div id="ring">
       <header>

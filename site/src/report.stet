@@ -27,12 +27,19 @@ pub data Gauges {
   freezing_line: Int,
 }
 
-pub data Report { reading: Reading?, tray: List<Slot>, gauges: Gauges, tally: Tally }
+pub data Report {
+  reading: Reading?,
+  tray: List<Slot>,
+  gauges: Gauges,
+  tally: Tally,
+  is_paused: Bool,
+}
 
 pub fn Report.of(world: World) -> Report {
   bench = world.bench
   Report {
     gauges: gauges_of(world),
+    is_paused: world.is_paused,
     tally: world.storm.water.tally(),
     reading: reading_of(bench),
     tray: bench.tray.map(kept => Slot {

@@ -4,6 +4,8 @@ import gpu
 import graphics
 import page
 import shading { vec2 }
+import widgets/toasts
+import ./bench/words
 import ./draw/painter { Painter }
 import ./layout { Layout, Rect }
 import ./report { Report }
@@ -44,6 +46,10 @@ task find_gpu {
 }
 
 fn play(edit world: World, canvas: HTMLCanvasElement) {
+  // The pointer may have let go while there was no GPU.
+  world.handle(:release)
+  world.handle(:point_away)
+
   var painter = Painter(world.storm)
   var last_frame = await Window.next_frame(), unspent = step_seconds / 4.0
   var last_report = last_frame - report_milliseconds
@@ -59,16 +65,22 @@ fn play(edit world: World, canvas: HTMLCanvasElement) {
     // Steps are all the same length. A hidden tab gets no frames, so the gap is limited.
     unspent = min(unspent + (now - last_frame) / 1000.0, 6.25 * step_seconds)
     last_frame = now
+    record = world.bench.heaviest()
     while unspent >= step_seconds {
       world.step(F32(step_seconds))
       unspent -= step_seconds
     }
 
+    if world.bench.heaviest() > record { announce_record(world.bench.heaviest()) }
     painter.draw(world, canvas)
     if has_input or now - last_report >= report_milliseconds {
       (@report, last_report) = (Report.of(world), now)
     }
   }
+}
+
+fn announce_record(mass: Size) {
+  toasts.show("A record stone: {words.width(mass)}. {words.title(mass)}!", kind: :success)
 }
 
 fn measure_layout() -> Layout {

@@ -6,6 +6,7 @@ import ./bench/specimen { Specimen }
 import ./layout { Layout }
 import ./rules/water { StoneId }
 import ./storm/storm { Storm, beat_seconds }
+import ./storm/updraft
 import ./watcher { Watcher }
 
 // The storm has been going this long when the page opens, so that there's already hail to see.
@@ -14,7 +15,12 @@ const head_start_beats = 770
 // A press below this height asks for a stone, and one above it takes hold of the core.
 const ground_height: F32 = 0.8
 
-// `hand` is the place in the storm where the core is being held. `asked_for` is the stone that a
+// An arrow key moves the core this far, and holds it there for this long.
+const nudge_km: F32 = 0.35
+const nudge_seconds: F32 = 2.5
+
+// `hand` is the place in the storm where the core is being held, and `nudge_left` counts down to
+// letting go if a key is holding it. `asked_for` is the stone that a
 // person has sent the watcher to fetch. `path_shown` fades the open stone's path in and out, and
 // `dimming` fades the storm behind it. Both run from 0.0 to 1.0.
 pub type World {
@@ -24,6 +30,8 @@ pub type World {
   pub readonly layout: Layout = Layout {},
   pub readonly hand: Vec2? = none,
   pub readonly has_been_steered: Bool = false,
+  pub readonly is_paused: Bool = false,
+  nudge_left: F32? = none,
   asked_for: StoneId? = none,
   pub readonly path_shown: F32 = 0,
   pub readonly dimming: F32 = 0,
@@ -40,6 +48,9 @@ pub type Input =
   | press(Vec2)
   | move(Vec2)
   | release
+  | nudge(Vec2)
+  | fetch_largest
+  | toggle_pause
   | point_into_slice(Vec2)
   | point_away
   | turn_rings(Int)
@@ -51,8 +62,11 @@ pub fn World.arrange(edit self, layout: Layout) { @layout = layout }
 pub fn World.handle(edit self, input: Input) {
   match input {
     :press(point) => @press(@layout.to_storm(point))
-    :move(point) => if @hand is not none { @hand = @layout.to_storm(point) }
+    :move(point) => if @hand is not none and @nudge_left is none { @hand = @layout.to_storm(point) }
     :release => @hand = none
+    :nudge(direction) => @nudge(direction)
+    :fetch_largest => if @storm.fallen_largest() is some(id) { @ask_for(id) }
+    :toggle_pause => @is_paused = not @is_paused
     :point_into_slice(point) => @bench.point_at(@layout.to_slice(point))
     :point_away => @bench.point_away()
     :turn_rings(count) => @bench.turn_rings(count)
@@ -62,25 +76,43 @@ pub fn World.handle(edit self, input: Input) {
 }
 
 fn World.press(edit self, place: Vec2) {
-  @bench.stop_reading()
   if place.y > ground_height {
-    (@hand, @has_been_steered) = (place, true)
+    @take_hold(place, none)
   } else if @storm.fallen_nearest(place) is some(id) {
     @ask_for(id)
   }
 }
 
+fn World.nudge(edit self, direction: Vec2) {
+  @take_hold(
+    updraft.within_reach((@hand else @storm.updraft.core) + direction * nudge_km),
+    nudge_seconds,
+  )
+}
+
+// Steering a paused storm would seem to do nothing, so it starts again.
+fn World.take_hold(edit self, place: Vec2, for_seconds: F32?) {
+  (@hand, @nudge_left, @has_been_steered, @is_paused) = (place, for_seconds, true, false)
+  @bench.stop_reading()
+}
+
 fn World.ask_for(edit self, id: StoneId) {
+  @is_paused = false
+  @bench.stop_reading()
   @asked_for = id
   @storm.preserve(id)
   @watcher.send_for(id)
 }
 
 pub fn World.step(edit self, seconds: F32) {
-  @storm.step(seconds, @hand)
   @bench.step(seconds)
-  if @watcher.step(@storm, @bench.heaviest(), seconds) is some(id) { @collect(id) }
   @fade_path(seconds)
+  if @is_paused { return }
+
+  @nudge_left = @nudge_left.map(left => left - seconds)
+  if @nudge_left is some(left) and left <= 0 { (@hand, @nudge_left) = (none, none) }
+  @storm.step(seconds, @hand)
+  if @watcher.step(@storm, @bench.heaviest(), seconds) is some(id) { @collect(id) }
 }
 
 // The path shows while it's being replayed or read, but keeps out of the way of someone steering.

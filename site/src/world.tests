@@ -55,3 +55,65 @@ test "the core is held from a press in the sky until it's released" {
   world.handle(:release)
   expect world.hand is none
 }
+
+test "an arrow key moves the core and holds it for a moment, whatever the pointer does" {
+  var world = World(1)
+  before = world.storm.updraft.core
+  for _ in 0..4 { world.handle(:nudge(vec2(1, 0))) }
+  world.handle(:move(vec2(0, 0)))
+  run_for(edit world, 2)
+  expect (world.storm.updraft.core - before - vec2(1.4, 0)).length() < 0.01
+
+  run_for(edit world, 1)
+  expect world.hand is none
+}
+
+test "a pause stops the storm but not the replay, and steering ends it" {
+  var world = World(1)
+  (time, moment) = (world.storm.time, world.bench.moment())
+  world.handle(:toggle_pause)
+  run_for(edit world, 1)
+  expect world.storm.time == time and world.bench.moment() > moment
+
+  press_at(edit world, vec2(0, 6))
+  run_for(edit world, 1)
+  expect world.storm.time > time
+}
+
+type Deed =
+  | press(i8, i8)
+  | release
+  | nudge(i8)
+  | fetch
+  | point(i8)
+  | point_away
+  | open(u8)
+  | scrub(i16)
+  | pause
+
+fn input_for(deed: Deed, world: World) -> Input {
+  match deed {
+    :press(x, y) => :press(world.layout.to_window(vec2(F32(x), F32(y)) / 8))
+    :release => :release
+    :nudge(size) => :nudge(vec2(F32(size), F32(size)))
+    :fetch => :fetch_largest
+    :point(x) => :point_into_slice(world.layout.from_slice(vec2(F32(x) / 100, 0)))
+    :point_away => :point_away
+    :open(slot) => :cut(world.bench.tray[Int(slot) % tray_size].id)
+    :scrub(moment) => :show_moment(moment)
+    :pause => :toggle_pause
+  }
+}
+
+test "whatever a person does, all of the ice stays in sight and a ring stays open" (
+  deeds: [Deed; 12],
+) {
+  set_time_limit(3m)
+  var world = World(1)
+  for deed in deeds {
+    world.handle(input_for(deed, world))
+    run_for(edit world, 1)
+    expect_all_ice_is_in_sight(world)
+    expect world.bench.ring() is not none
+  }
+}

@@ -42,7 +42,7 @@ pub fn Bench.is_replaying(self) -> Bool {
   @specimen() is some(specimen) and @moment() < specimen.last_moment()
 }
 
-pub fn Bench.heaviest(self) -> Int { @tray.map(specimen => specimen.stone.mass).max() else 0 }
+pub fn Bench.heaviest(self) -> Size { @tray.map(specimen => specimen.stone.mass).max() else 0 }
 
 // Puts a new stone on the tray, and opens it unless that would interrupt a reader. If there's no
 // room, this returns the stone that has to go: the lightest, apart from the new and the open ones.

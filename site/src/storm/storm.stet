@@ -74,6 +74,10 @@ pub fn Storm.fallen_nearest(self, place: Vec2) -> StoneId? {
   if (nearest.at() - place).length() < 1.5 { nearest.id } else { none }
 }
 
+pub fn Storm.fallen_largest(self) -> StoneId? {
+  @fallen.max_by(stone => @water.stone(stone.id).mass)?.id
+}
+
 // Keeps a stone from melting for long enough to be fetched.
 pub fn Storm.preserve(edit self, id: StoneId) {
   for edit stone in @fallen {

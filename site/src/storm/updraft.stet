@@ -45,7 +45,7 @@ pub fn Updraft.step(edit self, time: F32, seconds: F32, hand: Vec2?) {
 // How much of its strength the core owes to being held, from 0.0 to 1.0.
 pub fn Updraft.boost(self) -> F32 { smoothstep(resting_strength + 0.4, held_strength, @strength) }
 
-fn within_reach(place: Vec2) -> Vec2 { vec2(clamp(place.x, -5, 5), clamp(place.y, 3, 9.5)) }
+pub fn within_reach(place: Vec2) -> Vec2 { vec2(clamp(place.x, -5, 5), clamp(place.y, 3, 9.5)) }
 
 // Air flows in under the core, up through it, out above it and down at the sides. It runs along the
 // contours of one function, so it never piles up anywhere.
