@@ -9,6 +9,7 @@ import ./rules/air { Ice }
 import ./rules/stone { Waypoint }
 import ./storm/hail
 import ./storm/storm { Storm }
+import ./world { World }
 
 with test_tabs
 
@@ -240,4 +241,32 @@ test "the storm outlasts a lost GPU, and is drawn again" {
   wait(2.5s)
   expect text_of(tab, "#bench hgroup p") == summary
   expect color_near(tab, vec2(-0.5, 12.2)).r > 150
+}
+
+test "lightning strikes, except for someone who has asked for less motion" {
+  set_time_limit(5m)
+  (frames, twin) = first_strike()
+  tab = open_storm()
+  wait(frame * frames)
+
+  // The pause holds the bolt, so that it can be looked for twice.
+  tab.press("p")
+  draw_frame(tab)
+  channel = twin.storm.lightning.sparks.filter(spark => spark.weight == 1 and spark.to.y < 1.6)
+  lit = channel.count(spark => brightness(color_near(tab, spark.from.mix(spark.to, 0.5))) > 200)
+  expect channel.size > 3 and lit == channel.size
+
+  tab.set_reduced_motion(true)
+  draw_frame(tab)
+  expect channel.all(spark => brightness(color_near(tab, spark.from.mix(spark.to, 0.5))) < 150)
+}
+
+fn first_strike() -> (Int, World) {
+  var twin = twin_after(0), frames = 0
+  while twin.storm.lightning.flash() < 0.5 {
+    for _ in 0..6 { twin.step(1.0 / 60.0) }
+    frames += 1
+  }
+
+  (frames, twin)
 }

@@ -72,7 +72,7 @@ fn play(edit world: World, canvas: HTMLCanvasElement) {
     }
 
     if world.bench.heaviest() > record { announce_record(world.bench.heaviest()) }
-    painter.draw(world, canvas)
+    painter.draw(world, canvas, not Window.matches_media("(prefers-reduced-motion: reduce)"))
     if has_input or now - last_report >= report_milliseconds {
       (@report, last_report) = (Report.of(world), now)
     }

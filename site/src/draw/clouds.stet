@@ -116,7 +116,9 @@ fn Billow.color_at(self, at: Vec2, texel: Rgba, map: g.Texture, light: Light, gl
   sun = light.sun * (lit.sun * sunward * mix(0.3, 0.95, smoothstep(1, 9, at.y - light.dusk * 2)))
   sky = (light.zenith * 0.7 + light.horizon * 0.06 + rgb(0.03, 0.03, 0.04))
     * (lit.sky * (0.7 + facing.y * 0.5))
-  color = sun + sky + (inner_glow(at.y) + glow) * (0.62 + sunward * 0.42)
+  color = sun + sky + (inner_glow(at.y) + glow) * (0.62 + sunward * 0.42) + light.flash_on(at) * (
+    0.15 + saturate(0.4 + facing.dot((light.flash_at - at).normalize_or_zero())).powi(2)
+  )
 
   // The side that's in shadow fades out, so that puffs merge there and show edges only in the
   // light.

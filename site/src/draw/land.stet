@@ -3,6 +3,8 @@ import graphics as g
 import shading {
   Rgb, Vec2, direction, exp, floor, fract, mix, noise, rgb, saturate, sin, smoothstep, vec2,
 }
+import ../rules/water
+import ../storm/storm { Storm }
 import ./light { Light }
 import ./rain { Rain }
 import ./shapes { box, rough_noise, stroke }
@@ -14,7 +16,11 @@ const pond_center: Vec2 = vec2(2.6, -1.05)
 // `pond` is the share of all the water that's lying as fallen rain.
 pub data Land { light: Light, rain: Rain, pond: F32 }
 
-// The hills and the farm, in front of the color `behind`.
+pub fn Land.of(storm: Storm, light: Light) -> Land {
+  Land { light, rain: Rain.of(storm), pond: F32(storm.water.rain) / F32(water.total) }
+}
+
+// The hills, in front of the color `behind`.
 pub fn Land.skyline(self, behind: Rgb, at: Vec2) -> Rgb {
   if at.y > 1.4 { return behind }
   haze = sky.haze(@light, vec2(at.x, 1.5))

@@ -1,7 +1,7 @@
 // The evening light, which colors everything in the picture. The sun sinks and climbs again, so
 // the storm goes from gold through rose to dusk and back.
 import math { tau }
-import shading { Rgb, Vec2, cos, rgb, smoothstep, vec2 }
+import shading { Rgb, Vec2, cos, exp, rgb, smoothstep, vec2 }
 
 const evening_seconds: F32 = 300
 
@@ -15,14 +15,25 @@ pub const marker: Rgb = rgb(1, 0.68, 0.07)
 // This marks the stretches where a stone gathered nothing.
 pub const no_ice: Rgb = rgb(0.3, 0.3, 0.38)
 
-// `dusk` runs from 0.0 to 1.0, and `pixel` is the size of a pixel in kilometers.
-pub data Light { time: F32, pixel: F32, dusk: F32, sun: Rgb, zenith: Rgb, horizon: Rgb }
+// `dusk` and `flash` run from 0.0 to 1.0, and `pixel` is the size of a pixel in kilometers.
+pub data Light {
+  time: F32,
+  pixel: F32,
+  dusk: F32,
+  sun: Rgb,
+  zenith: Rgb,
+  horizon: Rgb,
+  flash: F32,
+  flash_at: Vec2,
+}
 
-pub fn Light.new(time: F32, pixel: F32) -> Light {
+pub fn Light.new(time: F32, pixel: F32, flash: F32 = 0, flash_at: Vec2 = Vec2.zero()) -> Light {
   dusk = 0.5 - 0.5 * cos((time - 40) / evening_seconds * tau)
   Light {
     time,
     pixel,
+    flash,
+    flash_at,
     dusk,
     sun: through(rgb(2, 1.25, 0.62), rgb(1.7, 0.58, 0.36), rgb(0.42, 0.24, 0.42), dusk),
     zenith: through(rgb(0.03, 0.11, 0.3), rgb(0.025, 0.05, 0.19), rgb(0.006, 0.013, 0.06), dusk),
@@ -35,6 +46,11 @@ fn through(gold: Rgb, rose: Rgb, twilight: Rgb, dusk: F32) -> Rgb {
 }
 
 pub fn Light.sun_at(self) -> Vec2 { vec2(-8.3, 1.35 - @dusk * 2.4) }
+
+// The light that the latest bolt casts on a place.
+pub fn Light.flash_on(self, at: Vec2) -> Rgb {
+  rgb(0.75, 0.7, 1.25) * (@flash * exp(-((at - @flash_at) * vec2(0.85, 0.5)).length()))
+}
 
 // How much of a pixel a shape covers, if its edge is this many kilometers away. Inside is negative.
 pub fn Light.cover(self, distance: F32) -> F32 { smoothstep(@pixel, -@pixel, distance) }

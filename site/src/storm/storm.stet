@@ -4,6 +4,7 @@ import ../rules/water { StoneId, Water }
 import ./cloud { Cloud }
 import ./dice { Dice }
 import ./hail { Flier, Hail }
+import ./lightning { Lightning }
 import ./updraft { Updraft }
 
 // Stones sweep up droplets this often, so it's also the time between a path's waypoints.
@@ -24,6 +25,7 @@ pub type Storm {
   pub readonly updraft: Updraft = Updraft {},
   pub readonly hail: Hail = Hail(),
   pub readonly fallen: List<Fallen> = [],
+  pub readonly lightning: Lightning,
   pub readonly time: F64 = 0.0,
   since_beat: F32 = 0,
   dice: Dice,
@@ -32,7 +34,7 @@ pub type Storm {
 pub fn Storm.new(seed: Int) -> Storm {
   var water = Water(), dice = Dice(seed)
   cloud = Cloud(edit water, edit dice)
-  Storm { water, cloud, dice }
+  Storm { water, cloud, lightning: Lightning(seed + 1), dice }
 }
 
 // `seconds` is at most a beat, and `hand` is where someone is holding the core, if they are.
@@ -42,6 +44,8 @@ pub fn Storm.step(edit self, seconds: F32, hand: Vec2?) {
   @cloud.step(edit @water, edit @dice, @updraft, seconds)
   for flier in @hail.fly(@water, @updraft, seconds) { @land(flier) }
   @thaw(seconds)
+  aloft = @hail.aloft.sum(flier => @water.stone(flier.id).mass)
+  @lightning.step(@updraft.core, F32(aloft) / 1e6, seconds)
 
   @since_beat += seconds
   if @since_beat >= beat_seconds {
