@@ -67,6 +67,8 @@ dialog ul { margin: 0.75rem 0; padding-left: 1.1rem; }
   #bench h3 { font-size: 0.8rem; }
   #bench p { font-size: 0.75rem; }
   #ring p { height: auto; }
+  #ring button { width: 1.4rem; min-width: 0; padding: 0; }
+  #hint, .isotherm { font-size: 0.7rem; }
   #chart { height: 2.8rem; }
   #tray { height: 3.5rem; }
 }

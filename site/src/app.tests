@@ -25,10 +25,10 @@ test "the first screen shows the cloud, the land, the hail and the watcher" {
   expect_watcher(tab, twin.watcher.pose.at)
 }
 
-// The cloud stands in a blue sky, with a sunlit top and a dark base.
+// The cloud stands in a blue sky, with a sunlit flank and a dark base.
 fn expect_cloud(tab: BrowserTab) {
   expect is_blue_sky(color_near(tab, vec2(7, 7.5)))
-  expect color_near(tab, vec2(-0.5, 12.2)).r > 150
+  expect color_near(tab, vec2(-3.2, 8.5)).r > 150
   expect brightness(color_near(tab, vec2(4, 2.5))) < 80
 }
 
@@ -180,7 +180,7 @@ test "the water that's shown adds up to the milligram, and the gauges follow the
   expect tab.texts(css("#water dt")) == ["Droplets", "+ Ice", "+ Fallen rain", "= Always"]
   expect tab.texts(css("#water dd")).map(milligrams_in)
     == [tally.droplets, tally.ice, tally.rain, 30_000_000]
-  expect text_of(tab, "#hint").starts_with("Drag the amber core")
+  expect text_of(tab, "#hint").starts_with("Hold and drag the amber core")
   for (label, height) in [(".isotherm.white", 6), (".isotherm.clear", 3)] {
     box = rect_of(tab, label)
     expect 0 < layout_of(tab).to_window(vec2(0, F32(height))).y - box.at.y - box.size.y < 6
@@ -240,7 +240,7 @@ test "the storm outlasts a lost GPU, and is drawn again" {
   tab.set_gpu_drawing(true)
   wait(2.5s)
   expect text_of(tab, "#bench hgroup p") == summary
-  expect color_near(tab, vec2(-0.5, 12.2)).r > 150
+  expect color_near(tab, vec2(-3.2, 8.5)).r > 150
 }
 
 test "lightning strikes, except for someone who has asked for less motion" {
@@ -269,4 +269,13 @@ fn first_strike() -> (Int, World) {
   }
 
   (frames, twin)
+}
+
+test "on a phone, the bench is below the storm and nothing covers the fallen stones" {
+  set_time_limit(5m)
+  tab = open_storm(390, 800)
+  (stage, bench, water) = (rect_of(tab, "#stage"), rect_of(tab, "#bench"), rect_of(tab, "#water"))
+  expect stage.size.y <= bench.at.y and bench.at.y + bench.size.y <= 800 and bench.size.x <= 390
+  expect layout_of(tab).to_window(vec2(0, -0.7)).y < water.at.y
+  expect layout_of(tab).to_window(vec2(0, 13)).y > 0 and layout_of(tab).slice.radius() > 60
 }

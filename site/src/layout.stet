@@ -11,10 +11,13 @@ pub fn Rect.center(self) -> Vec2 { @at + @size / 2 }
 // The radius of the largest circle that fits inside.
 pub fn Rect.radius(self) -> F32 { min(@size.x, @size.y) / 2 }
 
-// The stage always shows at least this many kilometers, including a strip of foreground.
+// The stage always shows at least this many kilometers.
 const stage_width: F32 = 14
-const stage_height: F32 = 15.6
+const sky_height: F32 = 13.6
 const foreground: F32 = 2
+
+// The count of the water lies over the foreground, and needs this many pixels to clear the pond.
+const least_foreground: F32 = 86
 
 // The stage is the part of the window that the storm is fitted into, and the rest are the parts of
 // the bench.
@@ -28,7 +31,11 @@ pub data Layout {
 }
 
 pub fn Layout.pixels_per_km(self) -> F32 {
-  min(@stage.size.x / stage_width, @stage.size.y / stage_height)
+  sky = min(
+    @stage.size.y * sky_height / (sky_height + foreground),
+    @stage.size.y - least_foreground,
+  )
+  min(@stage.size.x / stage_width, max(sky, 1) / sky_height)
 }
 
 // The place in the storm that a point of the window shows.
@@ -41,7 +48,8 @@ pub fn Layout.to_window(self, place: Vec2) -> Vec2 {
 }
 
 fn Layout.origin(self) -> Vec2 {
-  @stage.at + vec2(@stage.size.x / 2, @stage.size.y - foreground * @pixels_per_km())
+  @stage.at
+    + vec2(@stage.size.x / 2, @stage.size.y - max(foreground * @pixels_per_km(), least_foreground))
 }
 
 // The camera's height is negative, since the storm's y runs up.

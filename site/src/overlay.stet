@@ -10,12 +10,12 @@ pub view Masthead(gauges: Gauges) {
       if gauges.has_been_steered {
         "Updraft {gauges.wind_speed} m/s · largest stone aloft {words.width(gauges.heaviest_aloft)}"
       } else {
-        "Drag the amber core to keep stones aloft, and hold it to blow harder."
+        "Hold and drag the amber core to keep hail aloft."
       }
     </p>
   </hgroup>
-  <p class="isotherm white" style.top="{gauges.white_line}px">"↑ white ice, −20 °C and colder"</p>
-  <p class="isotherm clear" style.top="{gauges.freezing_line}px">"↑ clear ice, 0 °C and colder"</p>
+  <p class="isotherm white" style.top="{gauges.white_line}px">"↑ white ice · −20 °C"</p>
+  <p class="isotherm clear" style.top="{gauges.freezing_line}px">"↑ clear ice · 0 °C"</p>
 }
 
 pub view WaterCount(tally: Tally) {

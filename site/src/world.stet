@@ -117,8 +117,9 @@ pub fn World.step(edit self, seconds: F32) {
 
 // The path shows while it's being replayed or read, but keeps out of the way of someone steering.
 fn World.fade_path(edit self, seconds: F32) {
-  is_wanted = @bench.parting() == 1 and (@bench.is_replaying() or @bench.is_being_read())
+  is_wanted = @bench.is_replaying() or @bench.is_being_read()
   @path_shown = mix(@path_shown, if is_wanted and @hand is none { 1 } else { 0 }, seconds * 5)
+  if @bench.parting() < 1 { @path_shown = 0 }
   @dimming = mix(@dimming, if @bench.is_being_read() { 1 } else { 0 }, seconds * 5)
 }
 

@@ -42,7 +42,7 @@ pub fn Specimen.edges(self, ring: Int) -> (F32, F32) {
 }
 
 // A climb this high, after a fall as far, counts as being caught again.
-const trip_meters = 700
+const trip_meters = 300
 
 // How many times the stone was carried up.
 pub fn Specimen.trips(self) -> Int {

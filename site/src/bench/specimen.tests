@@ -25,8 +25,8 @@ test "a depth leads to the moment at which its ice froze, and so to its ring" {
 
 test "a trip is a real climb, and not a wobble" {
   expect four_rings().trips() == 2
-  expect specimen_of(1, 5000, [(5300, 1), (4900, 1), (5400, 1), (0, 0)]).trips() == 0
-  expect specimen_of(1, 5000, [(7000, 1), (6700, 1), (8000, 1), (0, 0)]).trips() == 1
+  expect specimen_of(1, 5000, [(5150, 1), (4950, 1), (5200, 1), (0, 0)]).trips() == 0
+  expect specimen_of(1, 5000, [(7000, 1), (6800, 1), (8000, 1), (0, 0)]).trips() == 1
 }
 
 test "the point that's drawn for a depth is at that depth, and inside the circle" (

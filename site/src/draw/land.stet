@@ -68,7 +68,10 @@ fn Land.with_pond(self, ground: Rgb, at: Vec2) -> Rgb {
   mirrored = sky.haze(@light, vec2(at.x - 7, 0.6 - at.y * 2.6 + ripples * 1.6))
   splashes = splash(@light.time, offset * vec2(2, 1.1)) * (0.25 + @rain.strength(vec2(at.x, 0)))
   mud = ground * (1 - smoothstep(0.5, 0, shore) * 0.6)
-  mud.mix(mirrored * (0.42 + splashes * 0.6), smoothstep(0.06, -0.06, shore))
+  mud.mix(
+    (mirrored + rgb(0.03, 0.08, 0.2)) * (0.42 + splashes * 0.6),
+    smoothstep(0.06, -0.06, shore),
+  )
 }
 
 // Rings spread in the squares of a grid, now in one and now in another.

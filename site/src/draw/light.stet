@@ -3,7 +3,7 @@
 import math { tau }
 import shading { Rgb, Vec2, cos, exp, rgb, smoothstep, vec2 }
 
-const evening_seconds: F32 = 300
+const evening_seconds: F32 = 420
 
 // The two kinds of ice have these colors wherever they're marked.
 pub const white_ice: Rgb = rgb(1, 0.9, 0.8)
@@ -28,7 +28,7 @@ pub data Light {
 }
 
 pub fn Light.new(time: F32, pixel: F32, flash: F32 = 0, flash_at: Vec2 = Vec2.zero()) -> Light {
-  dusk = 0.5 - 0.5 * cos((time - 40) / evening_seconds * tau)
+  dusk = 0.5 - 0.5 * cos((time - 28) / evening_seconds * tau)
   Light {
     time,
     pixel,
