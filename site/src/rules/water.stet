@@ -89,7 +89,10 @@ pub fn Water.freeze_pellet(edit self, puff: PuffId, place: Place, mass: Milligra
 pub fn Water.sweep(edit self, id: StoneId, place: Place, puff: PuffId, wanted: Milligrams) {
   spec frozen = if place.celsius() <= 0 { min(wanted, old @droplets[puff]) } else { 0 }
   claim @droplets[puff] == old @droplets[puff] - frozen and @rain == old @rain
-  claim @stone(id).path == (old self).stone(id).path + [Waypoint { place, frozen }]
+  claim if (old @stones).get(id) is some(before) {
+    @stones.get(id) is some(now) and now.path == before.path + [Waypoint { place, frozen }]
+  }
+
   claim every other, stone in old @stones { other == id or @stones.get(other) == stone }
 
   edit stone = @stones.get(id) else panic("stone {id} has melted")
@@ -98,7 +101,8 @@ pub fn Water.sweep(edit self, id: StoneId, place: Place, puff: PuffId, wanted: M
 
 // A stone melts away, and joins the fallen rain.
 pub fn Water.melt(edit self, id: StoneId) {
-  claim not @stones.has(id) and @rain == old @rain + (old self).stone(id).mass
+  claim not @stones.has(id)
+  claim if (old @stones).get(id) is some(before) { @rain == old @rain + before.mass }
   claim every other, stone in old @stones { other == id or @stones.get(other) == stone }
 
   stone = @stones.swap_remove(id) else panic("stone {id} has melted already")
