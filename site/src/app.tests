@@ -22,6 +22,8 @@ test "the first screen shows the cloud, the land, the hail and the watcher" {
   expect_cloud(tab)
   expect_land(tab)
   expect_hail(tab, twin.storm)
+  expect_trail(tab, twin.storm)
+  expect_air(tab, twin.storm)
   expect_watcher(tab, twin.watcher.pose.at)
 }
 
@@ -38,7 +40,7 @@ fn expect_land(tab: BrowserTab) {
   expect field.g > field.b + 20 and pond.b > pond.g + 10
   expect brightness(color_near(tab, vec2(-4.75, 0.55))) < 40
   expect brightness(color_near(tab, vec2(3.5, 1.1)))
-    < brightness(color_near(tab, vec2(-8.3, 0.8))) - 40
+    < brightness(color_near(tab, vec2(-7.5, 1.1))) - 40
 }
 
 // Hail is white high up and blue lower down, circles an amber ring, and lies on the ground.
@@ -54,6 +56,33 @@ fn expect_hail(tab: BrowserTab, storm: Storm) {
 
   lying = storm.fallen.filter(stone => 2 < stone.age < stone.lifetime - 3)
   expect lying.size >= 2 and lying.all(stone => brightness(color_near(tab, stone.at())) > 130)
+}
+
+// The heaviest stone in the clear ice leaves a blue trail along its latest waypoints.
+fn expect_trail(tab: BrowserTab, storm: Storm) {
+  low = storm.hail.aloft.filter(flier => 3 < flier.at.y < 5)
+  heaviest = low.max_by(flier => storm.water.stone(flier.id).mass) else panic("none is that low")
+  path = storm.water.stone(heaviest.id).path
+  expect is_ice_blue(color_near(tab, hail.position_of(path[path.size - 9].place)))
+}
+
+// The brightness of a row of points, a pixel or so apart.
+fn row_from(tab: BrowserTab, start: Vec2) -> List<Int> {
+  first = layout_of(tab).to_window(start)
+  List.filled_by(24, k => brightness(color_of(tab, first + vec2(F32(k) * 1.3, 0))))
+}
+
+fn contrast(row: [Int]) -> Int { (row.max() else 0) - (row.min() else 0) }
+
+// Open sky is smooth, but there are dashes at the two heights, streaks in the core and in the rain,
+// and a low sun.
+fn expect_air(tab: BrowserTab, storm: Storm) {
+  expect contrast(row_from(tab, vec2(7, 7))) < 6
+  expect contrast(row_from(tab, vec2(7, 6))) > 15
+  expect contrast(row_from(tab, vec2(4, 3))) > 15
+  expect contrast(row_from(tab, storm.updraft.core + vec2(-0.4, -1.6))) > 45
+  expect contrast(row_from(tab, vec2(3, 1.2))) > 10
+  expect brightness(color_near(tab, vec2(-8.3, 1.05))) > 230
 }
 
 // She wears a yellow coat, and carries a red umbrella.
@@ -149,6 +178,7 @@ test "a ring points to its own stretch of the path, and the storm dims behind it
   expect not is_marked(tab, middle_of(specimen.stretch(other_ring)))
   expect brightness(color_near(tab, middle_of(specimen.stretch(other_ring)))) > 130
   expect color_near(tab, vec2(7, 7.5)).b < 100
+  expect_pointer_line(tab, specimen)
 
   // The slider goes the other way, from a moment of the path to its ring.
   tab.type("Moment of the journey", "{specimen.stone.layers[other_ring].from}")
@@ -157,6 +187,23 @@ test "a ring points to its own stretch of the path, and the storm dims behind it
   draw_frame(tab)
   expect text_of(tab, "#ring h3") == words.ring_name(specimen, other_ring)
   expect is_marked(tab, middle_of(specimen.stretch(other_ring)))
+}
+
+// The slider says which moment is being read. A line joins its ice to its place in the storm, and
+// the chart has a dot at its time and its height.
+fn expect_pointer_line(tab: BrowserTab, specimen: Specimen) {
+  moment = tab.value("Moment of the journey").to_int() else panic("a slider holds a number")
+  (layout, chart, place) =
+    (layout_of(tab), rect_of(tab, "#chart"), specimen.stone.path[moment].place)
+  in_storm = layout.to_window(hail.position_of(place))
+  toward = layout.to_slice(in_storm).normalize_or_zero()
+  in_ice = layout.from_slice(specimen.outline().point_at(specimen.depths[moment], toward))
+  midway = in_storm.mix(in_ice, 0.6)
+  expect is_white(color_of(tab, in_storm))
+  expect [-1, 0, 1].any(k => is_amber(color_of(tab, midway + vec2(0, F32(k)))))
+
+  in_chart = vec2(F32(moment) / F32(specimen.last_moment()), 1 - F32(place.height) / 10_500)
+  expect is_white(color_of(tab, chart.at + chart.size * in_chart))
 }
 
 fn middle_of(stretch: [Waypoint]) -> Vec2 { hail.position_of(stretch[stretch.size / 2].place) }
