@@ -36,7 +36,7 @@ fn expect_cloud(tab: BrowserTab) {
 
 // There's a field, a pond and a barn, and it's gloomy under the cloud.
 fn expect_land(tab: BrowserTab) {
-  (field, pond) = (color_near(tab, vec2(-7, -0.8)), color_near(tab, vec2(2.6, -1.05)))
+  (field, pond) = (color_near(tab, vec2(-7, -0.8)), color_near(tab, vec2(4.6, -1.05)))
   expect field.g > field.b + 20 and pond.b > pond.g + 10
   expect brightness(color_near(tab, vec2(-4.75, 0.55))) < 40
   expect brightness(color_near(tab, vec2(3.5, 1.1)))
@@ -74,13 +74,17 @@ fn row_from(tab: BrowserTab, start: Vec2) -> List<Int> {
 
 fn contrast(row: [Int]) -> Int { (row.max() else 0) - (row.min() else 0) }
 
+fn roughness(row: [Int]) -> Int {
+  List.filled_by(row.size - 1, k => (row[k + 1] - row[k]).abs()).sum()
+}
+
 // Open sky is smooth, but there are dashes at the two heights, streaks in the core and in the rain,
 // and a low sun.
 fn expect_air(tab: BrowserTab, storm: Storm) {
   expect contrast(row_from(tab, vec2(7, 7))) < 6
   expect contrast(row_from(tab, vec2(7, 6))) > 15
   expect contrast(row_from(tab, vec2(4, 3))) > 15
-  expect contrast(row_from(tab, storm.updraft.core + vec2(-0.4, -1.6))) > 45
+  expect roughness(row_from(tab, storm.updraft.core + vec2(-0.4, 2.6))) > 100
   expect contrast(row_from(tab, vec2(3, 1.2))) > 10
   expect brightness(color_near(tab, vec2(-8.3, 1.05))) > 230
 }
@@ -179,6 +183,8 @@ test "a ring points to its own stretch of the path, and the storm dims behind it
   expect brightness(color_near(tab, middle_of(specimen.stretch(other_ring)))) > 130
   expect color_near(tab, vec2(7, 7.5)).b < 100
   expect_pointer_line(tab, specimen)
+  expect is_outlined(tab, specimen, specimen.edges(ring).0)
+  expect not is_outlined(tab, specimen, specimen.edges(other_ring).1)
 
   // The slider goes the other way, from a moment of the path to its ring.
   tab.type("Moment of the journey", "{specimen.stone.layers[other_ring].from}")
@@ -204,6 +210,12 @@ fn expect_pointer_line(tab: BrowserTab, specimen: Specimen) {
 
   in_chart = vec2(F32(moment) / F32(specimen.last_moment()), 1 - F32(place.height) / 10_500)
   expect is_white(color_of(tab, chart.at + chart.size * in_chart))
+}
+
+// Whether the cut face has an amber line at this depth, on the side away from the pointer line.
+fn is_outlined(tab: BrowserTab, specimen: Specimen, depth: F32) -> Bool {
+  point = layout_of(tab).from_slice(specimen.outline().point_at(depth, vec2(1, 0)))
+  [-1, 0, 1].any(k => is_amber(color_of(tab, point + vec2(F32(k), 0))))
 }
 
 fn middle_of(stretch: [Waypoint]) -> Vec2 { hail.position_of(stretch[stretch.size / 2].place) }
