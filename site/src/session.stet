@@ -65,13 +65,11 @@ fn play(edit world: World, canvas: HTMLCanvasElement) {
     // Steps are all the same length. A hidden tab gets no frames, so the gap is limited.
     unspent = min(unspent + (now - last_frame) / 1000.0, 6.25 * step_seconds)
     last_frame = now
-    record = world.bench.heaviest()
     while unspent >= step_seconds {
-      world.step(F32(step_seconds))
+      advance(edit world)
       unspent -= step_seconds
     }
 
-    if world.bench.heaviest() > record { announce_record(world.bench.heaviest()) }
     painter.draw(world, canvas, not Window.matches_media("(prefers-reduced-motion: reduce)"))
     if has_input or now - last_report >= report_milliseconds {
       (@report, last_report) = (Report.of(world), now)
@@ -79,7 +77,11 @@ fn play(edit world: World, canvas: HTMLCanvasElement) {
   }
 }
 
-fn announce_record(mass: Size) {
+fn advance(edit world: World) {
+  record = world.bench.heaviest()
+  world.step(F32(step_seconds))
+  mass = world.bench.heaviest()
+  if mass <= record { return }
   toasts.show("A record stone: {words.width(mass)}. {words.title(mass)}!", kind: :success)
 }
 

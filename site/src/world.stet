@@ -19,20 +19,19 @@ const ground_height: F32 = 0.8
 const nudge_km: F32 = 0.35
 const nudge_seconds: F32 = 2.5
 
-// `hand` is the place in the storm where the core is being held, and `nudge_left` counts down to
-// letting go if a key is holding it. `asked_for` is the stone that a
-// person has sent the watcher to fetch. `path_shown` fades the open stone's path in and out, and
-// `dimming` fades the storm behind it. Both run from 0.0 to 1.0.
 pub type World {
   pub readonly storm: Storm,
   pub readonly watcher: Watcher = Watcher(),
   pub readonly bench: Bench = Bench(),
   pub readonly layout: Layout = Layout {},
-  pub readonly hand: Vec2? = none,
-  pub readonly has_been_steered: Bool = false,
   pub readonly is_paused: Bool = false,
+  pub readonly has_been_steered: Bool = false,
+  // This is where the core is being held. If it's by a key, `nudge_left` counts down to letting go.
+  pub readonly hand: Vec2? = none,
   nudge_left: F32? = none,
+  // This is the stone that a person last sent the watcher to fetch.
   asked_for: StoneId? = none,
+  // These run from 0.0 to 1.0, as the open stone's path fades in and the storm dims behind it.
   pub readonly path_shown: F32 = 0,
   pub readonly dimming: F32 = 0,
 }

@@ -42,8 +42,7 @@ fn Billow.quad(self) -> Quad {
 // The part of the sky that the light map covers.
 const mapped = Camera2d { top_left: vec2(-20, 15), size: vec2(40, -15) }
 
-// Red is how much sunlight reaches each place, green is how much skylight, and blue is how thick
-// the cloud is there.
+// How much sunlight and skylight reach a place, and how thick the cloud is there.
 pub data LightMap { sun: F32, sky: F32, thickness: F32 }
 
 pub fn read_map(map: g.Texture, at: Vec2) -> LightMap {

@@ -1,15 +1,20 @@
 // Draws the watcher, in a yellow raincoat under a red umbrella.
 import gpu
 import graphics as g
-import shading {
-  Quad, Rgb, Rgba, Vec2, cos, direction, exp, rgb, sin, smoothstep, transparent, vec2,
-}
+import shading { Quad, Rgb, Rgba, Vec2, cos, direction, exp, rgb, sin, smoothstep, vec2 }
 import ../watcher { Pose }
 import ./light { Light }
 import ./shapes { disc, stroke }
 
 // Her height in the picture, in kilometers, with the umbrella.
 const stature: F32 = 1.5
+
+const coat_yellow = rgb(1.15, 0.66, 0.04)
+const umbrella_red = rgb(0.85, 0.07, 0.06)
+const boot_black = rgb(0.02, 0.025, 0.05)
+const hair_brown = rgb(0.2, 0.05, 0.02)
+const skin = rgb(0.85, 0.45, 0.3)
+const steel = rgb(0.3, 0.3, 0.3)
 
 pub fn draw(edit pass: g.RenderPass, pose: Pose, light: Light) {
   pass.draw_quads(
@@ -35,32 +40,16 @@ fn color_at(pose: Pose, at: Vec2, light: Light) -> Rgba {
   upper = (at - hip).rotate(direction(pose.pace * 0.22 + pose.stoop * 0.85))
   lit = max(0.85 - upper.x * pose.facing * 1.6, 0.3)
   free_hand = vec2(0.02 + sin(pose.stride) * pose.pace * 0.1 + pose.stoop * 0.22, 0.03)
-  hair = vec2(-0.11 - pose.pace * 0.03, 0.3 + sin(light.time * 5) * 0.012 + pose.pace * 0.04)
+  canopy = umbrella_red * (lit + cos(upper.x * 36) * 0.15)
 
   var picture = pool_of_light(at)
-  paint(edit picture, legs(pose, at, hip), rgb(0.02, 0.025, 0.05), light)
-  paint(edit picture, stroke(upper, vec2(-0.04, 0.37), hair, 0.02), rgb(0.2, 0.05, 0.02), light)
-  paint(
-    edit picture,
-    stroke(upper, vec2(0.1, 0.15), vec2(0.03, 0.7), 0.007),
-    rgb(0.3, 0.3, 0.3),
-    light,
-  )
-  paint(edit picture, coat(upper), rgb(1.15, 0.66, 0.04) * lit, light)
-  paint(edit picture, disc(upper, vec2(0.005, 0.355), 0.056), rgb(0.85, 0.45, 0.3), light)
-  paint(
-    edit picture,
-    max(disc(upper, vec2(-0.005, 0.365), 0.062), upper.x * 0.8 - upper.y + 0.36),
-    rgb(0.2, 0.05, 0.02),
-    light,
-  )
-  paint(edit picture, stroke(upper, vec2(0, 0.24), free_hand, 0.022), rgb(0.8, 0.42, 0.02), light)
-  paint(
-    edit picture,
-    umbrella(upper),
-    rgb(0.85, 0.07, 0.06) * (lit + cos(upper.x * 36) * 0.15),
-    light,
-  )
+  paint(edit picture, legs(pose, at, hip), boot_black, light)
+  paint(edit picture, stroke(upper, vec2(0.1, 0.15), vec2(0.03, 0.7), 0.007), steel, light)
+  paint(edit picture, coat(upper), coat_yellow * lit, light)
+  paint(edit picture, disc(upper, vec2(0.005, 0.355), 0.056), skin, light)
+  paint(edit picture, hair(upper, pose.pace, light.time), hair_brown, light)
+  paint(edit picture, stroke(upper, vec2(0, 0.24), free_hand, 0.022), coat_yellow * 0.65, light)
+  paint(edit picture, umbrella(upper), canopy, light)
   picture
 }
 
@@ -83,6 +72,13 @@ fn legs(pose: Pose, at: Vec2, hip: Vec2) -> F32 {
 
 fn coat(upper: Vec2) -> F32 {
   max(stroke(upper, vec2(0, 0.25), vec2(-0.01, -0.1), 0.108 - upper.y * 0.24), -0.08 - upper.y)
+}
+
+// Her ponytail streams out as she runs.
+fn hair(upper: Vec2, pace: F32, time: F32) -> F32 {
+  crown = max(disc(upper, vec2(-0.005, 0.365), 0.062), upper.x * 0.8 - upper.y + 0.36)
+  tip = vec2(-0.11 - pace * 0.03, 0.3 + sin(time * 5) * 0.012 + pace * 0.04)
+  min(crown, stroke(upper, vec2(-0.04, 0.37), tip, 0.02))
 }
 
 fn umbrella(upper: Vec2) -> F32 {

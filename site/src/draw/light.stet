@@ -15,7 +15,8 @@ pub const marker: Rgb = rgb(1, 0.68, 0.07)
 // This marks the stretches where a stone gathered nothing.
 pub const no_ice: Rgb = rgb(0.3, 0.3, 0.38)
 
-// `dusk` and `flash` run from 0.0 to 1.0, and `pixel` is the size of a pixel in kilometers.
+// `dusk` and the lightning's `flash` run from 0.0 to 1.0, and `pixel` is a pixel's size in
+// kilometers.
 pub data Light {
   time: F32,
   pixel: F32,

@@ -29,33 +29,36 @@ pub fn Rain.strength(self, at: Vec2) -> F32 {
   smoothstep(3.8, 1, (at.x + (at.y - base_height) * 0.25 - @middle).abs()) * saturate(@heaviness)
 }
 
-// What becomes of the color `behind`, at a place that may be under the cloud.
+// What becomes of the color `behind`, at a place that may be under the cloud or behind it.
 pub fn Rain.veil(self, behind: Rgb, light: Light, map: g.Texture, at: Vec2) -> Rgb {
-  slate = rgb(0.022, 0.03, 0.055) + light.horizon * 0.012
-
-  // The far side of the cloud fills any gap between the puffs.
-  if at.y > base_height + 1 {
-    (west, east) =
-      (clouds.read_map(map, at - vec2(0.7, 0)), clouds.read_map(map, at + vec2(0.7, 0)))
-    return behind.mix(slate * 3.5, smoothstep(0.12, 0.25, min(west.thickness, east.thickness)))
-  }
-
+  if at.y > base_height + 1 { return far_side(behind, light, map, at) }
   shadow = overcast(map, at.x) * smoothstep(base_height + 1, base_height + 0.4, at.y)
+  gloom = (slate(light) * 2.2).mix(behind, exp(-shadow * shadow * smoothstep(-1.6, 2, at.y) * 3))
+  underside(@curtain(gloom, light, at), light, shadow, at)
+}
 
-  // The cloud's ragged underside stretches away toward the horizon.
-  rags = rough_noise(vec2(at.x * 0.7 - light.time * 0.05, at.y * 3.5))
-  underside = smoothstep(-0.1, 0.2, at.y - base_height - 0.5 + shadow * 1.05 + (rags - 0.5) * 0.55)
-  belly = slate * (0.7 + rags * 0.9) + light.sun * (smoothstep(0.5, 0.9, rags) * 0.04)
-  gloom = (slate * 2.2).mix(behind, exp(-shadow * shadow * smoothstep(-1.6, 2, at.y) * 3))
+fn slate(light: Light) -> Rgb { rgb(0.022, 0.03, 0.055) + light.horizon * 0.012 }
 
+// The far side of the cloud fills any gap between the puffs.
+fn far_side(behind: Rgb, light: Light, map: g.Texture, at: Vec2) -> Rgb {
+  west = clouds.read_map(map, at - vec2(0.7, 0)).thickness
+  east = clouds.read_map(map, at + vec2(0.7, 0)).thickness
+  behind.mix(slate(light) * 3.5, smoothstep(0.12, 0.25, min(west, east)))
+}
+
+fn Rain.curtain(self, behind: Rgb, light: Light, at: Vec2) -> Rgb {
   slanted = at.x + at.y * 0.25
   shafts = rough_noise(vec2(slanted * 1.7, at.y * 0.15 + light.time * 0.12))
   drops = noise(vec2(slanted * 24, at.y * 1.8 + light.time * 5))
-  curtain = @strength(at) * saturate(0.15 + shafts * 0.95 + drops * 0.16)
-  gloom
-    .mix(
-      slate * 1.6 + (light.zenith * 0.3 + light.horizon * 0.09) * (drops * shafts * 2),
-      curtain * smoothstep(base_height + 1, base_height, at.y),
-    )
-    .mix(belly, underside * smoothstep(0.25, 0.6, shadow))
+  color = slate(light) * 1.6 + (light.zenith * 0.3 + light.horizon * 0.09) * (drops * shafts * 2)
+  cover = @strength(at) * saturate(0.15 + shafts * 0.95 + drops * 0.16)
+  behind.mix(color, cover * smoothstep(base_height + 1, base_height, at.y))
+}
+
+// The cloud's ragged underside stretches away toward the horizon.
+fn underside(behind: Rgb, light: Light, shadow: F32, at: Vec2) -> Rgb {
+  rags = rough_noise(vec2(at.x * 0.7 - light.time * 0.05, at.y * 3.5))
+  cover = smoothstep(-0.1, 0.2, at.y - base_height - 0.5 + shadow * 1.05 + (rags - 0.5) * 0.55)
+  color = slate(light) * (0.7 + rags * 0.9) + light.sun * (smoothstep(0.5, 0.9, rags) * 0.04)
+  behind.mix(color, cover * smoothstep(0.25, 0.6, shadow))
 }
