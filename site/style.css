@@ -18,9 +18,10 @@ main { position: fixed; inset: 0; display: grid; grid-template-columns: 1fr 22re
 #hint { font-size: 0.85rem; color: #dbe6f7; font-variant-numeric: tabular-nums; }
 #controls { position: absolute; top: 0.7rem; right: 0.4rem; display: flex; pointer-events: auto; }
 #controls > button { color: #eef3fb; }
-dialog { user-select: text; }
+dialog { user-select: text; background: #0d1729; }
 dialog ul { margin: 0.75rem 0; padding-left: 1.1rem; }
-.toasts { --toasts-inset: 4.5rem auto auto 1.1rem; }
+.toasts { --toasts-inset: 4.5rem auto auto 1.1rem; width: auto; }
+.toast { color: #ffd84d; background: #0d1729; }
 .isotherm { right: 0.25rem; translate: 0 calc(-100% - 3px); padding: 0 0.4rem; border-radius: 0.6rem; font-size: 0.72rem; background: #0b142866; }
 .isotherm.white { color: #fff3e6; }
 .isotherm.clear { color: #8fe6fa; }

@@ -82,7 +82,7 @@ fn advance(edit world: World) {
   world.step(F32(step_seconds))
   mass = world.bench.heaviest()
   if mass <= record { return }
-  toasts.show("A record stone: {words.width(mass)}. {words.title(mass)}!", kind: :success)
+  toasts.show("A record stone: {words.width(mass)} across!", kind: :success)
 }
 
 fn measure_layout() -> Layout {
