@@ -31,8 +31,10 @@ pub type Stone {
     every k in layer.from..layer.to { @path[k].frozen == 0 or @path[k].place.ice() == layer.ice }
   }
 
-  // Neighbors differ, so every layer can be seen as a ring.
+  // Neighbors differ, so each layer is a ring of its own.
   claim every k in 1..@layers.size { @layers[k].ice != @layers[k - 1].ice }
+
+  claim every method { has_grown_from(self, old self) }
 
 // The pellet that a stone starts as, unless the air is too warm or there's nothing to freeze.
 pub fn Stone.pellet(place: Place, mass: Milligrams) -> Stone? {
@@ -54,7 +56,6 @@ pub fn Stone.pass_through(edit self, place: Place, droplets: Milligrams) -> Mill
   claim result == (if place.celsius() <= 0 { droplets } else { 0 })
   claim @mass == old @mass + result
   claim @path == old @path + [Waypoint { place, frozen: result }]
-  claim has_grown_from(self, old self)
 
   ice = if droplets > 0 { place.ice() } else { none }
   frozen = if ice is none { 0 } else { droplets }
@@ -86,10 +87,13 @@ pub fn Stone.ring_at(self, moment: Int) -> Int {
   ring
 }
 
-// Ice that has been buried never changes, and the layer that was outermost can only get thicker.
+// Where a stone has been never changes, and nor does ice that has been buried. The layer that was
+// outermost can only get thicker.
 pub spec fn has_grown_from(now: Stone, before: Stone) -> Bool {
   outer = before.layers.size - 1
-  now.layers.size > outer
+  now.path.size >= before.path.size
+    and (every k in 0..before.path.size { now.path[k] == before.path[k] })
+    and now.layers.size > outer
     and (every k in 0..outer { now.layers[k] == before.layers[k] })
     and now.layers[outer].ice == before.layers[outer].ice
     and now.layers[outer].from == before.layers[outer].from

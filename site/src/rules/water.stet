@@ -20,11 +20,17 @@ pub type Water {
   claim @droplets.sum() + @stones.values().sum(stone => stone.mass) + @rain == total
   claim every id, _ in @stones { id < @next_id }
 
-  // Whatever happens to the water, a stone that's still there has kept its layers in their order.
+  // Whatever happens to the water, a stone that's still there has kept its path and its layers.
   claim every method {
     every id, before in old @stones {
       if @stones.get(id) is some(now) { has_grown_from(now, before) }
     }
+  }
+
+  // An id is never used twice, so a stone can't melt and come back with another past.
+  claim every method {
+    @next_id >= old @next_id
+      and every id, _ in @stones { (old @stones).has(id) or id >= old @next_id }
   }
 
 pub fn Water.new() -> Water { Water { droplets: List.filled(puff_count, 0), rain: total } }
@@ -35,6 +41,7 @@ pub data Tally { droplets: Int, ice: Int, rain: Int }
 pub fn Water.tally(self) -> Tally {
   claim result.droplets + result.ice + result.rain == total
   claim result.droplets == @droplets.sum() and result.rain == @rain
+  claim result.ice == @stones.values().sum(stone => stone.mass)
 
   ice = @stones.map((_, stone) => stone.mass).sum()
   Tally { droplets: @droplets.sum(), ice, rain: @rain }
@@ -48,6 +55,7 @@ pub fn Water.stone(self, id: StoneId) -> read Stone {
 pub fn Water.lift(edit self, puff: PuffId, wanted: Milligrams) {
   claim @droplets[puff] == old @droplets[puff] + min(wanted, old @rain)
   claim @rain == old @rain - min(wanted, old @rain)
+  claim differ_only_at(puff, @droplets, old @droplets) and identical(@stones, old @stones)
 
   amount = min(wanted, @rain)
   @rain -= amount
@@ -58,6 +66,7 @@ pub fn Water.lift(edit self, puff: PuffId, wanted: Milligrams) {
 pub fn Water.shed(edit self, puff: PuffId, wanted: Milligrams) -> Milligrams {
   claim result == min(wanted, old @droplets[puff])
   claim @droplets[puff] == old @droplets[puff] - result and @rain == old @rain + result
+  claim differ_only_at(puff, @droplets, old @droplets) and identical(@stones, old @stones)
 
   amount = min(wanted, @droplets[puff])
   @droplets[puff] -= amount
@@ -70,13 +79,18 @@ pub fn Water.freeze_pellet(edit self, puff: PuffId, place: Place, mass: Milligra
   claim (result is not none) == (0 < mass <= old @droplets[puff] and place.celsius() <= 0)
   claim if result is some(id) {
     not (old @stones).has(id)
-      and @stones.get(id)?.mass == mass
+      and @stones.get(id) is some(stone)
+      and stone.mass == mass
+      and stone.path == [Waypoint { place, frozen: mass }]
       and @droplets[puff] == old @droplets[puff] - mass
   } else {
     identical(self, old self)
   }
 
-  claim every id, stone in old @stones { @stones.get(id) == stone }
+  claim differ_only_at(puff, @droplets, old @droplets)
+  claim every other: StoneId {
+    other == result or @stones.get(other) == (old @stones).get(other)
+  }
 
   if mass > @droplets[puff] { return none }
   @stones[@next_id] = try Stone.pellet(place, mass)
@@ -93,7 +107,10 @@ pub fn Water.sweep(edit self, id: StoneId, place: Place, puff: PuffId, wanted: M
     @stones.get(id) is some(now) and now.path == before.path + [Waypoint { place, frozen }]
   }
 
-  claim every other, stone in old @stones { other == id or @stones.get(other) == stone }
+  claim differ_only_at(puff, @droplets, old @droplets)
+  claim every other: StoneId {
+    other == id or @stones.get(other) == (old @stones).get(other)
+  }
 
   edit stone = @stones.get(id) else panic("stone {id} has melted")
   @droplets[puff] -= stone.pass_through(place, min(wanted, @droplets[puff]))
@@ -103,8 +120,16 @@ pub fn Water.sweep(edit self, id: StoneId, place: Place, puff: PuffId, wanted: M
 pub fn Water.melt(edit self, id: StoneId) {
   claim not @stones.has(id)
   claim if (old @stones).get(id) is some(before) { @rain == old @rain + before.mass }
-  claim every other, stone in old @stones { other == id or @stones.get(other) == stone }
+  claim @droplets == old @droplets
+  claim every other: StoneId {
+    other == id or @stones.get(other) == (old @stones).get(other)
+  }
 
   stone = @stones.swap_remove(id) else panic("stone {id} has melted already")
   @rain += stone.mass
+}
+
+spec fn differ_only_at(puff: PuffId, now: [Milligrams], before: [Milligrams]) -> Bool {
+  now.size == before.size
+    and every other in 0..now.size { other == puff or now[other] == before[other] }
 }
