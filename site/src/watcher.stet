@@ -29,6 +29,10 @@ pub fn Watcher.send_for(edit self, id: StoneId) { @errand = id }
 // Returns the stone that she has just picked up, if any. One that's heavier than `record` is worth
 // cutting her rest short for.
 pub fn Watcher.step(edit self, storm: Storm, record: Int, seconds: F32) -> StoneId? {
+  claim if result is some(id) {
+    any fallen in storm.fallen { fallen.id == id }
+  }
+
   @rested += seconds
   if @errand is none { @errand = @choose(storm, record) }
 
@@ -59,6 +63,8 @@ fn Watcher.choose(self, storm: Storm, record: Int) -> StoneId? {
 
 // She likes large stones, and those with many rings even more.
 fn interest(storm: Storm, fallen: Fallen) -> Int {
+  proved require storm.water.stones.has(fallen.id)
+
   stone = storm.water.stone(fallen.id)
   stone.layers.size * F32(stone.mass).cbrt().to_int_clamped(0, 1000)
 }

@@ -35,6 +35,10 @@ pub type World {
   pub readonly path_shown: F32 = 0,
   pub readonly dimming: F32 = 0,
 }
+  // The stones on the tray are just those that are counted as ice and aren't in the air or on the
+  // ground.
+  claim every id: StoneId { (@storm.kept(id) is not none) == @bench.has(id) }
+  claim every specimen in @bench.tray { @storm.kept(specimen.id) == specimen.stone }
 
 pub fn World.new(seed: Int) -> World {
   var world = World { storm: Storm(seed) }
@@ -124,6 +128,8 @@ fn World.fade_path(edit self, seconds: F32) {
 
 // A stone on the tray is still part of the storm's ice, until it's put out to melt.
 fn World.collect(edit self, id: StoneId) {
+  proved require any fallen in @storm.fallen { fallen.id == id }
+
   @storm.pick_up(id)
   if @bench.receive(Specimen(id, @storm.water.stone(id))) is some(spare) { @storm.discard(spare) }
   if id == @asked_for { @bench.cut(id) }

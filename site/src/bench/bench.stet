@@ -22,8 +22,26 @@ pub type Bench {
   is_pointed_at: Bool = false,
   linger: F32 = 0,
 }
+  claim @tray.size <= tray_size
+  claim every later in 0..@tray.size {
+    every earlier in 0..later { @tray[earlier].id != @tray[later].id }
+  }
+
+  // Once she has a stone, one is always open.
+  claim @tray.is_empty() == (@open_id is none)
+  claim if @open_id is some(id) { @has(id) }
+
+  // The heaviest stone that she has ever had is still there, or else one that's just as heavy.
+  claim every method {
+    every before in old @tray {
+      any kept in @tray { kept.stone.mass >= before.stone.mass }
+    }
+  }
+  claim every method except [receive] { identical(@tray, old @tray) }
 
 pub fn Bench.new() -> Bench { Bench {} }
+
+pub fn Bench.has(self, id: StoneId) -> Bool { @tray.any(kept => kept.id == id) }
 
 pub fn Bench.open_slot(self) -> Size? { @tray.find_where(specimen => specimen.id == @open_id) }
 
@@ -47,23 +65,55 @@ pub fn Bench.heaviest(self) -> Size { @tray.map(specimen => specimen.stone.mass)
 // Puts a new stone on the tray, and opens it unless that would interrupt a reader. If there's no
 // room, this returns the stone that has to go: the lightest, apart from the new and the open ones.
 pub fn Bench.receive(edit self, take specimen: Specimen) -> StoneId? {
+  proved require not @has(specimen.id)
+  claim (result is none) == (old @tray.size < tray_size)
+  claim result != old specimen.id and result != @open_id
+  claim if result is some(id) { (old self).has(id) }
+  claim identical(@tray, (old @tray).filter(kept => kept.id != result) + [old specimen])
+  claim @open_id
+    == if old @is_being_read() and old @open_id is not none {
+      old @open_id
+    } else {
+      old specimen.id
+    }
+
   id = specimen.id
+  to_read = if @is_being_read() { @open_id else id } else { id }
+  spare = if @tray.size < tray_size { none } else { some(@lightest_apart_from(to_read)) }
+  prove if spare is not none {
+    any kept in @tray { kept.id != spare and kept.id != to_read }
+  } by {
+    prove @tray[0].id != @tray[1].id and @tray[0].id != @tray[2].id and @tray[1].id != @tray[2].id
+  }
+
+  @tray.retain(kept => kept.id != spare)
   @tray.push(specimen)
-  if not @is_being_read() or @open_id is none { @cut(id) }
-  if @tray.size <= tray_size { return none }
+  @open_id = to_read
+  if to_read == id { @cut(id) }
+  spare
+}
 
-  others = @tray.filter_map(kept => {
-    if kept.id == id or kept.id == @open_id { none } else { some((kept.stone.mass, kept.id)) }
-  })
+fn Bench.lightest_apart_from(self, spared: StoneId) -> StoneId {
+  proved require @tray.size == tray_size
+  claim never panics
+  claim result != spared and @has(result)
+  claim every one in @tray {
+    every other in @tray {
+      one.id != result or other.id == spared or one.stone.mass <= other.stone.mass
+    }
+  }
 
-  (_, lightest) = others.min() else panic("the tray holds more than two stones")
-  @tray.retain(kept => kept.id != lightest)
-  lightest
+  others = @tray.filter(kept => kept.id != spared)
+  prove @tray[0].id != @tray[1].id and @tray[0].id != @tray[2].id and @tray[1].id != @tray[2].id
+  lightest = others.min_by(kept => (kept.stone.mass, kept.id)) else panic("a full tray has several")
+  prove every kept in @tray { kept.id != lightest.id or identical(kept, lightest) }
+  prove every kept in others { lightest.stone.mass <= kept.stone.mass }
+  lightest.id
 }
 
 // Opens a stone from the tray, if it's still there, and replays its journey.
 pub fn Bench.cut(edit self, id: StoneId) {
-  if not @tray.any(specimen => specimen.id == id) { return }
+  if not @has(id) { return }
   (@open_id, @playhead, @since_cut, @linger) = (id, 0, 0, 0)
 }
 

@@ -56,6 +56,27 @@ test "a full tray gives up its lightest stone, but never the one being read" {
   expect bench.tray.map(kept => kept.id) == [1, 2, 4, 5, 6]
 }
 
+// With only three masses, there are often ties.
+data Arrival { mass: Weight, is_reading: Bool }
+type Weight = Size where 1 <= it <= 3
+
+test "the tray fills to five, and then gives up the lightest, or the oldest of those" (
+  arrivals: [Arrival; 12],
+) {
+  var bench = Bench(), kept = List<(Size, StoneId)>(), open: StoneId? = none
+  for id, arrival in arrivals {
+    if arrival.is_reading { bench.show_moment(0) } else { bench.stop_reading() }
+    if not arrival.is_reading or open is none { open = id }
+    spare = if kept.size < 5 { none } else { kept.sorted().first_where(one => one.1 != open)?.1 }
+    kept.retain(one => one.1 != spare)
+    kept.push((arrival.mass, id))
+
+    expect bench.receive(weighing(id, arrival.mass)) == spare
+    expect bench.tray.map(one => one.id) == kept.map(one => one.1) and bench.specimen()?.id == open
+    expect bench.heaviest() - 1 == arrivals[..id + 1].map(one => one.mass).max()
+  }
+}
+
 test "an empty bench ignores its controls" {
   var bench = Bench()
   bench.point_at(vec2(0.5, 0))

@@ -13,6 +13,8 @@ pub type Specimen {
 }
 
 pub fn Specimen.new(id: StoneId, take stone: Stone) -> Specimen {
+  claim result.id == id and identical(result.stone, old stone)
+
   var depths = List<F32>(), mass = 0
   for point in stone.path {
     mass += point.frozen

@@ -47,7 +47,12 @@ pub fn Water.tally(self) -> Tally {
   Tally { droplets: @droplets.sum(), ice, rain: @rain }
 }
 
+// Asking for a stone that has melted would stop the page, so each caller of this, and of sweep and
+// melt, has to prove that its stone is still there.
 pub fn Water.stone(self, id: StoneId) -> read Stone {
+  proved require @stones.has(id)
+  claim never panics
+
   @stones.get(id) else panic("stone {id} has melted")
 }
 
@@ -101,6 +106,8 @@ pub fn Water.freeze_pellet(edit self, puff: PuffId, place: Place, mass: Milligra
 
 // A stone moves on to a place, and sweeps up what it can of the droplets that it wants from a puff.
 pub fn Water.sweep(edit self, id: StoneId, place: Place, puff: PuffId, wanted: Milligrams) {
+  proved require @stones.has(id)
+  claim never panics
   spec frozen = if place.celsius() <= 0 { min(wanted, old @droplets[puff]) } else { 0 }
   claim @droplets[puff] == old @droplets[puff] - frozen and @rain == old @rain
   claim if (old @stones).get(id) is some(before) {
@@ -118,6 +125,8 @@ pub fn Water.sweep(edit self, id: StoneId, place: Place, puff: PuffId, wanted: M
 
 // A stone melts away, and joins the fallen rain.
 pub fn Water.melt(edit self, id: StoneId) {
+  proved require @stones.has(id)
+  claim never panics
   claim not @stones.has(id)
   claim if (old @stones).get(id) is some(before) { @rain == old @rain + before.mass }
   claim @droplets == old @droplets

@@ -27,6 +27,8 @@ pub type Cloud { pub readonly puffs: List<Puff>, pub readonly rainfall: F32 = 0 
 // The cloud starts fully grown. Stepping by the golden ratio spreads the puffs evenly through their
 // lives, where random ages would leave holes.
 pub fn Cloud.new(edit water: Water, edit dice: Dice) -> Cloud {
+  claim identical(water.stones, old water.stones)
+
   var puffs = List<Puff>()
   for id in 0..puff_count {
     progress = fract(F32(id) * 0.618034)
@@ -74,6 +76,8 @@ fn Puff.home(self, core_x: F32) -> Vec2 {
 }
 
 pub fn Cloud.step(edit self, edit water: Water, edit dice: Dice, updraft: Updraft, seconds: F32) {
+  claim identical(water.stones, old water.stones)
+
   aging = seconds * (0.6 + updraft.strength * 0.2) / puff_seconds
   var fallen = 0
   for id in 0..puff_count {

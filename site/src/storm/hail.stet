@@ -25,6 +25,8 @@ pub type Hail { pub readonly aloft: List<Flier> = [] }
 
 pub fn Hail.new() -> Hail { Hail {} }
 
+pub spec fn count_of(id: StoneId, fliers: [Flier]) -> Int { fliers.count(flier => flier.id == id) }
+
 // The width of a ball of ice, in centimeters.
 pub fn diameter(mass: Milligrams) -> F32 {
   (F32(mass) / milligrams_per_cubic_centimeter * 6 / pi).cbrt()
@@ -41,19 +43,28 @@ pub fn position_of(place: Place) -> Vec2 { vec2(F32(place.east), F32(place.heigh
 
 // Moves every stone, and returns those that have reached the ground.
 pub fn Hail.fly(edit self, water: Water, updraft: Updraft, seconds: F32) -> List<Flier> {
+  proved require every flier in @aloft { water.stones.has(flier.id) }
+  claim every id: StoneId {
+    count_of(id, @aloft) + count_of(id, result) == count_of(id, old @aloft)
+  }
+
   // A long step is taken in short hops, so that a stone's course doesn't depend on its length.
   hops = (seconds * 60).round().to_int_clamped(1, 60)
   for edit flier in @aloft {
+    invariant @aloft.map(one => one.id) == (old @aloft).map(one => one.id)
+
     sinking = vec2(0, fall_speed(water.stone(flier.id).mass))
     for _ in 0..hops {
       flier.hop(updraft.wind(flier.at) - sinking, seconds / F32(hops))
     }
   }
 
-  landed = @aloft.filter(flier => flier.at.y <= 0)
-  @aloft.retain(flier => flier.at.y > 0)
+  landed = @aloft.filter(flier => flier.has_landed())
+  @aloft.retain(flier => not flier.has_landed())
   landed
 }
+
+fn Flier.has_landed(self) -> Bool { @at.y <= 0 }
 
 // A stone is slow to follow the wind, so each loop flings it a little wider than the last.
 fn Flier.hop(edit self, wanted: Vec2, seconds: F32) {
@@ -63,6 +74,12 @@ fn Flier.hop(edit self, wanted: Vec2, seconds: F32) {
 
 // Each stone sweeps up the droplets that it has fallen through, and adds a waypoint to its path.
 pub fn Hail.sweep(self, edit water: Water, cloud: Cloud, seconds: F32) {
+  proved require every flier in @aloft { water.stones.has(flier.id) }
+  claim every id: StoneId { water.stones.has(id) == (old water).stones.has(id) }
+  claim every id: StoneId {
+    count_of(id, @aloft) > 0 or water.stones.get(id) == (old water).stones.get(id)
+  }
+
   for flier in @aloft {
     mass = water.stone(flier.id).mass
     droplets = cloud.droplets_at(water, flier.at)
@@ -74,6 +91,15 @@ pub fn Hail.sweep(self, edit water: Water, cloud: Cloud, seconds: F32) {
 
 // Now and then, a pellet freezes in a puff that's near the core.
 pub fn Hail.seed(edit self, edit water: Water, edit dice: Dice, cloud: Cloud, core: Vec2) {
+  claim every id: StoneId {
+    if (old water).stones.has(id) {
+      water.stones.get(id) == (old water).stones.get(id)
+        and count_of(id, @aloft) == count_of(id, old @aloft)
+    } else {
+      count_of(id, @aloft) == count_of(id, old @aloft) + if water.stones.has(id) { 1 } else { 0 }
+    }
+  }
+
   puff = dice.below(puff_count)
   at = cloud.puffs[puff].at
   if @aloft.size >= most_aloft or (at - core).length() > 2.8 { return }

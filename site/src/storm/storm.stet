@@ -1,5 +1,6 @@
 // The whole storm: its water, its wind, its cloud, and the hail in the air and on the ground.
 import shading { Vec2, exp, sin, vec2 }
+import ../rules/stone { Stone }
 import ../rules/water { StoneId, Water }
 import ./cloud { Cloud }
 import ./dice { Dice }
@@ -19,6 +20,8 @@ pub fn Fallen.at(self) -> Vec2 {
   @rest.mix(vec2(@x, 0), unsettled) + vec2(0, sin(@age * 6).abs() * unsettled * 0.7)
 }
 
+fn Fallen.has_melted(self) -> Bool { @age >= @lifetime }
+
 pub type Storm {
   pub readonly water: Water,
   pub readonly cloud: Cloud,
@@ -30,8 +33,26 @@ pub type Storm {
   since_beat: F32 = 0,
   dice: Dice,
 }
+  // No stone is in two places at once, and none that has melted is in any.
+  claim every id: StoneId {
+    @places_of(id) <= if @water.stones.has(id) { 1 } else { 0 }
+  }
+
+// How many times a stone appears in the air and on the ground.
+pub spec fn Storm.places_of(self, id: StoneId) -> Int {
+  hail.count_of(id, @hail.aloft) + count_of(id, @fallen)
+}
+
+pub spec fn count_of(id: StoneId, fallen: [Fallen]) -> Int { fallen.count(stone => stone.id == id) }
+
+// The stone, if it's counted as ice but is neither in the air nor on the ground.
+pub spec fn Storm.kept(self, id: StoneId) -> Stone? {
+  if @places_of(id) == 0 { @water.stones.get(id) } else { none }
+}
 
 pub fn Storm.new(seed: Int) -> Storm {
+  claim result.water.stones.is_empty()
+
   var water = Water(), dice = Dice(seed)
   cloud = Cloud(edit water, edit dice)
   Storm { water, cloud, lightning: Lightning(seed + 1), dice }
@@ -39,10 +60,13 @@ pub fn Storm.new(seed: Int) -> Storm {
 
 // `seconds` is at most a beat, and `hand` is where someone is holding the core, if they are.
 pub fn Storm.step(edit self, seconds: F32, hand: Vec2?) {
+  // The storm never loses track of a stone, and never touches one that has been picked up.
+  claim every id: StoneId { @kept(id) == (old self).kept(id) }
+
   @time += seconds
   @updraft.step(F32(@time), seconds, hand)
   @cloud.step(edit @water, edit @dice, @updraft, seconds)
-  for flier in @hail.fly(@water, @updraft, seconds) { @land(flier) }
+  @fly(seconds)
   @thaw(seconds)
   aloft = @hail.aloft.sum(flier => @water.stone(flier.id).mass)
   @lightning.step(@updraft.core, F32(aloft) / 1e6, seconds)
@@ -50,13 +74,42 @@ pub fn Storm.step(edit self, seconds: F32, hand: Vec2?) {
   @since_beat += seconds
   if @since_beat >= beat_seconds {
     @since_beat -= beat_seconds
-    @hail.sweep(edit @water, @cloud, beat_seconds)
-    @hail.seed(edit @water, edit @dice, @cloud, @updraft.core)
+    @beat()
+  }
+}
+
+fn Storm.beat(edit self) {
+  claim every id: StoneId { @kept(id) == (old self).kept(id) }
+
+  @hail.sweep(edit @water, @cloud, beat_seconds)
+  @hail.seed(edit @water, edit @dice, @cloud, @updraft.core)
+}
+
+fn Storm.fly(edit self, seconds: F32) {
+  claim every id: StoneId { @kept(id) == (old self).kept(id) }
+
+  landed = @hail.fly(@water, @updraft, seconds)
+  for at, flier in landed {
+    invariant every id: StoneId {
+      if hail.count_of(id, landed[at..]) > 0 {
+        hail.count_of(id, landed[at..]) == 1
+          and @kept(id) is not none
+          and (old self).kept(id) is none
+      } else {
+        @kept(id) == (old self).kept(id)
+      }
+    }
+
+    @land(flier)
   }
 }
 
 // The stone's path ends with a waypoint on the ground, where it sweeps up nothing.
 fn Storm.land(edit self, flier: Flier) {
+  proved require @kept(flier.id) is not none
+  claim @kept(flier.id) is none
+  claim every id: StoneId { id == flier.id or @kept(id) == (old self).kept(id) }
+
   @water.sweep(flier.id, hail.place_of(vec2(flier.at.x, 0)), 0, 0)
   lifetime = 4 + hail.diameter(@water.stone(flier.id).mass) * 6
   rest = vec2(flier.at.x + @dice.between(-2.4, 2.4), @dice.between(-0.5, 0.1))
@@ -64,12 +117,32 @@ fn Storm.land(edit self, flier: Flier) {
 }
 
 fn Storm.thaw(edit self, seconds: F32) {
+  claim every id: StoneId { @kept(id) == (old self).kept(id) }
+
   for edit stone in @fallen {
+    invariant @fallen.map(one => one.id) == (old @fallen).map(one => one.id)
+
     stone.age += seconds
-    if stone.age >= stone.lifetime { @water.melt(stone.id) }
   }
 
-  @fallen.retain(stone => stone.age < stone.lifetime)
+  prove every id: StoneId { count_of(id, @fallen) == count_of(id, old @fallen) }
+  melted = @fallen.filter(stone => stone.has_melted())
+  @fallen.retain(stone => not stone.has_melted())
+  prove every id: StoneId {
+    count_of(id, @fallen) + count_of(id, melted) == count_of(id, old @fallen)
+  }
+
+  for at, stone in melted {
+    invariant every id: StoneId {
+      if count_of(id, melted[at..]) > 0 {
+        count_of(id, melted[at..]) == 1 and @kept(id) is not none and (old self).kept(id) is none
+      } else {
+        @kept(id) == (old self).kept(id)
+      }
+    }
+
+    @discard(stone.id)
+  }
 }
 
 // The stone on the ground that's nearest to a place, if any is near enough to have been meant.
@@ -84,12 +157,26 @@ pub fn Storm.fallen_largest(self) -> StoneId? {
 
 // Keeps a stone from melting for long enough to be fetched.
 pub fn Storm.preserve(edit self, id: StoneId) {
+  claim every other: StoneId { @kept(other) == (old self).kept(other) }
+
   for edit stone in @fallen {
     if stone.id == id { stone.lifetime = max(stone.lifetime, stone.age + 12) }
   }
 }
 
 // A stone that has been picked up stays frozen until it's discarded.
-pub fn Storm.pick_up(edit self, id: StoneId) { @fallen.retain(stone => stone.id != id) }
+pub fn Storm.pick_up(edit self, id: StoneId) {
+  proved require count_of(id, @fallen) > 0
+  claim @kept(id) is not none and (old self).kept(id) is none
+  claim every other: StoneId { other == id or @kept(other) == (old self).kept(other) }
 
-pub fn Storm.discard(edit self, id: StoneId) { @water.melt(id) }
+  @fallen.retain(stone => stone.id != id)
+}
+
+pub fn Storm.discard(edit self, id: StoneId) {
+  proved require @kept(id) is not none
+  claim @kept(id) is none
+  claim every other: StoneId { other == id or @kept(other) == (old self).kept(other) }
+
+  @water.melt(id)
+}
