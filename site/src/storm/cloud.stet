@@ -23,6 +23,7 @@ pub data Puff { at: Vec2, lane: F32, top: F32, progress: F32, born: F32, seed: F
 
 // `rainfall` is how hard it has been raining lately, in milligrams a second.
 pub type Cloud { pub readonly puffs: List<Puff>, pub readonly rainfall: F32 = 0 }
+  claim @puffs.size == puff_count
 
 // The cloud starts fully grown. Stepping by the golden ratio spreads the puffs evenly through their
 // lives, where random ages would leave holes.
@@ -114,12 +115,21 @@ fn Puff.drift(edit self, updraft: Updraft, seconds: F32) {
 }
 
 // The droplets around a place. `richness` is about 1.0 inside the cloud and 0.0 in clear air, and
-// `wettest` is the puff that has the most to give there.
-pub data Droplets { richness: F32, wettest: PuffId }
+// `wettest` is the puff that has the most to give there, if any has some.
+pub data Droplets { richness: F32, wettest: PuffId? }
+
+// A puff reaches a kilometer from its center.
+pub spec fn Cloud.reaches(self, id: PuffId, at: Vec2) -> Bool {
+  (@puffs[id].at - at).length_squared() < 1
+}
 
 pub fn Cloud.droplets_at(self, water: Water, at: Vec2) -> Droplets {
-  var sum: F32 = 0, most: F32 = 0, wettest: PuffId = 0
+  claim if result.wettest is some(id) { @reaches(id, at) }
+
+  var sum: F32 = 0, most: F32 = 0, wettest: PuffId? = none
   for id in 0..puff_count {
+    invariant if wettest is some(found) { @reaches(found, at) }
+
     nearness = 1 - (@puffs[id].at - at).length_squared()
     if nearness <= 0 { continue }
     share = nearness * F32(water.droplets[id]) / full_puff

@@ -23,3 +23,17 @@ test "the tower follows the core" {
   expect cloud.droplets_at(water, vec2(7.5, 6)).richness > 0.25
   expect cloud.droplets_at(water, vec2(-2.5, 6)).richness == 0
 }
+
+test "of the puffs around a place, the one with the most to give there is named" {
+  (cloud, water) = after(30, Updraft {})
+  for place in [vec2(0, 3), vec2(-2.5, 6), vec2(2.5, 6), vec2(0, 9), vec2(6, 11)] {
+    gifts = List.filled_by(puff_count, id => {
+      F32(water.droplets[id]) * (1 - (cloud.puffs[id].at - place).length().powi(2))
+    })
+
+    wettest = cloud.droplets_at(water, place).wettest else panic("it's inside the cloud")
+    expect gifts.count(gift => gift > 0) > 1 and gifts.all(gift => gift <= gifts[wettest] + 0.1)
+  }
+
+  expect cloud.droplets_at(water, vec2(8, 7)).wettest is none
+}

@@ -2,8 +2,8 @@
 import math { pi }
 import shading { Vec2, vec2 }
 import ../rules/air { Place }
-import ../rules/stone { Milligrams }
-import ../rules/water { StoneId, Water, puff_count }
+import ../rules/stone { Milligrams, Stone }
+import ../rules/water { PuffId, StoneId, Water, puff_count }
 import ./cloud { Cloud, milligrams }
 import ./dice { Dice }
 import ./updraft { Updraft }
@@ -35,7 +35,22 @@ pub fn diameter(mass: Milligrams) -> F32 {
 // How fast a stone sinks through the air around it. It only rises where the air rises faster.
 pub fn fall_speed(mass: Milligrams) -> F32 { 0.8 * diameter(mass).sqrt() }
 
-pub fn place_of(at: Vec2) -> Place { Place { east: meters(at.x), height: meters(at.y) } }
+pub fn place_of(at: Vec2) -> Place {
+  claim is_at(result, at)
+
+  Place { east: meters(at.x), height: meters(at.y) }
+}
+
+// A place is within a meter of a position each way, unless that's over 100 km from the storm.
+pub spec fn is_at(place: Place, at: Vec2) -> Bool {
+  (if at.x.abs() <= 100 { (F64(place.east) - F64(at.x) * 1000.0).abs() <= 1.01 })
+    and (if at.y.abs() <= 100 { (F64(place.height) - F64(at.y) * 1000.0).abs() <= 1.01 })
+}
+
+// The stone's path ends at this position.
+pub spec fn ends_at(stone: Stone?, at: Vec2) -> Bool {
+  stone is some(found) and found.path.last() is some(point) and is_at(point.place, at)
+}
 
 fn meters(kilometers: F32) -> air.Meters { (kilometers * 1000).to_int_clamped(-100_000, 100_000) }
 
@@ -75,18 +90,39 @@ fn Flier.hop(edit self, wanted: Vec2, seconds: F32) {
 // Each stone sweeps up the droplets that it has fallen through, and adds a waypoint to its path.
 pub fn Hail.sweep(self, edit water: Water, cloud: Cloud, seconds: F32) {
   proved require every flier in @aloft { water.stones.has(flier.id) }
+  proved require every id: StoneId { count_of(id, @aloft) <= 1 }
   claim every id: StoneId { water.stones.has(id) == (old water).stones.has(id) }
   claim every id: StoneId {
     count_of(id, @aloft) > 0 or water.stones.get(id) == (old water).stones.get(id)
   }
 
-  for flier in @aloft {
-    mass = water.stone(flier.id).mass
-    droplets = cloud.droplets_at(water, flier.at)
-    growth = growth_rate * droplets.richness * fall_speed(mass) * seconds
-    wanted = F32(mass) * ((1 + growth / diameter(mass)).powi(3) - 1)
-    water.sweep(flier.id, place_of(flier.at), droplets.wettest, milligrams(wanted.ceil()))
+  // The waypoint is where the stone is, and the droplets come from the cloud around it.
+  claim every flier in @aloft { ends_at(water.stones.get(flier.id), flier.at) }
+  claim every puff: PuffId {
+    water.droplets[puff] == (old water).droplets[puff]
+      or any flier in @aloft { cloud.reaches(puff, flier.at) }
   }
+
+  for flier in @aloft { flier.sweep(edit water, cloud, seconds) }
+}
+
+fn Flier.sweep(self, edit water: Water, cloud: Cloud, seconds: F32) {
+  proved require water.stones.has(@id)
+  claim ends_at(water.stones.get(@id), @at)
+  claim every other: StoneId {
+    other == @id or water.stones.get(other) == (old water).stones.get(other)
+  }
+
+  claim every puff: PuffId {
+    water.droplets[puff] == (old water).droplets[puff] or cloud.reaches(puff, @at)
+  }
+
+  droplets = cloud.droplets_at(water, @at)
+  puff = droplets.wettest else return water.sweep(@id, place_of(@at), 0, 0)
+  mass = water.stone(@id).mass
+  growth = growth_rate * droplets.richness * fall_speed(mass) * seconds
+  wanted = F32(mass) * ((1 + growth / diameter(mass)).powi(3) - 1)
+  water.sweep(@id, place_of(@at), puff, milligrams(wanted.ceil()))
 }
 
 // Now and then, a pellet freezes in a puff that's near the core.
@@ -98,6 +134,14 @@ pub fn Hail.seed(edit self, edit water: Water, edit dice: Dice, cloud: Cloud, co
     } else {
       count_of(id, @aloft) == count_of(id, old @aloft) + if water.stones.has(id) { 1 } else { 0 }
     }
+  }
+
+  // A pellet starts where its path does, in the puff that gave up the droplets.
+  claim identical(@aloft, old @aloft)
+    or @aloft.last() is some(flier) and ends_at(water.stones.get(flier.id), flier.at)
+  claim every puff: PuffId {
+    water.droplets[puff] == (old water).droplets[puff]
+      or identical(@aloft.last()?.at, some(cloud.puffs[puff].at))
   }
 
   puff = dice.below(puff_count)

@@ -108,6 +108,7 @@ fn Storm.fly(edit self, seconds: F32) {
 fn Storm.land(edit self, flier: Flier) {
   proved require @kept(flier.id) is not none
   claim @kept(flier.id) is none
+  claim hail.ends_at(@water.stones.get(flier.id), vec2(flier.at.x, 0))
   claim every id: StoneId { id == flier.id or @kept(id) == (old self).kept(id) }
 
   @water.sweep(flier.id, hail.place_of(vec2(flier.at.x, 0)), 0, 0)

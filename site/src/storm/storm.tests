@@ -54,6 +54,10 @@ test "stones on the ground melt" {
 
 data Move { x: i8, y: i8, is_held: Bool, beats: u8 }
 
+fn hand_of(move: Move) -> Vec2? {
+  if move.is_held { vec2(F32(move.x), F32(move.y)) / 10 } else { none }
+}
+
 test "however it's steered, every stone is either in the air or on the ground" (
   seed: u8,
   moves: [Move; 3],
@@ -61,12 +65,52 @@ test "however it's steered, every stone is either in the air or on the ground" (
   set_time_limit(2m)
   var storm = Storm(seed)
   for move in moves {
-    hand = if move.is_held { some(vec2(F32(move.x), F32(move.y)) / 10) } else { none }
-    for _ in 0..move.beats { storm.step(beat_seconds, hand) }
+    for _ in 0..move.beats { storm.step(beat_seconds, hand_of(move)) }
 
     seen = storm.hail.aloft.map(flier => flier.id) + storm.fallen.map(stone => stone.id)
     expect seen.sorted() == storm.water.stones.keys().sorted()
   }
+}
+
+// This looks at the stones themselves, and shares nothing with the code that writes their paths.
+test "however it's steered, a stone's path and its ice are those of where it really is" (
+  seed: u8,
+  moves: [Move; 3],
+) {
+  set_time_limit(2m)
+  var storm = Storm(seed)
+  for move in moves {
+    for _ in 0..50 + Int(move.beats) / 2 {
+      sizes = Map.of(storm.hail.aloft, flier => (flier.id, storm.water.stone(flier.id).path.size))
+      storm.step(beat_seconds, hand_of(move))
+      for flier in storm.hail.aloft {
+        expect storm.water.stone(flier.id).path.size == (sizes.get(flier.id) else 0) + 1
+        expect_latest_ice_fits(storm, storm.water.stone(flier.id), flier.at)
+      }
+
+      for fallen in storm.fallen {
+        expect_latest_ice_fits(storm, storm.water.stone(fallen.id), vec2(fallen.x, 0))
+      }
+    }
+  }
+}
+
+fn expect_latest_ice_fits(storm: Storm, stone: Stone, at: Vec2) {
+  latest = stone.path[stone.path.size - 1]
+  expect (vec2(F32(latest.place.east), F32(latest.place.height)) - at * 1000).length() < 1.5
+  expect (hail.position_of(latest.place) - at).length() < 0.0015
+  if latest.frozen == 0 { return }
+
+  expect at.y >= 3 and stone.layers.last()?.ice == if at.y >= 6 { Ice.white } else { Ice.clear }
+  expect storm.cloud.puffs.any(puff => (puff.at - at).length() <= 1)
+}
+
+test "at 60 steps a second, a path still gets ten waypoints a second" {
+  var storm = Storm(1)
+  while storm.hail.aloft.is_empty() { storm.step(1.0 / 60.0, none) }
+  id = storm.hail.aloft[0].id
+  for _ in 0..303 { storm.step(1.0 / 60.0, none) }
+  expect storm.water.stone(id).path.size == 51
 }
 
 test "even the strongest core drops every stone in the end" {
