@@ -1,5 +1,6 @@
 import shading { vec2 }
 import ./bench/bench { tray_size }
+import ./layout { Rect }
 
 fn run_for(edit world: World, seconds: u8) {
   for _ in 0..Int(seconds) * 10 { world.step(beat_seconds) }
@@ -7,12 +8,12 @@ fn run_for(edit world: World, seconds: u8) {
 
 fn press_at(edit world: World, place: Vec2) { world.handle(:press(world.layout.to_window(place))) }
 
-// The ice that's counted is the ice that can be seen: in the air, on the ground or on the tray.
-fn expect_all_ice_is_in_sight(world: World) {
-  in_sight = world.storm.hail.aloft.map(flier => flier.id)
+// Every stone that's counted as ice is in the air, on the ground or on the tray.
+fn expect_all_ice_has_a_place(world: World) {
+  placed = world.storm.hail.aloft.map(flier => flier.id)
     + world.storm.fallen.map(stone => stone.id)
     + world.bench.tray.map(specimen => specimen.id)
-  expect in_sight.sorted() == world.storm.water.stones.keys().sorted()
+  expect placed.sorted() == world.storm.water.stones.keys().sorted()
   for specimen in world.bench.tray {
     expect specimen.stone == world.storm.water.stone(specimen.id)
   }
@@ -25,7 +26,7 @@ test "left alone, the watcher fills her tray, and keeps her heaviest stone" {
     run_for(edit world, 10)
     expect world.bench.heaviest() >= record
     record = world.bench.heaviest()
-    expect_all_ice_is_in_sight(world)
+    expect_all_ice_has_a_place(world)
   }
 
   expect world.bench.tray.size == tray_size
@@ -40,6 +41,41 @@ test "a press on a fallen stone has it fetched and cut, even if it was about to 
 
   run_for(edit world, 4)
   expect world.bench.specimen()?.id == stone.id
+}
+
+const phone = Layout { stage: Rect { size: vec2(390, 488) } }
+
+// With room to spare for a large stone, and for the watcher beside it.
+fn is_on_stage(layout: Layout, place: Vec2) -> Bool {
+  offset = (layout.to_window(place) - layout.stage.center()).abs()
+  offset.x + layout.pixels_per_km() * 0.4 <= layout.stage.size.x / 2
+    and offset.y <= layout.stage.size.y / 2
+}
+
+// Sweeping the core away leaves its stones to fall straight down, far out at the side.
+test "with the core at its limit, stones come to rest where a phone can see and press them" {
+  set_time_limit(2m)
+  (side, height) = (F32(each(-1, 1)), F32(each(6, 12)))
+  var world = World(1)
+  world.arrange(phone)
+  for second in 0..120 {
+    if second % 60 == 0 {
+      press_at(edit world, vec2(if second == 0 { side * 7 } else { side * -7 }, height))
+    }
+
+    run_for(edit world, 1)
+    for stone in world.storm.fallen {
+      expect is_on_stage(phone, stone.rest) and (stone.age < 2 or is_on_stage(phone, stone.at()))
+    }
+  }
+
+  settled = world.storm.fallen.filter(stone => stone.age > 2)
+  farthest =
+    settled.max_by(stone => (stone.rest.x.abs() * 1000).to_int_clamped()) else panic("no hail")
+  world.handle(:release)
+  press_at(edit world, farthest.at())
+  run_for(edit world, 6)
+  expect farthest.rest.x.abs() > 5.5 and world.bench.specimen()?.id == farthest.id
 }
 
 test "the core is held from a press in the sky until it's released" {
@@ -105,7 +141,7 @@ fn input_for(deed: Deed, world: World) -> Input {
   }
 }
 
-test "whatever a person does, all of the ice stays in sight and a ring stays open" (
+test "whatever a person does, all of the ice has a place and a ring stays open" (
   deeds: [Deed; 12],
 ) {
   set_time_limit(3m)
@@ -113,7 +149,7 @@ test "whatever a person does, all of the ice stays in sight and a ring stays ope
   for deed in deeds {
     world.handle(input_for(deed, world))
     run_for(edit world, 1)
-    expect_all_ice_is_in_sight(world)
+    expect_all_ice_has_a_place(world)
     expect world.bench.ring() is not none
   }
 }

@@ -1,5 +1,5 @@
 // The whole storm: its water, its wind, its cloud, and the hail in the air and on the ground.
-import shading { Vec2, exp, sin, vec2 }
+import shading { Vec2, clamp, exp, sin, vec2 }
 import ../rules/stone { Stone }
 import ../rules/water { StoneId, Water }
 import ./cloud { Cloud }
@@ -10,6 +10,9 @@ import ./updraft { Updraft }
 
 // Stones sweep up droplets this often, so it's also the time between a path's waypoints.
 pub const beat_seconds: F32 = 0.1
+
+// Stones come to rest no farther east or west than this, since a narrow window shows little more.
+pub const field_edge: F32 = 6.5
 
 // A stone that has reached the ground at `x`. It bounces on to `rest`, which is a little nearer
 // the viewer, and melts once its `age` reaches its `lifetime`.
@@ -113,8 +116,17 @@ fn Storm.land(edit self, flier: Flier) {
 
   @water.sweep(flier.id, hail.place_of(vec2(flier.at.x, 0)), 0, 0)
   lifetime = 4 + hail.diameter(@water.stone(flier.id).mass) * 6
-  rest = vec2(flier.at.x + @dice.between(-2.4, 2.4), @dice.between(-0.5, 0.1))
+  rest = vec2(within_field(flier.at.x + @dice.between(-2.4, 2.4)), @dice.between(-0.5, 0.1))
   @fallen.push(Fallen { id: flier.id, x: flier.at.x, rest, lifetime })
+}
+
+// A stone that would bounce out of the field rebounds a little, so they don't pile up at its edge.
+fn within_field(x: F32) -> F32 {
+  claim if x.abs() <= field_edge { result == x }
+  claim if x.is_finite() { result.abs() <= field_edge }
+
+  inside = clamp(x, -field_edge, field_edge)
+  clamp(inside - (x - inside) * 0.3, -field_edge, field_edge)
 }
 
 fn Storm.thaw(edit self, seconds: F32) {
