@@ -22,7 +22,7 @@ fn share_of(ice: Ice, stones: [Stone]) -> F64 {
     / F64(layers.sum(layer => layer.mass))
 }
 
-fn harvest_with(hand: Vec2?) -> List<Stone> {
+pub fn harvest_with(hand: Vec2?) -> List<Stone> {
   var storm = Storm(1)
   harvest(edit storm, 120, _ => hand)
 }
