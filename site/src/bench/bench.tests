@@ -1,4 +1,5 @@
-import shading { vec2 }
+import shading { direction, vec2 }
+import ../storm/storm { harvest_with }
 import ./specimen { four_rings, specimen_of }
 
 fn weighing(id: StoneId, mass: Size) -> Specimen { specimen_of(id, 5000, [(5000, mass), (0, 0)]) }
@@ -43,6 +44,31 @@ test "turning through the rings stops at the center and at the surface" {
   }
 
   expect seen == [0, 1, 2, 3, 3, 2]
+}
+
+test "every ring of a real stone can be pointed at, and is then the one that's named" {
+  for id, stone in harvest_with(vec2(0, F32(each(4, 6, 9)))) {
+    var bench = bench_with(Specimen(id, stone)), buried = 0
+    outline = Specimen(id, stone).outline()
+    for ring, layer in stone.layers {
+      // Half of the ring's ice lies deeper than this.
+      depth = F32(((F64(buried) + F64(layer.mass) / 2.0) / F64(stone.mass)).cbrt())
+      bench.point_at(outline.point_at(depth, direction(F32(ring))))
+      expect bench.ring() == ring and stone.path[bench.moment()].place.ice() == layer.ice
+      buried += layer.mass
+    }
+  }
+}
+
+test "turning reaches each ring, even one that's a single milligram and far thinner than a pixel" {
+  var bench = bench_with(specimen_of(1, 4000, [
+    (4000, 500_000), (6000, 1), (5999, 1), (6000, 1), (4000, 9000), (0, 0),
+  ]))
+  for ring in 1..5 {
+    bench.turn_rings(1)
+    (inner, outer) = bench.tray[0].edges(ring)
+    expect bench.ring() == ring and inner < outer
+  }
 }
 
 test "a full tray gives up its lightest stone, but never the one being read" {

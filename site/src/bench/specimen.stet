@@ -11,6 +11,7 @@ pub type Specimen {
   pub readonly stone: Stone,
   pub readonly depths: List<F32>,
 }
+  claim @depths.size == @stone.path.size
 
 pub fn Specimen.new(id: StoneId, take stone: Stone) -> Specimen {
   claim result.id == id and identical(result.stone, old stone)

@@ -1,0 +1,46 @@
+import shading { direction }
+import ../storm/storm { harvest_with }
+
+// These run the cut face's shader on the CPU, which is quick enough to see thousands of rings.
+// This is the face's radius in a large window, in pixels.
+const radius: F32 = 160
+
+// How red the face is at a depth, all the way round. White ice has red in it, and clear ice little.
+fn redness(face: Face, bands: gpu.Buffer<F32>, depth: F32) -> F32 {
+  List
+      .filled_by(
+        12,
+        k => face.color_at(face.outline.point_at(depth, direction(F32(k) * 0.52)), bands).r,
+      )
+      .sum()
+    / 12
+}
+
+test "every ring that's as wide as a pixel shows as its kind of ice" {
+  set_time_limit(2m)
+  var thin_rings = 0
+  for height in [F32(4), 6, 9.5] {
+    for id, stone in harvest_with(vec2(0, height)) {
+      specimen = Specimen(id, stone)
+      face = Face { center: Vec2.zero(), radius, outline: specimen.outline(), slot: 0 }
+      bands = gpu.Buffer.of(bands_of(specimen))
+      var buried = 0, inner: F32 = 0
+      for layer in stone.layers {
+        buried += layer.mass
+        outer = (F32(buried) / F32(stone.mass)).cbrt()
+        if (outer - inner) * radius >= 1 {
+          red = redness(face, bands, (inner + outer) / 2)
+          expect (red > 0.3) == (layer.ice == :white)
+
+          // Edges are frayed and smoothed, so only a wider ring has none of its neighbors' color.
+          if (outer - inner) * radius >= 4 { expect not (0.2 < red < 0.4) }
+          if outer - inner < 0.07 { thin_rings += 1 }
+        }
+
+        inner = outer
+      }
+    }
+  }
+
+  expect thin_rings > 50
+}
