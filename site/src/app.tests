@@ -2,8 +2,8 @@ import test_tabs { BrowserTab, becomes_true, css, open_tab, role, wait }
 import ./bench/specimen { Specimen }
 import ./bench/words
 import ./browsing {
-  brightness, color_near, color_of, draw_frame, frame, is_amber, is_blue_sky, is_ice_blue, is_white,
-  layout_of, open_storm, point_at, rect_of, text_of, twin_after,
+  brightness, color_near, color_of, draw_frame, follow, frame, is_amber, is_blue_sky, is_ice_blue,
+  is_white, layout_of, open_storm, point_at, rect_of, text_of, twin_after,
 }
 import ./rules/air { Ice }
 import ./rules/stone { Waypoint }
@@ -284,6 +284,61 @@ test "the keys steer the core and send for a stone" {
   expect text_of(tab, "#hint").starts_with("Updraft")
 }
 
+test "each arrow key moves the core its own way, and the gauge shows the largest stone aloft" {
+  set_time_limit(5m)
+  tab = open_storm()
+  var twin = twin_after(0)
+  start = twin.storm.updraft.core
+  press_arrow(tab, edit twin, "left", vec2(-1, 0), 6)
+  press_arrow(tab, edit twin, "down", vec2(0, -1), 4)
+  wait(frame * 14)
+  draw_frame(tab)
+  follow(edit twin, 15)
+  expect has_core_at(tab, start + vec2(-2.1, -1.4)) and not has_core_at(tab, start)
+
+  widths = twin.storm.hail.aloft
+    .map(flier => twin.storm.water.stone(flier.id).mass)
+    .sorted()
+    .map(words.width)
+  expect widths.first() != widths.last()
+  expect text_of(tab, "#hint").ends_with(" · largest stone aloft {widths[widths.size - 1]}")
+
+  press_arrow(tab, edit twin, "right", vec2(1, 0), 12)
+  press_arrow(tab, edit twin, "up", vec2(0, 1), 2)
+  wait(frame * 14)
+  draw_frame(tab)
+  expect has_core_at(tab, start + vec2(2.1, -0.7))
+    and not has_core_at(tab, start + vec2(-2.1, -1.4))
+}
+
+fn press_arrow(tab: BrowserTab, edit twin: World, key: Str, way: Vec2, times: Int) {
+  for _ in 0..times {
+    tab.press(key)
+    twin.handle(:nudge(way))
+  }
+}
+
+// The core's ring is about half a kilometer from it on every side.
+fn has_core_at(tab: BrowserTab, place: Vec2) -> Bool {
+  [vec2(1, 0), vec2(-1, 0), vec2(0, 1), vec2(0, -1)].all(side => {
+    [16, 17, 18, 19, 20, 21, 22].any(k => is_amber(color_near(tab, place + side * (F32(k) / 36))))
+  })
+}
+
+test "the bracket keys read the rings outward and inward" {
+  set_time_limit(5m)
+  tab = open_storm(400, 300)
+  tab.type("Moment of the journey", "0")
+  var seen = List<Text>()
+  for key in ["]", "]", "[", "[", "["] {
+    tab.press(key)
+    wait(frame)
+    seen.push(text_of(tab, "#ring h3").cut_text(" of ").0)
+  }
+
+  expect seen == ["Ring 2", "Ring 3", "Ring 2", "Ring 1", "Ring 1"]
+}
+
 test "a record stone is announced" {
   set_time_limit(5m)
   tab = open_storm(400, 300)
@@ -323,7 +378,7 @@ test "lightning strikes, except for someone who has asked for less motion" {
 fn first_strike() -> (Int, World) {
   var twin = twin_after(0), frames = 0
   while twin.storm.lightning.flash() < 0.5 {
-    for _ in 0..6 { twin.step(1.0 / 60.0) }
+    follow(edit twin, 1)
     frames += 1
   }
 

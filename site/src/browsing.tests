@@ -23,8 +23,13 @@ pub fn open_storm(width: Int = 960, height: Int = 560) -> BrowserTab {
 // A copy of the page's world, as it is this many frames after the four of open_storm.
 pub fn twin_after(frames: u8) -> World {
   var twin = World(1)
-  for _ in 0..(Int(frames) + 4) * 6 { twin.step(1.0 / 60.0) }
+  follow(edit twin, Int(frames) + 4)
   twin
+}
+
+// Keeps a twin in step with a page that has waited this many frames.
+pub fn follow(edit twin: World, frames: Int) {
+  for _ in 0..frames * 6 { twin.step(1.0 / 60.0) }
 }
 
 // Draws one frame, for the test to look at.

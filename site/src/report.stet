@@ -36,6 +36,10 @@ pub data Report {
 }
 
 pub fn Report.of(world: World) -> Report {
+  claim result.tally.droplets + result.tally.ice + result.tally.rain == 30_000_000
+  claim result.tally.droplets == world.storm.water.droplets.sum()
+  claim result.tally.rain == world.storm.water.rain
+
   bench = world.bench
   Report {
     gauges: gauges_of(world),
@@ -64,6 +68,14 @@ fn reading_of(bench: Bench) -> Reading? {
 }
 
 fn gauges_of(world: World) -> Gauges {
+  spec masses = world.storm.hail.aloft.map(flier => world.storm.water.stones[flier.id].mass)
+  claim every mass in masses { mass <= result.heaviest_aloft }
+  claim if masses.is_empty() {
+    result.heaviest_aloft == 0
+  } else {
+    masses.has(result.heaviest_aloft)
+  }
+
   storm = world.storm
   Gauges {
     wind_speed: (storm.updraft.strength * meters_per_second).round().to_int_clamped(),

@@ -129,6 +129,10 @@ fn World.fade_path(edit self, seconds: F32) {
 // A stone on the tray is still part of the storm's ice, until it's put out to melt.
 fn World.collect(edit self, id: StoneId) {
   proved require any fallen in @storm.fallen { fallen.id == id }
+  claim @bench.has(id)
+
+  // The stone that was asked for is opened, even if another is being read.
+  claim if id == old @asked_for { @bench.specimen()?.id == id }
 
   @storm.pick_up(id)
   if @bench.receive(Specimen(id, @storm.water.stone(id))) is some(spare) { @storm.discard(spare) }

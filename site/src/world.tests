@@ -43,6 +43,24 @@ test "a press on a fallen stone has it fetched and cut, even if it was about to 
   expect world.bench.specimen()?.id == stone.id
 }
 
+test "a stone that was asked for is opened, even for someone who reads a ring meanwhile" {
+  var world = World(1)
+  reading = world.bench.specimen()?.id
+  asked_for = world.storm.fallen_largest()
+  world.handle(:fetch_largest)
+  world.handle(:point_into_slice(world.layout.from_slice(vec2(0.5, 0))))
+  expect world.bench.is_being_read() and world.bench.specimen()?.id == reading
+
+  run_for(edit world, 4)
+  expect asked_for != reading and world.bench.specimen()?.id == asked_for
+
+  // One that she chooses for herself waits on the tray.
+  tray = world.bench.tray.map(specimen => specimen.id)
+  run_for(edit world, 40)
+  expect world.bench.tray.any(specimen => not tray.has(specimen.id))
+  expect world.bench.specimen()?.id == asked_for
+}
+
 const phone = Layout { stage: Rect { size: vec2(390, 488) } }
 
 // With room to spare for a large stone, and for the watcher beside it.

@@ -7,13 +7,8 @@ const radius: F32 = 160
 
 // How red the face is at a depth, all the way round. White ice has red in it, and clear ice little.
 fn redness(face: Face, bands: gpu.Buffer<F32>, depth: F32) -> F32 {
-  List
-      .filled_by(
-        12,
-        k => face.color_at(face.outline.point_at(depth, direction(F32(k) * 0.52)), bands).r,
-      )
-      .sum()
-    / 12
+  points = List.filled_by(12, k => face.outline.point_at(depth, direction(F32(k) * 0.52)))
+  points.sum(point => face.color_at(point, bands).r) / 12
 }
 
 test "every ring that's as wide as a pixel shows as its kind of ice" {

@@ -165,6 +165,12 @@ pub fn Storm.fallen_nearest(self, place: Vec2) -> StoneId? {
 }
 
 pub fn Storm.fallen_largest(self) -> StoneId? {
+  claim (result is none) == @fallen.is_empty()
+  claim if result is some(id) {
+    count_of(id, @fallen) > 0
+      and every other in @fallen { @water.stones[other.id].mass <= @water.stones[id].mass }
+  }
+
   @fallen.max_by(stone => @water.stone(stone.id).mass)?.id
 }
 
