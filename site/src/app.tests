@@ -1,3 +1,4 @@
+import shading { direction, floor }
 import test_tabs { BrowserTab, becomes_true, css, open_tab, role, wait }
 import ./bench/specimen { Specimen }
 import ./bench/words
@@ -5,10 +6,9 @@ import ./browsing {
   brightness, color_near, color_of, draw_frame, follow, frame, is_amber, is_blue_sky, is_ice_blue,
   is_white, layout_of, open_storm, point_at, rect_of, text_of, twin_after,
 }
-import ./rules/air { Ice }
-import ./rules/stone { Waypoint }
+import ./rules/stone { Stone, Waypoint }
 import ./storm/hail
-import ./storm/storm { Storm }
+import ./storm/storm { Fallen, Storm }
 import ./world { World }
 
 with test_tabs
@@ -123,22 +123,99 @@ test "the cut stone shows each ring as its kind of ice, and names the one that's
   expect text_of(tab, "#bench h2") == words.title(specimen.stone.mass)
   expect text_of(tab, "#bench hgroup p") == words.summary(specimen)
 
-  var kinds_seen = Set<Ice>()
+  expect specimen.stone.layers.size > 2
+  expect_rings(tab, specimen)
+  expect_tray(tab)
+}
+
+fn width_of(specimen: Specimen, ring: Int) -> F32 {
+  specimen.edges(ring).1 - specimen.edges(ring).0
+}
+
+fn expect_rings(tab: BrowserTab, specimen: Specimen) {
+  layout = layout_of(tab)
   for ring, layer in specimen.stone.layers {
-    if specimen.edges(ring).1 - specimen.edges(ring).0 < 0.07 { continue }
     point = middle_of_ring(tab, specimen, ring)
-    color = color_of(tab, point)
-    expect if layer.ice == :white { color.r > 170 } else { color.r < 140 and color.b > 70 }
-    _ = kinds_seen.add(layer.ice)
+    if width_of(specimen, ring) >= 0.07 {
+      color = color_of(tab, point)
+      expect if layer.ice == :white { color.r > 170 } else { color.r < 140 and color.b > 70 }
+    }
+
+    // A thin ring is frayed into its neighbors here and there, so it's judged all the way round.
+    (inner, outer) = specimen.edges(ring)
+    around = List.filled_by(
+      12,
+      k => specimen.outline().point_at((inner + outer) / 2, direction(F32(k) * 0.52)),
+    )
+    red = around.sum(offset => color_of(tab, layout.from_slice(offset)).r) / 12
+    expect (red > 155) == (layer.ice == :white)
 
     point_at(tab, point)
     wait(frame)
     expect text_of(tab, "#ring h3") == words.ring_name(specimen, ring)
     expect text_of(tab, "#ring p") == words.ring_story(specimen, ring)
   }
+}
 
-  expect kinds_seen.size == 2
-  expect_tray(tab)
+test "a stone from the highest core fits the chart, and even its hairline ring can be read" {
+  set_time_limit(5m)
+  tab = open_storm(960, 730)
+  var twin = twin_after(0)
+  twin.arrange(layout_of(tab))
+  press_both(tab, edit twin, vec2(0, 12))
+  var frames = 0
+  while high_stone(twin.storm) is none and frames < 600 {
+    follow(edit twin, 1)
+    frames += 1
+  }
+
+  fallen = high_stone(twin.storm) else panic("no such stone fell in a minute")
+  specimen = Specimen(fallen.id, twin.storm.water.stone(fallen.id))
+  wait(frame * frames)
+  tab.pointer_up()
+  press_both(tab, edit twin, fallen.at())
+  tab.pointer_up()
+  expect becomes_true(6s, () => text_of(tab, "#bench hgroup p") == words.summary(specimen))
+
+  // The top of the path is at the top of the chart, and is marked in the sky too.
+  peak = highest_moment(specimen.stone)
+  wait(1.5s)
+  tab.type("Moment of the journey", "{peak}")
+  wait(1s)
+  draw_frame(tab)
+  chart = rect_of(tab, "#chart")
+  top = chart.at + vec2(chart.size.x * F32(peak) / F32(specimen.last_moment()), 0)
+  expect is_white(color_of(tab, top)) and brightness(color_of(tab, top - vec2(0, 8))) < 60
+  expect is_white(color_near(tab, hail.position_of(specimen.stone.path[peak].place)))
+
+  // The outermost ring's outline is clear of the thin one.
+  tab.type("Moment of the journey", "{specimen.last_moment()}")
+  draw_frame(tab)
+  expect_rings(tab, specimen)
+}
+
+fn press_both(tab: BrowserTab, edit twin: World, place: Vec2) {
+  point = twin.layout.to_window(place).map(floor)
+  point_at(tab, point)
+  tab.pointer_down()
+  twin.handle(:press(point))
+}
+
+fn highest_moment(stone: Stone) -> Int {
+  stone.path.find_where(point => stone.path.all(other => other.place.height <= point.place.height))
+    else panic("a path is never empty")
+}
+
+// A stone on the ground that has been above 11 km, and has an inner ring of two or three pixels.
+fn high_stone(storm: Storm) -> Fallen? {
+  storm.fallen.first_where(fallen => {
+    specimen = Specimen(fallen.id, storm.water.stone(fallen.id))
+    widths =
+      List.filled_by(max(specimen.stone.layers.size - 2, 0), ring => width_of(specimen, ring))
+    fallen.age > 1
+      and specimen.stone.path.any(point => point.place.height > 11_000)
+      and widths.any(width => 0.01 < width < 0.02)
+  })
 }
 
 // A stone is drawn in each slot, with the bench showing between them.
