@@ -330,6 +330,37 @@ test "the water that's shown adds up to the milligram, and the gauges follow the
   expect text_of(tab, "#hint").starts_with("Updraft 46 m/s · largest stone aloft ")
 }
 
+fn wind_speed(tab: BrowserTab) -> Int {
+  text_of(tab, "#hint").words().list()[1].to_int() else panic("the gauge has a number")
+}
+
+test "the core is let go when the finger that holds it lifts, and not when an earlier one does" {
+  set_time_limit(5m)
+  tab = open_storm(400, 700)
+  tab.finger_down(css("main"), 150.0, 200.0, finger: 1)
+  tab.finger_down(css("main"), 200.0, 200.0, finger: 2)
+  tab.finger_up(finger: 1)
+  wait(4s)
+  expect wind_speed(tab) >= 45
+
+  tab.finger_up(finger: 2)
+  wait(4s)
+  expect wind_speed(tab) < 38
+}
+
+test "a ring is held while it's pointed at, and the replay goes on once the pointer has left" {
+  set_time_limit(5m)
+  tab = open_storm(400, 700)
+  point_at(tab, rect_of(tab, "#slice").center())
+  wait(6s)
+  expect text_of(tab, "#ring h3").starts_with("Ring 1 of")
+    and tab.value("Moment of the journey") == "0"
+
+  point_at(tab, vec2(5, 5))
+  wait(6s)
+  expect tab.value("Moment of the journey") != "0"
+}
+
 test "the storm can be paused, and the help lists the keys" {
   set_time_limit(5m)
   tab = open_storm()
@@ -421,6 +452,11 @@ test "a record stone is announced" {
   tab = open_storm(400, 300)
   expect tab.count(css(".toast")) == 0
   expect becomes_true(40s, () => tab.has_text(css("main"), "A record stone: "))
+
+  wait(frame)
+  widest = tab.texts(css("#tray button")).max_by(label => (label.size, label))
+    else panic("the tray is full")
+  expect tab.has_text(css(".toast"), "A record stone: {widest} across!")
 }
 
 test "the storm outlasts a lost GPU, and is drawn again" {
