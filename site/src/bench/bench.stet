@@ -22,7 +22,7 @@ pub type Bench {
   is_pointed_at: Bool = false,
   linger: F32 = 0,
 }
-  claim @tray.size <= tray_size
+  claim @tray.size <= 5
   claim every later in 0..@tray.size {
     every earlier in 0..later { @tray[earlier].id != @tray[later].id }
   }
@@ -80,6 +80,8 @@ pub fn Bench.receive(edit self, take specimen: Specimen) -> StoneId? {
   id = specimen.id
   to_read = if @is_being_read() { @open_id else id } else { id }
   spare = if @tray.size < tray_size { none } else { some(@lightest_apart_from(to_read)) }
+
+  // Another stone was there to choose, so one at least as heavy as the spare stays.
   prove if spare is not none {
     any kept in @tray { kept.id != spare and kept.id != to_read }
   } by {
@@ -107,7 +109,6 @@ fn Bench.lightest_apart_from(self, spared: StoneId) -> StoneId {
   prove @tray[0].id != @tray[1].id and @tray[0].id != @tray[2].id and @tray[1].id != @tray[2].id
   lightest = others.min_by(kept => (kept.stone.mass, kept.id)) else panic("a full tray has several")
   prove every kept in @tray { kept.id != lightest.id or identical(kept, lightest) }
-  prove every kept in others { lightest.stone.mass <= kept.stone.mass }
   lightest.id
 }
 

@@ -79,6 +79,7 @@ pub fn Stone.ring_at(self, moment: Int) -> Int {
 
   var ring = 0
   while @layers[ring].to <= moment {
+    // The stretches follow one another, so this one can't start after the moment.
     invariant 0 <= ring < @layers.size and @layers[ring].from <= moment
 
     ring += 1

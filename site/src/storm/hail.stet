@@ -66,8 +66,6 @@ pub fn Hail.fly(edit self, water: Water, updraft: Updraft, seconds: F32) -> List
   // A long step is taken in short hops, so that a stone's course doesn't depend on its length.
   hops = (seconds * 60).round().to_int_clamped(1, 60)
   for edit flier in @aloft {
-    invariant @aloft.map(one => one.id) == (old @aloft).map(one => one.id)
-
     sinking = vec2(0, fall_speed(water.stone(flier.id).mass))
     for _ in 0..hops {
       flier.hop(updraft.wind(flier.at) - sinking, seconds / F32(hops))

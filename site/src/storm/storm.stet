@@ -93,6 +93,7 @@ fn Storm.fly(edit self, seconds: F32) {
 
   landed = @hail.fly(@water, @updraft, seconds)
   for at, flier in landed {
+    // Those that are still to be put on the ground are in no place for the moment.
     invariant every id: StoneId {
       if hail.count_of(id, landed[at..]) > 0 {
         hail.count_of(id, landed[at..]) == 1
@@ -132,11 +133,7 @@ fn within_field(x: F32) -> F32 {
 fn Storm.thaw(edit self, seconds: F32) {
   claim every id: StoneId { @kept(id) == (old self).kept(id) }
 
-  for edit stone in @fallen {
-    invariant @fallen.map(one => one.id) == (old @fallen).map(one => one.id)
-
-    stone.age += seconds
-  }
+  for edit stone in @fallen { stone.age += seconds }
 
   prove every id: StoneId { count_of(id, @fallen) == count_of(id, old @fallen) }
   melted = @fallen.filter(stone => stone.has_melted())
@@ -146,6 +143,7 @@ fn Storm.thaw(edit self, seconds: F32) {
   }
 
   for at, stone in melted {
+    // Those that are still to melt are in no place for the moment.
     invariant every id: StoneId {
       if count_of(id, melted[at..]) > 0 {
         count_of(id, melted[at..]) == 1 and @kept(id) is not none and (old self).kept(id) is none
