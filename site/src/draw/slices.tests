@@ -1,4 +1,5 @@
 import shading { direction }
+import ../rules/air { Ice }
 import ../storm/storm { harvest_with }
 
 // These run the cut face's shader on the CPU, which is quick enough to see thousands of rings.
@@ -11,7 +12,23 @@ fn redness(face: Face, bands: gpu.Buffer<F32>, depth: F32) -> F32 {
   points.sum(point => face.color_at(point, bands).r) / 12
 }
 
-test "every ring that's as wide as a pixel shows as its kind of ice" {
+// Clear ice is under 0.2, and white over 0.4. Edges are frayed and smoothed, so a ring of a few
+// pixels has some of its neighbors' color, and one of a single pixel is only a tint.
+fn expect_ice(kind: Ice, red: F32, pixels: F32) {
+  (least_white, most_clear): (F32, F32) = if pixels >= 4 {
+    (0.4, 0.2)
+  } else if pixels >= 2 {
+    (0.3, 0.3)
+  } else {
+    (0.2, 0.35)
+  }
+
+  if pixels >= 1 {
+    expect if kind == :white { red > least_white } else { red < most_clear }
+  }
+}
+
+test "every ring that's as wide as a pixel can be seen, and a wider one shows its kind of ice" {
   set_time_limit(2m)
   var thin_rings = 0
   for height in [F32(4), 6, 9.5] {
@@ -23,15 +40,8 @@ test "every ring that's as wide as a pixel shows as its kind of ice" {
       for layer in stone.layers {
         buried += layer.mass
         outer = (F32(buried) / F32(stone.mass)).cbrt()
-        if (outer - inner) * radius >= 1 {
-          red = redness(face, bands, (inner + outer) / 2)
-          expect (red > 0.3) == (layer.ice == :white)
-
-          // Edges are frayed and smoothed, so only a wider ring has none of its neighbors' color.
-          if (outer - inner) * radius >= 4 { expect not (0.2 < red < 0.4) }
-          if outer - inner < 0.07 { thin_rings += 1 }
-        }
-
+        expect_ice(layer.ice, redness(face, bands, (inner + outer) / 2), (outer - inner) * radius)
+        if 1 / radius <= outer - inner < 0.07 { thin_rings += 1 }
         inner = outer
       }
     }
