@@ -131,8 +131,13 @@ fn World.collect(edit self, id: StoneId) {
   proved require any fallen in @storm.fallen { fallen.id == id }
   claim @bench.has(id)
 
-  // The stone that was asked for is opened, even if another is being read.
+  // The stone that was asked for is opened, even if another is being read. No other interrupts.
   claim if id == old @asked_for { @bench.specimen()?.id == id }
+  claim if id != old @asked_for
+      and old @bench.is_being_read()
+      and (old @bench).specimen() is some(open) {
+    @bench.specimen()?.id == open.id
+  }
 
   @storm.pick_up(id)
   if @bench.receive(Specimen(id, @storm.water.stone(id))) is some(spare) { @storm.discard(spare) }
