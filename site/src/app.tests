@@ -470,6 +470,18 @@ test "the storm outlasts a lost GPU, and is drawn again" {
   expect color_near(tab, vec2(-3.2, 8.5)).r > 150
 }
 
+test "the storm goes on after a GPU that was lost and found again while the tab was hidden" {
+  set_time_limit(5m)
+  tab = open_storm(400, 300)
+  tab.hide()
+  tab.lose_gpu(missing_for: 1s)
+  wait(5s)
+  tab.show()
+  tab.set_gpu_drawing(true)
+  wait(frame * 5)
+  expect color_near(tab, vec2(-3.2, 8.5)).r > 150
+}
+
 test "lightning strikes, except for someone who has asked for less motion" {
   set_time_limit(5m)
   (frames, twin) = first_strike()
