@@ -482,6 +482,26 @@ test "the storm goes on after a GPU that was lost and found again while the tab 
   expect color_near(tab, vec2(-3.2, 8.5)).r > 150
 }
 
+// The page looks for a GPU every two seconds, so a gap of three outlasts the loss, and one doesn't.
+test "whether or not any frame comes while the GPU is missing, the storm goes on" {
+  set_time_limit(10m)
+  tab = open_storm(400, 300)
+  kept = tab.texts(css("#tray button"))
+  for (hidden_for, losses) in [(0s, 1), (1s, 1), (3s, 1), (3s, 2)] {
+    tab.hide()
+    for _ in 0..losses {
+      tab.lose_gpu(missing_for: 0s)
+      wait(hidden_for)
+    }
+
+    tab.show()
+    wait(2.5s)
+    figures = tab.texts(css("#water dd"))
+    wait(frame * 2)
+    expect tab.texts(css("#water dd")) != figures and tab.texts(css("#tray button")) == kept
+  }
+}
+
 test "lightning strikes, except for someone who has asked for less motion" {
   set_time_limit(5m)
   (frames, twin) = first_strike()
