@@ -476,8 +476,8 @@ test "the storm goes on after a GPU that was lost and found again while the tab 
   tab.hide()
   tab.lose_gpu(missing_for: 1s)
   wait(5s)
-  tab.show()
   tab.set_gpu_drawing(true)
+  tab.show()
   wait(frame * 5)
   expect color_near(tab, vec2(-3.2, 8.5)).r > 150
 }

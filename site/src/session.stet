@@ -20,6 +20,9 @@ pub var has_gpu: Bool? = none
 pub var report: Report? = none
 var inputs: List<Input> = []
 
+// A hidden tab has no frames, so a GPU can be lost and replaced between one frame and the next.
+var gpus_lost = 0
+
 pub fn send(input: Input) {
   if @has_gpu == true { @inputs.push(input) }
 }
@@ -39,23 +42,26 @@ task find_gpu {
     if @has_gpu == true {
       await gpu.lost()
       @has_gpu = none
+      @gpus_lost += 1
     }
 
     await sleep(2s)
   }
 }
 
+// Returns once the GPU that the painter was made on has been lost.
 fn play(edit world: World, canvas: HTMLCanvasElement) {
   // The pointer may have let go while there was no GPU.
   world.handle(:release)
   world.handle(:point_away)
 
+  lost_before = @gpus_lost
   var painter = Painter(world.storm)
   var last_frame = await Window.next_frame(), unspent = step_seconds / 4.0
   var last_report = last_frame - report_milliseconds
   loop {
     now = await Window.next_frame()
-    if @has_gpu != true { return }
+    if @gpus_lost != lost_before { return }
 
     graphics.resize_to_display(canvas, most_pixels: 2_600_000)
     world.arrange(measure_layout())
