@@ -1,5 +1,5 @@
 // The watcher's bench: a tray of the stones that she has kept, and the one that she's reading.
-import shading { Vec2 }
+import shading { Vec2, fract }
 import ../rules/water { StoneId }
 import ./specimen { Specimen }
 
@@ -12,13 +12,14 @@ const replay_moments_per_second: F32 = 26
 // A person is taken to be still reading for this long after they last touched the bench.
 const linger_seconds: F32 = 5
 
-// `playhead` is the moment of the open stone's path that's being shown, and `since_cut` is how long
-// that stone has been open.
+// `moment` is the waypoint that's being shown, and `fraction` is how far the replay has got toward
+// the next. `since_cut` is how long the stone has been open.
+data Replay { moment: Size = 0, fraction: F32 = 0, since_cut: F32 = 0 }
+
 pub type Bench {
   pub readonly tray: List<Specimen> = [],
   open_id: StoneId? = none,
-  pub readonly playhead: F32 = 0,
-  since_cut: F32 = 0,
+  replay: Replay = Replay {},
   is_pointed_at: Bool = false,
   linger: F32 = 0,
 }
@@ -30,6 +31,9 @@ pub type Bench {
   // Once she has a stone, one is always open.
   claim @tray.is_empty() == (@open_id is none)
   claim if @open_id is some(id) { @has(id) }
+
+  // The moment that's being shown is one that the open stone has.
+  claim every kept in @tray { kept.id != @open_id or @replay.moment < kept.stone.path.size }
 
   // The heaviest stone that she has ever had is still there, or else one that's just as heavy.
   claim every method {
@@ -47,12 +51,14 @@ pub fn Bench.open_slot(self) -> Size? { @tray.find_where(specimen => specimen.id
 
 pub fn Bench.specimen(self) -> read Specimen? { @tray.get(try @open_slot()) }
 
-pub fn Bench.moment(self) -> Int { @playhead.to_int_clamped() }
+pub fn Bench.moment(self) -> Int { @replay.moment }
+
+pub fn Bench.playhead(self) -> F32 { F32(@replay.moment) + @replay.fraction }
 
 pub fn Bench.ring(self) -> Int? { (try @specimen()).stone.ring_at(@moment()) }
 
 // How far the halves have come apart, from 0.0 to 1.0.
-pub fn Bench.parting(self) -> F32 { min(@since_cut / cutting_seconds, 1) }
+pub fn Bench.parting(self) -> F32 { min(@replay.since_cut / cutting_seconds, 1) }
 
 pub fn Bench.is_being_read(self) -> Bool { @is_pointed_at or @linger > 0 }
 
@@ -91,7 +97,7 @@ pub fn Bench.receive(edit self, take specimen: Specimen) -> StoneId? {
   @tray.retain(kept => kept.id != spare)
   @tray.push(specimen)
   @open_id = to_read
-  if to_read == id { @cut(id) }
+  if to_read == id { @replay = Replay {} }
   spare
 }
 
@@ -115,17 +121,23 @@ fn Bench.lightest_apart_from(self, spared: StoneId) -> StoneId {
 // Opens a stone from the tray, if it's still there, and replays its journey.
 pub fn Bench.cut(edit self, id: StoneId) {
   if not @has(id) { return }
-  (@open_id, @playhead, @since_cut, @linger) = (id, 0, 0, 0)
+  (@open_id, @replay, @linger) = (id, Replay {}, 0)
 }
 
 pub fn Bench.show_moment(edit self, moment: Int) {
   specimen = @specimen() else return
-  @playhead = F32(moment.clamp(0, specimen.last_moment()))
+  (@replay.moment, @replay.fraction) = (moment.clamp(0, specimen.last_moment()), 0)
   @linger = linger_seconds
 }
 
 // Moves this many rings outward, to the middle of that ring's stretch.
 pub fn Bench.turn_rings(edit self, count: Int) {
+  // Even the thinnest ring is just one turn from its neighbor.
+  claim if (old self).specimen() is some(open) and (old self).ring() is some(ring) {
+    layer = open.stone.layers[max(0, min(ring + count, open.stone.layers.size - 1))]
+    layer.from <= @moment() < layer.to
+  }
+
   specimen = @specimen() else return
   ring = (specimen.stone.ring_at(@moment()) + count).clamp(0, specimen.stone.layers.size - 1)
   layer = specimen.stone.layers[ring]
@@ -146,9 +158,11 @@ pub fn Bench.point_away(edit self) { @is_pointed_at = false }
 pub fn Bench.stop_reading(edit self) { (@is_pointed_at, @linger) = (false, 0) }
 
 pub fn Bench.step(edit self, seconds: F32) {
-  @since_cut += seconds
+  @replay.since_cut += seconds
   if not @is_pointed_at { @linger = max(@linger - seconds, 0) }
   if @is_being_read() or @parting() < 1 { return }
   last = (@specimen() else return).last_moment()
-  @playhead = min(@playhead + seconds * replay_moments_per_second, F32(last))
+  ahead = @replay.fraction + seconds * replay_moments_per_second
+  @replay.moment += ahead.to_int_clamped(0, last - @replay.moment)
+  @replay.fraction = if @replay.moment < last { fract(ahead) } else { 0 }
 }

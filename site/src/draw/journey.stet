@@ -19,7 +19,7 @@ const usual_ceiling = 10_500
 pub fn draw(edit pass: g.RenderPass, world: World) {
   specimen = world.bench.specimen() else return
   ring = world.bench.ring() else return
-  (layout, playhead, shown) = (world.layout, world.bench.playhead, world.path_shown)
+  (layout, playhead, shown) = (world.layout, world.bench.playhead(), world.path_shown)
   in_storm = specimen.stone.path.map(point => layout.to_window(hail.position_of(point.place)))
   chart = Chart.of(specimen.stone, layout.chart)
   in_chart = chart.points(specimen.stone)

@@ -74,7 +74,7 @@ pub fn Stone.pass_through(edit self, place: Place, droplets: Milligrams) -> Mill
 
 // The layer that was outermost at a moment of the path, counting from the center.
 pub fn Stone.ring_at(self, moment: Int) -> Int {
-  require 0 <= moment < @path.size
+  proved require 0 <= moment < @path.size
   claim 0 <= result < @layers.size and @layers[result].from <= moment < @layers[result].to
 
   var ring = 0
