@@ -46,6 +46,12 @@ test "turning through the rings stops at the center and at the surface" {
   expect seen == [0, 1, 2, 3, 3, 2]
 }
 
+test "turning to the outermost ring points to where it froze, and not to the fall that followed" {
+  var bench = bench_with(four_rings())
+  bench.turn_rings(3)
+  expect bench.tray[0].stone.path[bench.moment()].place.height == 6500
+}
+
 test "every ring of a real stone can be pointed at, and is then the one that's named" {
   for id, stone in harvest_with(vec2(0, F32(each(4, 6, 9)))) {
     var bench = bench_with(Specimen(id, stone)), buried = 0
