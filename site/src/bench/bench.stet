@@ -138,6 +138,9 @@ pub fn Bench.turn_rings(edit self, count: Int) {
     layer.from <= @moment() < layer.to
   }
 
+  // A line is drawn from the ring to this waypoint, so some of its ice must have frozen there.
+  claim if @specimen() is some(open) { open.stone.path[@moment()].frozen > 0 }
+
   specimen = @specimen() else return
   ring = (specimen.stone.ring_at(@moment()) + count).clamp(0, specimen.stone.layers.size - 1)
   layer = specimen.stone.layers[ring]
