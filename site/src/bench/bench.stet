@@ -130,7 +130,7 @@ pub fn Bench.show_moment(edit self, moment: Int) {
   @linger = linger_seconds
 }
 
-// Moves this many rings outward, to the middle of that ring's stretch.
+// Moves this many rings outward, to a moment when that ring was growing.
 pub fn Bench.turn_rings(edit self, count: Int) {
   // Even the thinnest ring is just one turn from its neighbor.
   claim if (old self).specimen() is some(open) and (old self).ring() is some(ring) {
@@ -143,8 +143,7 @@ pub fn Bench.turn_rings(edit self, count: Int) {
 
   specimen = @specimen() else return
   ring = (specimen.stone.ring_at(@moment()) + count).clamp(0, specimen.stone.layers.size - 1)
-  layer = specimen.stone.layers[ring]
-  @show_moment((layer.from + layer.to) / 2)
+  @show_moment(specimen.stone.midst_of(ring))
 }
 
 // `offset` is from the center of the cut face, whose radius is 1.0.

@@ -88,6 +88,20 @@ pub fn Stone.ring_at(self, moment: Int) -> Int {
   ring
 }
 
+// The middle one of the moments at which a layer grew. Its stretch may also cross air that's dry or
+// warm, as the outermost one's does on the way to the ground.
+pub fn Stone.midst_of(self, ring: Int) -> Int {
+  proved require 0 <= ring < @layers.size
+  claim @layers[ring].from <= result < @layers[ring].to and @path[result].frozen > 0
+
+  var growing = List<Int>()
+  for moment in @layers[ring].from..@layers[ring].to {
+    if @path[moment].frozen > 0 { growing.push(moment) }
+  }
+
+  growing[growing.size / 2]
+}
+
 // Where a stone has been never changes, and nor does ice that has been buried. The layer that was
 // outermost can only get thicker.
 pub spec fn has_grown_from(now: Stone, before: Stone) -> Bool {

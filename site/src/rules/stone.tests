@@ -14,6 +14,12 @@ test "a round trip lays clear, white and then clear ice, each along its own stre
   ]
 }
 
+test "a layer's midst is the middle of the moments at which it grew" {
+  var stone = Stone.pellet(at(4000), 50) else panic("it's cold enough")
+  for droplets in [0, 10, 10, 0, 0, 0, 0] { _ = stone.pass_through(at(4000), droplets) }
+  expect stone.midst_of(0) == 2
+}
+
 test "nothing freezes in warm air" {
   expect Stone.pellet(at(2999), 50) is none
 
