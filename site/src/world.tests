@@ -61,6 +61,19 @@ test "a stone that was asked for is opened, even for someone who reads a ring me
   expect world.bench.specimen()?.id == asked_for
 }
 
+fn lightest_kept(world: World) -> StoneId {
+  world.bench.tray.min_by(kept => kept.stone.mass)?.id else panic("the tray is full")
+}
+
+test "a stone that's opened from the tray isn't put out to melt by the next that she brings" {
+  var world = World(1)
+  run_for(edit world, 45)
+  chosen = lightest_kept(world)
+  world.handle(:cut(chosen))
+  run_for(edit world, 2)
+  expect world.bench.specimen()?.id == chosen
+}
+
 const phone = Layout { stage: Rect { size: vec2(390, 488) } }
 
 // With room to spare for a large stone, and for the watcher beside it.
