@@ -74,6 +74,35 @@ test "a stone that's opened from the tray isn't put out to melt by the next that
   expect world.bench.specimen()?.id == chosen
 }
 
+// She brings a stone every 22 seconds or so, and a record one sooner.
+test "whenever and however a person opens a stone, it stays for its whole journey, and no longer" {
+  set_time_limit(2m)
+  var world = World(1)
+  run_for(edit world, u8(each(0..8) * 7))
+  chosen = if each(true, false) {
+    world.handle(:cut(lightest_kept(world)))
+    lightest_kept(world)
+  } else {
+    stone = world.storm.fallen.last() else panic("some hail has fallen")
+    press_at(edit world, stone.at())
+    for _ in 0..60 {
+      if not world.bench.has(stone.id) { world.step(beat_seconds) }
+    }
+
+    stone.id
+  }
+
+  // The cut takes 1.3 seconds, the replay shows 26 waypoints a second, and then the reader lingers.
+  for _ in 0..13 + world.storm.water.stone(chosen).path.size * 10 / 26 + 40 {
+    expect world.bench.specimen()?.id == chosen
+    world.step(beat_seconds)
+  }
+
+  expect not world.bench.is_replaying()
+  run_for(edit world, 30)
+  expect world.bench.specimen()?.id != chosen
+}
+
 const phone = Layout { stage: Rect { size: vec2(390, 488) } }
 
 // With room to spare for a large stone, and for the watcher beside it.
