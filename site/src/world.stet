@@ -134,7 +134,7 @@ fn World.collect(edit self, id: StoneId) {
   // The stone that was asked for is opened, even if another is being read. No other interrupts.
   claim if id == old @asked_for { @bench.specimen()?.id == id }
   claim if id != old @asked_for
-      and old @bench.is_being_read()
+      and old @bench.is_in_use()
       and (old @bench).specimen() is some(open) {
     @bench.specimen()?.id == open.id
   }

@@ -103,6 +103,13 @@ test "whenever and however a person opens a stone, it stays for its whole journe
   expect world.bench.specimen()?.id != chosen
 }
 
+test "someone who goes back to steering has done with the stone that they opened" {
+  var world = World(1)
+  world.handle(:cut(lightest_kept(world)))
+  press_at(edit world, vec2(0, 6))
+  expect not world.bench.is_in_use()
+}
+
 const phone = Layout { stage: Rect { size: vec2(390, 488) } }
 
 // With room to spare for a large stone, and for the watcher beside it.

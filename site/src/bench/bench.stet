@@ -13,8 +13,9 @@ const replay_moments_per_second: F32 = 26
 const linger_seconds: F32 = 5
 
 // `moment` is the waypoint that's being shown, and `fraction` is how far the replay has got toward
-// the next. `since_cut` is how long the stone has been open.
-data Replay { moment: Size = 0, fraction: F32 = 0, since_cut: F32 = 0 }
+// the next. `since_cut` is how long the stone has been open. If a person chose it, `watch_left` is
+// how long they're taken to go on looking once the replay has ended.
+data Replay { moment: Size = 0, fraction: F32 = 0, since_cut: F32 = 0, watch_left: F32 = 0 }
 
 pub type Bench {
   pub readonly tray: List<Specimen> = [],
@@ -62,6 +63,9 @@ pub fn Bench.parting(self) -> F32 { min(@replay.since_cut / cutting_seconds, 1) 
 
 pub fn Bench.is_being_read(self) -> Bool { @is_pointed_at or @linger > 0 }
 
+// Whether a person is reading the open stone, or watching the replay of one that they chose.
+pub fn Bench.is_in_use(self) -> Bool { @is_being_read() or @replay.watch_left > 0 }
+
 pub fn Bench.is_replaying(self) -> Bool {
   @specimen() is some(specimen) and @moment() < specimen.last_moment()
 }
@@ -77,14 +81,10 @@ pub fn Bench.receive(edit self, take specimen: Specimen) -> StoneId? {
   claim if result is some(id) { (old self).has(id) }
   claim identical(@tray, (old @tray).filter(kept => kept.id != result) + [old specimen])
   claim @open_id
-    == if old @is_being_read() and old @open_id is not none {
-      old @open_id
-    } else {
-      old specimen.id
-    }
+    == if old @is_in_use() and old @open_id is not none { old @open_id } else { old specimen.id }
 
   id = specimen.id
-  to_read = if @is_being_read() { @open_id else id } else { id }
+  to_read = if @is_in_use() { @open_id else id } else { id }
   spare = if @tray.size < tray_size { none } else { some(@lightest_apart_from(to_read)) }
 
   // Another stone was there to choose, so one at least as heavy as the spare stays.
@@ -118,10 +118,12 @@ fn Bench.lightest_apart_from(self, spared: StoneId) -> StoneId {
   lightest.id
 }
 
-// Opens a stone from the tray, if it's still there, and replays its journey.
+// Opens the stone that a person chose, if it's still on the tray, and replays its journey.
 pub fn Bench.cut(edit self, id: StoneId) {
+  claim if @has(id) { @open_id == id and @is_in_use() }
+
   if not @has(id) { return }
-  (@open_id, @replay, @linger) = (id, Replay {}, 0)
+  (@open_id, @replay, @linger) = (id, Replay { watch_left: linger_seconds }, 0)
 }
 
 pub fn Bench.show_moment(edit self, moment: Int) {
@@ -157,10 +159,13 @@ pub fn Bench.point_at(edit self, offset: Vec2) {
 
 pub fn Bench.point_away(edit self) { @is_pointed_at = false }
 
-pub fn Bench.stop_reading(edit self) { (@is_pointed_at, @linger) = (false, 0) }
+pub fn Bench.stop_reading(edit self) {
+  (@is_pointed_at, @linger, @replay.watch_left) = (false, 0, 0)
+}
 
 pub fn Bench.step(edit self, seconds: F32) {
   @replay.since_cut += seconds
+  if not @is_replaying() { @replay.watch_left = max(@replay.watch_left - seconds, 0) }
   if not @is_pointed_at { @linger = max(@linger - seconds, 0) }
   if @is_being_read() or @parting() < 1 { return }
   last = (@specimen() else return).last_moment()
