@@ -36,6 +36,15 @@ test "the ring under the pointer stays put, and a new stone doesn't interrupt it
   expect bench.specimen()?.id == 3
 }
 
+test "a stone that's opened under a resting pointer shows the ring that the pointer is on" {
+  var bench = bench_with(weighing(2, 900))
+  bench.point_at(four_rings().outline().point_at(0.6, vec2(0, 1)))
+  _ = bench.receive(four_rings())
+  bench.cut(1)
+  run_for(edit bench, 30)
+  expect bench.specimen()?.id == 1 and bench.ring() == 2
+}
+
 test "turning through the rings stops at the center and at the surface" {
   var bench = bench_with(four_rings()), seen = List<Int?>()
   for count in [-1, 1, 1, 1, 1, -1] {
