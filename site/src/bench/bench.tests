@@ -45,6 +45,35 @@ test "a stone that's opened under a resting pointer shows the ring that the poin
   expect bench.specimen()?.id == 1 and bench.ring() == 2
 }
 
+type Touch = point(u8) | leave | open(Bool) | wait(u8)
+
+// Each of the first stone's rings is a quarter of its radius, and each of the second's is a half.
+test "while the pointer is on the face, the ring under it is the one that's named" (
+  touches: [Touch; 10],
+) {
+  var bench = bench_with(four_rings()), pointer: Vec2? = none
+  _ = bench.receive(specimen_of(2, 4000, [(7000, 7), (0, 0)]))
+  for touch in touches {
+    match touch {
+      :point(far) => {
+        pointer = vec2(0, F32(far) / 400)
+        bench.point_at(vec2(0, F32(far) / 400))
+      }
+      :leave => {
+        pointer = none
+        bench.point_away()
+      }
+      :open(is_first) => bench.cut(if is_first { 1 } else { 2 })
+      :wait(tenths) => run_for(edit bench, tenths)
+    }
+
+    if pointer is some(offset) and bench.specimen() is some(open) {
+      rings = F32(open.stone.layers.size)
+      expect bench.ring() == (open.outline().depth_at(offset) * rings).to_int_clamped()
+    }
+  }
+}
+
 test "turning through the rings stops at the center and at the surface" {
   var bench = bench_with(four_rings()), seen = List<Int?>()
   for count in [-1, 1, 1, 1, 1, -1] {
