@@ -447,6 +447,16 @@ test "the bracket keys read the rings outward and inward" {
   expect seen == ["Ring 2", "Ring 3", "Ring 2", "Ring 1", "Ring 1"]
 }
 
+test "a ring that's turned to with a key stays for as long as it takes to read" {
+  set_time_limit(5m)
+  tab = open_storm(400, 300)
+  tab.press("[")
+  wait(frame)
+  story = text_of(tab, "#ring p")
+  wait(8s)
+  expect text_of(tab, "#ring p") == story
+}
+
 test "a record stone is announced" {
   set_time_limit(5m)
   tab = open_storm(400, 300)
