@@ -457,6 +457,39 @@ test "a ring that's turned to with a key stays for as long as it takes to read" 
   expect text_of(tab, "#ring p") == story
 }
 
+type Reader = finger_on_face | pointer_on_chart | keys
+
+// The replay would start again after five seconds, and leave the ring within three more.
+test "each way of reading a ring holds it until it's let go, and then the replay goes on" {
+  set_time_limit(5m)
+  tab = open_storm(400, 700)
+  reader = each(Reader.finger_on_face, Reader.pointer_on_chart, Reader.keys)
+  match reader {
+    :finger_on_face => {
+      center = rect_of(tab, "#slice").center()
+      tab.finger_down(css("main"), F64(center.x), F64(center.y))
+    }
+    :pointer_on_chart => {
+      point_at(tab, rect_of(tab, "#chart").at + vec2(20, 10))
+      tab.pointer_down()
+    }
+    :keys => tab.press("[")
+  }
+
+  wait(frame)
+  name = text_of(tab, "#ring h3")
+  wait(8s)
+  expect text_of(tab, "#ring h3") == name
+
+  match reader {
+    :finger_on_face => tab.finger_up()
+    :pointer_on_chart => tab.pointer_up()
+    :keys => tab.press("escape")
+  }
+
+  expect becomes_true(9s, () => text_of(tab, "#ring h3") != name)
+}
+
 test "a record stone is announced" {
   set_time_limit(5m)
   tab = open_storm(400, 300)
