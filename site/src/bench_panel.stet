@@ -31,6 +31,9 @@ pub view BenchPanel(reading: Reading?, tray: List<Slot>) {
       max={reading?.last_moment else 1}
       value={reading?.moment else 0}
       on.input={session.send(:show_moment(value))}
+      on.pointerdown={session.send(:hold_ring)}
+      on.pointerup={session.send(:point_away)}
+      on.pointerleave={session.send(:point_away)}
       on.keydown={if event.key.starts_with("Arrow") { event.stop_propagation() }}
     />
     <div id="ring">

@@ -6,7 +6,7 @@ import widgets/shortcuts { Command }
 import widgets/tooltips
 import ./session
 
-type Action = up | down | west | east | fetch | inner_ring | outer_ring | pause | help
+type Action = up | down | west | east | fetch | inner_ring | outer_ring | replay | pause | help
 
 const commands: List<Command<Action>> = [
   Command { id: :up, label: "Raise the core", keys: "up" },
@@ -16,6 +16,7 @@ const commands: List<Command<Action>> = [
   Command { id: :fetch, label: "Cut the largest stone on the ground", keys: "c" },
   Command { id: :inner_ring, label: "Read the next ring inward", keys: "[" },
   Command { id: :outer_ring, label: "Read the next ring outward", keys: "]" },
+  Command { id: :replay, label: "Let go of the ring", keys: "escape" },
   Command { id: :pause, label: "Pause or resume the storm", keys: "p" },
   Command { id: :help, label: "Show this help", keys: "?" },
 ]
@@ -31,11 +32,18 @@ pub fn press_key(event: KeyEvent) {
     :west => session.send(:nudge(vec2(-1, 0)))
     :east => session.send(:nudge(vec2(1, 0)))
     :fetch => session.send(:fetch_largest)
-    :inner_ring => session.send(:turn_rings(-1))
-    :outer_ring => session.send(:turn_rings(1))
+    :inner_ring => read_ring(-1)
+    :outer_ring => read_ring(1)
+    :replay => session.send(:point_away)
     :pause => session.send(:toggle_pause)
     :help => @shows_help = true
   }
+}
+
+// A key can't rest on a ring as a pointer can, so it holds the ring until it's told to let go.
+fn read_ring(turns: Int) {
+  session.send(:turn_rings(turns))
+  session.send(:hold_ring)
 }
 
 pub view Controls(is_paused: Bool) {

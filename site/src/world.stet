@@ -55,6 +55,7 @@ pub type Input =
   | fetch_largest
   | toggle_pause
   | point_into_slice(Vec2)
+  | hold_ring
   | point_away
   | turn_rings(Int)
   | show_moment(Int)
@@ -71,6 +72,7 @@ pub fn World.handle(edit self, input: Input) {
     :fetch_largest => if @storm.fallen_largest() is some(id) { @ask_for(id) }
     :toggle_pause => @is_paused = not @is_paused
     :point_into_slice(point) => @bench.point_at(@layout.to_slice(point))
+    :hold_ring => @bench.hold_in_place()
     :point_away => @bench.point_away()
     :turn_rings(count) => @bench.turn_rings(count)
     :show_moment(moment) => @bench.show_moment(moment)

@@ -189,6 +189,8 @@ type Deed =
   | nudge(i8)
   | fetch
   | point(i8)
+  | hold
+  | turn(i8)
   | point_away
   | open(u8)
   | scrub(i16)
@@ -201,6 +203,8 @@ fn input_for(deed: Deed, world: World) -> Input {
     :nudge(size) => :nudge(vec2(F32(size), F32(size)))
     :fetch => :fetch_largest
     :point(x) => :point_into_slice(world.layout.from_slice(vec2(F32(x) / 100, 0)))
+    :hold => :hold_ring
+    :turn(count) => :turn_rings(count)
     :point_away => :point_away
     :open(slot) => :cut(world.bench.tray[Int(slot) % tray_size].id)
     :scrub(moment) => :show_moment(moment)

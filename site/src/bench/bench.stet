@@ -17,12 +17,15 @@ const linger_seconds: F32 = 5
 // how long they're taken to go on looking once the replay has ended.
 data Replay { moment: Size = 0, fraction: F32 = 0, since_cut: F32 = 0, watch_left: F32 = 0 }
 
+// What keeps the replay still. A pointer rests at an offset in the cut face, and a key or a press
+// on the chart holds whichever moment is being shown.
+type Hold = free | pointer(Vec2) | in_place
+
 pub type Bench {
   pub readonly tray: List<Specimen> = [],
   open_id: StoneId? = none,
   replay: Replay = Replay {},
-  // This is where a pointer is resting on the cut face.
-  pointer: Vec2? = none,
+  hold: Hold = :free,
   linger: F32 = 0,
 }
   claim @tray.size <= 5
@@ -62,7 +65,7 @@ pub fn Bench.ring(self) -> Int? { (try @specimen()).stone.ring_at(@moment()) }
 // How far the halves have come apart, from 0.0 to 1.0.
 pub fn Bench.parting(self) -> F32 { min(@replay.since_cut / cutting_seconds, 1) }
 
-pub fn Bench.is_being_read(self) -> Bool { @pointer is not none or @linger > 0 }
+pub fn Bench.is_being_read(self) -> Bool { @hold is not :free or @linger > 0 }
 
 // Whether a person is reading the open stone, or watching the replay of one that they chose.
 pub fn Bench.is_in_use(self) -> Bool { @is_being_read() or @replay.watch_left > 0 }
@@ -125,7 +128,7 @@ pub fn Bench.cut(edit self, id: StoneId) {
 
   if not @has(id) { return }
   (@open_id, @replay, @linger) = (id, Replay { watch_left: linger_seconds }, 0)
-  if @pointer is some(offset) { @point_at(offset) }
+  if @hold is :pointer(offset) { @point_at(offset) } else { @point_away() }
 }
 
 pub fn Bench.show_moment(edit self, moment: Int) {
@@ -156,17 +159,21 @@ pub fn Bench.point_at(edit self, offset: Vec2) {
   depth = specimen.outline().depth_at(offset)
   if depth > 1.05 { return @point_away() }
   @show_moment(specimen.moment_at(depth))
-  @pointer = offset
+  @hold = :pointer(offset)
 }
 
-pub fn Bench.point_away(edit self) { @pointer = none }
+pub fn Bench.hold_in_place(edit self) {
+  if not @tray.is_empty() { @hold = :in_place }
+}
 
-pub fn Bench.stop_reading(edit self) { (@pointer, @linger, @replay.watch_left) = (none, 0, 0) }
+pub fn Bench.point_away(edit self) { @hold = :free }
+
+pub fn Bench.stop_reading(edit self) { (@hold, @linger, @replay.watch_left) = (:free, 0, 0) }
 
 pub fn Bench.step(edit self, seconds: F32) {
   @replay.since_cut += seconds
   if not @is_replaying() { @replay.watch_left = max(@replay.watch_left - seconds, 0) }
-  if @pointer is none { @linger = max(@linger - seconds, 0) }
+  if @hold is :free { @linger = max(@linger - seconds, 0) }
   if @is_being_read() or @parting() < 1 { return }
   last = (@specimen() else return).last_moment()
   ahead = @replay.fraction + seconds * replay_moments_per_second

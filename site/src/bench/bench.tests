@@ -45,6 +45,17 @@ test "a stone that's opened under a resting pointer shows the ring that the poin
   expect bench.specimen()?.id == 1 and bench.ring() == 2
 }
 
+test "opening another stone lets go of a ring that a key was holding" {
+  var bench = bench_with(four_rings())
+  bench.hold_in_place()
+  _ = bench.receive(weighing(2, 900))
+  expect bench.specimen()?.id == 1
+
+  bench.cut(2)
+  run_for(edit bench, 20)
+  expect bench.specimen()?.id == 2 and not bench.is_replaying()
+}
+
 type Touch = point(u8) | leave | open(Bool) | wait(u8)
 
 // Each of the first stone's rings is a quarter of its radius, and each of the second's is a half.
@@ -151,6 +162,7 @@ test "an empty bench ignores its controls" {
   var bench = Bench()
   bench.point_at(vec2(0.5, 0))
   bench.turn_rings(1)
+  bench.hold_in_place()
   bench.show_moment(9)
   bench.cut(4)
   bench.step(0.1)
