@@ -348,6 +348,17 @@ test "the core is let go when the finger that holds it lifts, and not when an ea
   expect wind_speed(tab) < 38
 }
 
+test "a second finger that presses a fallen stone doesn't make the first let go of the core" {
+  set_time_limit(5m)
+  tab = open_storm(400, 700)
+  ground = layout_of(tab).to_window(vec2(0, -0.2))
+  tab.finger_down(css("main"), 200.0, 200.0, finger: 1)
+  tab.finger_down(css("main"), F64(ground.x), F64(ground.y), finger: 2)
+  tab.finger_up(finger: 2)
+  wait(4s)
+  expect wind_speed(tab) >= 45
+}
+
 test "a ring is held while it's pointed at, and the replay goes on once the pointer has left" {
   set_time_limit(5m)
   tab = open_storm(400, 700)
