@@ -198,7 +198,7 @@ fn press_both(tab: BrowserTab, edit twin: World, place: Vec2) {
   point = twin.layout.to_window(place).map(floor)
   point_at(tab, point)
   tab.pointer_down()
-  twin.handle(:press(point))
+  twin.handle(:press(1, point))
 }
 
 fn highest_moment(stone: Stone) -> Int {

@@ -52,7 +52,7 @@ task find_gpu {
 // Returns once the GPU that the painter was made on has been lost.
 fn play(edit world: World, canvas: HTMLCanvasElement) {
   // The pointer may have let go while there was no GPU.
-  world.handle(:release)
+  world.handle(:release_all)
   world.handle(:point_away)
 
   lost_before = @gpus_lost
@@ -65,7 +65,7 @@ fn play(edit world: World, canvas: HTMLCanvasElement) {
 
     graphics.resize_to_display(canvas, most_pixels: 2_600_000)
     world.arrange(measure_layout())
-    has_input = not @inputs.is_empty()
+    needs_report = @inputs.any(input => input is not :move(_, _))
     for input in replace(edit @inputs, []) { world.handle(input) }
 
     // Steps are all the same length. A hidden tab gets no frames, so the gap is limited.
@@ -77,7 +77,7 @@ fn play(edit world: World, canvas: HTMLCanvasElement) {
     }
 
     painter.draw(world, canvas, not Window.matches_media("(prefers-reduced-motion: reduce)"))
-    if has_input or now - last_report >= report_milliseconds {
+    if needs_report or now - last_report >= report_milliseconds {
       (@report, last_report) = (Report.of(world), now)
     }
   }

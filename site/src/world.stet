@@ -29,6 +29,7 @@ pub type World {
   // This is where the core is being held. If it's by a key, `nudge_left` counts down to letting go.
   pub readonly hand: Vec2? = none,
   nudge_left: F32? = none,
+  steering_pointer: PointerId? = none,
   // This is the stone that a person last sent the watcher to fetch.
   asked_for: StoneId? = none,
   // These run from 0.0 to 1.0, as the open stone's path fades in and the storm dims behind it.
@@ -46,11 +47,14 @@ pub fn World.new(seed: Int) -> World {
   world
 }
 
+pub type PointerId = Int
+
 // Points are in the window's pixels.
 pub type Input =
-  | press(Vec2)
-  | move(Vec2)
-  | release
+  | press(PointerId, Vec2)
+  | move(PointerId, Vec2)
+  | release(PointerId)
+  | release_all
   | nudge(Vec2)
   | fetch_largest
   | toggle_pause
@@ -65,9 +69,19 @@ pub fn World.arrange(edit self, layout: Layout) { @layout = layout }
 
 pub fn World.handle(edit self, input: Input) {
   match input {
-    :press(point) => @press(@layout.to_storm(point))
-    :move(point) => if @hand is not none and @nudge_left is none { @hand = @layout.to_storm(point) }
-    :release => @hand = none
+    :press(pointer, point) => {
+      (@steering_pointer, @hand) = (pointer, none)
+      @press(@layout.to_storm(point))
+    }
+    :move(pointer, point) => if pointer == @steering_pointer
+        and @hand is not none
+        and @nudge_left is none {
+      @hand = @layout.to_storm(point)
+    }
+    :release(pointer) => if pointer == @steering_pointer {
+      (@steering_pointer, @hand) = (none, none)
+    }
+    :release_all => @hand = none
     :nudge(direction) => @nudge(direction)
     :fetch_largest => if @storm.fallen_largest() is some(id) { @ask_for(id) }
     :toggle_pause => @is_paused = not @is_paused

@@ -6,7 +6,9 @@ fn run_for(edit world: World, seconds: u8) {
   for _ in 0..Int(seconds) * 10 { world.step(beat_seconds) }
 }
 
-fn press_at(edit world: World, place: Vec2) { world.handle(:press(world.layout.to_window(place))) }
+fn press_at(edit world: World, place: Vec2) {
+  world.handle(:press(1, world.layout.to_window(place)))
+}
 
 // Every stone that's counted as ice is in the air, on the ground or on the tray.
 fn expect_all_ice_has_a_place(world: World) {
@@ -139,7 +141,7 @@ test "with the core at its limit, stones come to rest where a phone can see and 
   settled = world.storm.fallen.filter(stone => stone.age > 2)
   farthest =
     settled.max_by(stone => (stone.rest.x.abs() * 1000).to_int_clamped()) else panic("no hail")
-  world.handle(:release)
+  world.handle(:release(1))
   press_at(edit world, farthest.at())
   run_for(edit world, 6)
   expect farthest.rest.x.abs() > 5.5 and world.bench.specimen()?.id == farthest.id
@@ -147,15 +149,15 @@ test "with the core at its limit, stones come to rest where a phone can see and 
 
 test "the core is held from a press in the sky until it's released" {
   var world = World(1)
-  world.handle(:move(vec2(10, 10)))
+  world.handle(:move(1, vec2(10, 10)))
   expect world.hand is none
 
   press_at(edit world, vec2(0, 6))
-  world.handle(:move(world.layout.to_window(vec2(3, 8))))
+  world.handle(:move(1, world.layout.to_window(vec2(3, 8))))
   run_for(edit world, 3)
   expect (world.storm.updraft.core - vec2(3, 8)).length() < 0.01
 
-  world.handle(:release)
+  world.handle(:release(1))
   expect world.hand is none
 }
 
@@ -163,12 +165,52 @@ test "an arrow key moves the core and holds it for a moment, whatever the pointe
   var world = World(1)
   before = world.storm.updraft.core
   for _ in 0..4 { world.handle(:nudge(vec2(1, 0))) }
-  world.handle(:move(vec2(0, 0)))
+  world.handle(:move(1, vec2(0, 0)))
   run_for(edit world, 2)
   expect (world.storm.updraft.core - before - vec2(1.4, 0)).length() < 0.01
 
   run_for(edit world, 1)
   expect world.hand is none
+}
+
+type Finger = Int where 1 <= it <= 3
+type Gesture = sky(Finger, i8) | ground(Finger) | drag(Finger, i8) | lift(Finger) | arrow
+
+// A key has its way for 2.5 seconds, so the test waits for that before it looks.
+test "the core is held for as long as any finger is down on it, and by the latest of them" (
+  gestures: [Gesture; 8],
+) {
+  set_time_limit(2m)
+  var world = World { storm: Storm(1) }, down = List<(Finger, F32)>()
+  for gesture in gestures {
+    match gesture {
+      :sky(finger, x) => {
+        world.handle(:press(finger, world.layout.to_window(vec2(F32(x), 6))))
+        down.retain(one => one.0 != finger)
+        down.push((finger, F32(x)))
+      }
+      :ground(finger) => {
+        world.handle(:press(finger, world.layout.to_window(vec2(0, 0))))
+        down.retain(one => one.0 != finger)
+      }
+      :drag(finger, x) => {
+        world.handle(:move(finger, world.layout.to_window(vec2(F32(x), 6))))
+        for edit one in down {
+          if one.0 == finger { one.1 = F32(x) }
+        }
+      }
+      :lift(finger) => {
+        world.handle(:release(finger))
+        down.retain(one => one.0 != finger)
+      }
+      :arrow => {
+        world.handle(:nudge(vec2(1, 0)))
+        run_for(edit world, 3)
+      }
+    }
+
+    expect world.hand.map(place => place.x.round()) == down.last()?.1
+  }
 }
 
 test "a pause stops the storm but not the replay, and steering ends it" {
@@ -198,8 +240,8 @@ type Deed =
 
 fn input_for(deed: Deed, world: World) -> Input {
   match deed {
-    :press(x, y) => :press(world.layout.to_window(vec2(F32(x), F32(y)) / 8))
-    :release => :release
+    :press(x, y) => :press(1, world.layout.to_window(vec2(F32(x), F32(y)) / 8))
+    :release => :release(1)
     :nudge(size) => :nudge(vec2(F32(size), F32(size)))
     :fetch => :fetch_largest
     :point(x) => :point_into_slice(world.layout.from_slice(vec2(F32(x) / 100, 0)))
