@@ -51,7 +51,8 @@ task find_gpu {
 
 // Returns once the GPU that the painter was made on has been lost.
 fn play(edit world: World, canvas: HTMLCanvasElement) {
-  // The pointer may have let go while there was no GPU.
+  // A pointer may have let go while there was no GPU, so its press mustn't be left waiting either.
+  @inputs = []
   world.handle(:release_all)
   world.handle(:point_away)
 

@@ -3,6 +3,7 @@
 import shading { Vec2, mix }
 import ./bench/bench { Bench }
 import ./bench/specimen { Specimen }
+import ./hands { Hands, PointerId }
 import ./layout { Layout }
 import ./rules/water { StoneId }
 import ./storm/storm { Storm, beat_seconds }
@@ -15,9 +16,8 @@ const head_start_beats = 770
 // A press below this height asks for a stone, and one above it takes hold of the core.
 const ground_height: F32 = 0.8
 
-// An arrow key moves the core this far, and holds it there for this long.
+// An arrow key moves the core this far.
 const nudge_km: F32 = 0.35
-const nudge_seconds: F32 = 2.5
 
 pub type World {
   pub readonly storm: Storm,
@@ -26,10 +26,7 @@ pub type World {
   pub readonly layout: Layout = Layout {},
   pub readonly is_paused: Bool = false,
   pub readonly has_been_steered: Bool = false,
-  // This is where the core is being held. If it's by a key, `nudge_left` counts down to letting go.
-  pub readonly hand: Vec2? = none,
-  nudge_left: F32? = none,
-  steering_pointer: PointerId? = none,
+  hands: Hands = Hands(),
   // This is the stone that a person last sent the watcher to fetch.
   asked_for: StoneId? = none,
   // These run from 0.0 to 1.0, as the open stone's path fades in and the storm dims behind it.
@@ -47,8 +44,6 @@ pub fn World.new(seed: Int) -> World {
   world
 }
 
-pub type PointerId = Int
-
 // Points are in the window's pixels.
 pub type Input =
   | press(PointerId, Vec2)
@@ -65,23 +60,17 @@ pub type Input =
   | show_moment(Int)
   | cut(StoneId)
 
+// Where the core is being held, if it is.
+pub fn World.hand(self) -> Vec2? { @hands.place() }
+
 pub fn World.arrange(edit self, layout: Layout) { @layout = layout }
 
 pub fn World.handle(edit self, input: Input) {
   match input {
-    :press(pointer, point) => {
-      (@steering_pointer, @hand) = (pointer, none)
-      @press(@layout.to_storm(point))
-    }
-    :move(pointer, point) => if pointer == @steering_pointer
-        and @hand is not none
-        and @nudge_left is none {
-      @hand = @layout.to_storm(point)
-    }
-    :release(pointer) => if pointer == @steering_pointer {
-      (@steering_pointer, @hand) = (none, none)
-    }
-    :release_all => @hand = none
+    :press(pointer, point) => @press(pointer, @layout.to_storm(point))
+    :move(pointer, point) => @hands.drag(pointer, @layout.to_storm(point))
+    :release(pointer) => @hands.lift(pointer)
+    :release_all => @hands = Hands()
     :nudge(direction) => @nudge(direction)
     :fetch_largest => if @storm.fallen_largest() is some(id) { @ask_for(id) }
     :toggle_pause => @is_paused = not @is_paused
@@ -94,24 +83,25 @@ pub fn World.handle(edit self, input: Input) {
   }
 }
 
-fn World.press(edit self, place: Vec2) {
+fn World.press(edit self, pointer: PointerId, place: Vec2) {
+  // A mouse may have been let go where the page couldn't hear it.
+  @hands.lift(pointer)
   if place.y > ground_height {
-    @take_hold(place, none)
+    @hands.press(pointer, place)
+    @start_steering()
   } else if @storm.fallen_nearest(place) is some(id) {
     @ask_for(id)
   }
 }
 
 fn World.nudge(edit self, direction: Vec2) {
-  @take_hold(
-    updraft.within_reach((@hand else @storm.updraft.core) + direction * nudge_km),
-    nudge_seconds,
-  )
+  @hands.nudge_to(updraft.within_reach((@hand() else @storm.updraft.core) + direction * nudge_km))
+  @start_steering()
 }
 
 // Steering a paused storm would seem to do nothing, so it starts again.
-fn World.take_hold(edit self, place: Vec2, for_seconds: F32?) {
-  (@hand, @nudge_left, @has_been_steered, @is_paused) = (place, for_seconds, true, false)
+fn World.start_steering(edit self) {
+  (@has_been_steered, @is_paused) = (true, false)
   @bench.stop_reading()
 }
 
@@ -128,16 +118,15 @@ pub fn World.step(edit self, seconds: F32) {
   @fade_path(seconds)
   if @is_paused { return }
 
-  @nudge_left = @nudge_left.map(left => left - seconds)
-  if @nudge_left is some(left) and left <= 0 { (@hand, @nudge_left) = (none, none) }
-  @storm.step(seconds, @hand)
+  @hands.step(seconds)
+  @storm.step(seconds, @hand())
   if @watcher.step(@storm, @bench.heaviest(), seconds) is some(id) { @collect(id) }
 }
 
 // The path shows while it's being replayed or read, but keeps out of the way of someone steering.
 fn World.fade_path(edit self, seconds: F32) {
   is_wanted = @bench.is_replaying() or @bench.is_being_read()
-  @path_shown = mix(@path_shown, if is_wanted and @hand is none { 1 } else { 0 }, seconds * 5)
+  @path_shown = mix(@path_shown, if is_wanted and @hand() is none { 1 } else { 0 }, seconds * 5)
   if @bench.parting() < 1 { @path_shown = 0 }
   @dimming = mix(@dimming, if @bench.is_being_read() { 1 } else { 0 }, seconds * 5)
 }

@@ -39,7 +39,7 @@ test "a press on a fallen stone has it fetched and cut, even if it was about to 
   stone =
     world.storm.fallen.min_by(one => (one.lifetime - one.age).to_int_clamped()) else panic("none")
   press_at(edit world, stone.at())
-  expect world.hand is none
+  expect world.hand() is none
 
   run_for(edit world, 4)
   expect world.bench.specimen()?.id == stone.id
@@ -150,7 +150,7 @@ test "with the core at its limit, stones come to rest where a phone can see and 
 test "the core is held from a press in the sky until it's released" {
   var world = World(1)
   world.handle(:move(1, vec2(10, 10)))
-  expect world.hand is none
+  expect world.hand() is none
 
   press_at(edit world, vec2(0, 6))
   world.handle(:move(1, world.layout.to_window(vec2(3, 8))))
@@ -158,7 +158,7 @@ test "the core is held from a press in the sky until it's released" {
   expect (world.storm.updraft.core - vec2(3, 8)).length() < 0.01
 
   world.handle(:release(1))
-  expect world.hand is none
+  expect world.hand() is none
 }
 
 test "an arrow key moves the core and holds it for a moment, whatever the pointer does" {
@@ -170,7 +170,7 @@ test "an arrow key moves the core and holds it for a moment, whatever the pointe
   expect (world.storm.updraft.core - before - vec2(1.4, 0)).length() < 0.01
 
   run_for(edit world, 1)
-  expect world.hand is none
+  expect world.hand() is none
 }
 
 type Finger = Int where 1 <= it <= 3
@@ -209,7 +209,7 @@ test "the core is held for as long as any finger is down on it, and by the lates
       }
     }
 
-    expect world.hand.map(place => place.x.round()) == down.last()?.1
+    expect world.hand().map(place => place.x.round()) == down.last()?.1
   }
 }
 
