@@ -403,6 +403,20 @@ test "the keys steer the core and send for a stone" {
   expect text_of(tab, "#hint").starts_with("Updraft")
 }
 
+test "the keys can send for a stone that isn't the largest" {
+  set_time_limit(5m)
+  tab = open_storm(400, 700)
+  storm = twin_after(0).storm
+  row = storm.fallen.sorted_by(stone => (stone.rest.x * 1000).to_int_clamped())
+  wanted = row[row.size - 3].id
+  expect wanted != storm.fallen_largest()
+
+  for _ in row { tab.press(".") }
+  for _ in 0..2 { tab.press(",") }
+  wait(4s)
+  expect text_of(tab, "#bench hgroup p").contains(words.grams(storm.water.stone(wanted).mass))
+}
+
 test "each arrow key moves the core its own way, and the gauge shows the largest stone aloft" {
   set_time_limit(5m)
   tab = open_storm()
