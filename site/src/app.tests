@@ -413,6 +413,9 @@ test "the keys can send for a stone that isn't the largest" {
 
   for _ in row { tab.press(".") }
   for _ in 0..2 { tab.press(",") }
+  draw_frame(tab)
+  expect is_amber(color_near(tab, row[row.size - 3].rest + vec2(0.09, 0.41)))
+
   wait(4s)
   expect text_of(tab, "#bench hgroup p").contains(words.grams(storm.water.stone(wanted).mass))
 }

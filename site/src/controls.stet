@@ -6,7 +6,7 @@ import widgets/shortcuts { Command }
 import widgets/tooltips
 import ./session
 
-type Action = up | down | west | east | fetch | inner_ring | outer_ring | replay | pause | help
+type Action = up | down | west | east | fetch | fetch_west | fetch_east | inner_ring | outer_ring | replay | pause | help
 
 const commands: List<Command<Action>> = [
   Command { id: :up, label: "Raise the core", keys: "up" },
@@ -14,6 +14,8 @@ const commands: List<Command<Action>> = [
   Command { id: :west, label: "Move the core left", keys: "left" },
   Command { id: :east, label: "Move the core right", keys: "right" },
   Command { id: :fetch, label: "Cut the largest stone on the ground", keys: "c" },
+  Command { id: :fetch_west, label: "Send her to the next stone on the left", keys: "," },
+  Command { id: :fetch_east, label: "Send her to the next stone on the right", keys: "." },
   Command { id: :inner_ring, label: "Read the next ring inward", keys: "[" },
   Command { id: :outer_ring, label: "Read the next ring outward", keys: "]" },
   Command { id: :replay, label: "Let go of the ring", keys: "escape" },
@@ -32,6 +34,8 @@ pub fn press_key(event: KeyEvent) {
     :west => session.send(:nudge(vec2(-1, 0)))
     :east => session.send(:nudge(vec2(1, 0)))
     :fetch => session.send(:fetch_largest)
+    :fetch_west => session.send(:fetch_next(:west))
+    :fetch_east => session.send(:fetch_next(:east))
     :inner_ring => read_ring(-1)
     :outer_ring => read_ring(1)
     :replay => session.send(:point_away)

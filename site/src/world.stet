@@ -28,7 +28,7 @@ pub type World {
   pub readonly has_been_steered: Bool = false,
   hands: Hands = Hands(),
   // This is the stone that a person last sent the watcher to fetch.
-  asked_for: StoneId? = none,
+  pub readonly asked_for: StoneId? = none,
   // These run from 0.0 to 1.0, as the open stone's path fades in and the storm dims behind it.
   pub readonly path_shown: F32 = 0,
   pub readonly dimming: F32 = 0,
@@ -44,6 +44,8 @@ pub fn World.new(seed: Int) -> World {
   world
 }
 
+pub type Side = west | east
+
 // Points are in the window's pixels.
 pub type Input =
   | press(PointerId, Vec2)
@@ -52,6 +54,7 @@ pub type Input =
   | release_all
   | nudge(Vec2)
   | fetch_largest
+  | fetch_next(Side)
   | toggle_pause
   | point_into_slice(Vec2)
   | hold_ring
@@ -73,6 +76,7 @@ pub fn World.handle(edit self, input: Input) {
     :release_all => @hands = Hands()
     :nudge(direction) => @nudge(direction)
     :fetch_largest => if @storm.fallen_largest() is some(id) { @ask_for(id) }
+    :fetch_next(side) => if @next_stone(side) is some(id) { @ask_for(id) }
     :toggle_pause => @is_paused = not @is_paused
     :point_into_slice(point) => @bench.point_at(@layout.to_slice(point))
     :hold_ring => @bench.hold_in_place()
@@ -103,6 +107,20 @@ fn World.nudge(edit self, direction: Vec2) {
 fn World.start_steering(edit self) {
   (@has_been_steered, @is_paused) = (true, false)
   @bench.stop_reading()
+}
+
+// The neighbor of the stone that she has been sent for, or else the first stone to that side of
+// her.
+fn World.next_stone(self, side: Side) -> StoneId? {
+  row = @storm.fallen_in_a_row()
+  if row.find_where(stone => stone.id == @asked_for) is some(k) {
+    return row.get(if side == :east { k + 1 } else { k - 1 })?.id
+  }
+
+  match side {
+    :west => row.last_where(stone => stone.rest.x < @watcher.pose.at.x)?.id
+    :east => row.first_where(stone => stone.rest.x >= @watcher.pose.at.x)?.id
+  }
 }
 
 fn World.ask_for(edit self, id: StoneId) {

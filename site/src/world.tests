@@ -63,6 +63,21 @@ test "a stone that was asked for is opened, even for someone who reads a ring me
   expect world.bench.specimen()?.id == asked_for
 }
 
+test "the keys can send for each stone on the ground, wherever she is and whatever she's doing" {
+  set_time_limit(2m)
+  var world = World(1)
+  run_for(edit world, u8(each(0..6) * 9))
+  var sent_for = Set<StoneId?>()
+  for side in [each(Side.west, Side.east), :west, :east] {
+    for _ in 0..world.storm.fallen.size {
+      world.handle(:fetch_next(side))
+      sent_for.add(world.watcher.errand)
+    }
+  }
+
+  expect world.storm.fallen.size > 3 and world.storm.fallen.all(stone => sent_for.has(stone.id))
+}
+
 fn lightest_kept(world: World) -> StoneId {
   world.bench.tray.min_by(kept => kept.stone.mass)?.id else panic("the tray is full")
 }
@@ -230,6 +245,7 @@ type Deed =
   | release
   | nudge(i8)
   | fetch
+  | fetch_next(Side)
   | point(i8)
   | hold
   | turn(i8)
@@ -244,6 +260,7 @@ fn input_for(deed: Deed, world: World) -> Input {
     :release => :release(1)
     :nudge(size) => :nudge(vec2(F32(size), F32(size)))
     :fetch => :fetch_largest
+    :fetch_next(side) => :fetch_next(side)
     :point(x) => :point_into_slice(world.layout.from_slice(vec2(F32(x) / 100, 0)))
     :hold => :hold_ring
     :turn(count) => :turn_rings(count)

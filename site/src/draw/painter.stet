@@ -72,6 +72,7 @@ fn Painter.render_scene(self, edit frame: g.Frame, world: World, light: Light) -
     ribbons.draw(edit pass, stones.trails(storm), light.pixel)
     stones.draw(edit pass, stones.on_the_ground(storm) + stones.aloft(storm), light)
     figure.draw(edit pass, world.watcher.pose, light)
+    ribbons.draw(edit pass, stones.mark(storm, world.asked_for), light.pixel)
   })
 }
 

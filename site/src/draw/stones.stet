@@ -6,9 +6,10 @@ import shading {
 }
 import ../rules/air { Ice }
 import ../rules/stone { Stone, Waypoint }
+import ../rules/water { StoneId }
 import ../storm/hail
 import ../storm/storm { Storm }
-import ./light { Light, clear_ice, no_ice, white_ice }
+import ./light { Light, clear_ice, marker, no_ice, white_ice }
 import ./ribbons { Ribbon }
 
 const trail_waypoints = 48
@@ -68,6 +69,15 @@ pub fn on_the_ground(storm: Storm) -> List<Ball> {
   storm.fallen.map(fallen => {
     left = smoothstep(0, 3, fallen.lifetime - fallen.age)
     Ball.of(storm.water.stone(fallen.id), fallen.at(), F32(fallen.id % 97), 0.15, scale: left * 0.8)
+  })
+}
+
+// An arrowhead hangs over the stone that a person has asked for, until it's picked up.
+pub fn mark(storm: Storm, asked_for: StoneId?) -> List<Ribbon> {
+  fallen = storm.fallen.first_where(stone => stone.id == asked_for) else return []
+  tip = fallen.at() + vec2(0, 0.3)
+  [vec2(-0.18, 0.22), vec2(0.18, 0.22)].map(arm => {
+    Ribbon { from: tip, to: tip + arm, half_width: 0.04, color: (marker * 2).opaque(), overlap: 0.03 }
   })
 }
 

@@ -162,6 +162,13 @@ pub fn Storm.fallen_nearest(self, place: Vec2) -> StoneId? {
   if (nearest.at() - place).length() < 1.5 { nearest.id } else { none }
 }
 
+// The stones on the ground, from west to east.
+pub fn Storm.fallen_in_a_row(self) -> List<Fallen> {
+  claim is_permutation(result, @fallen)
+
+  @fallen.sorted_by(stone => hail.place_of(stone.rest).east)
+}
+
 pub fn Storm.fallen_largest(self) -> StoneId? {
   claim (result is none) == @fallen.is_empty()
   claim if result is some(id) {
