@@ -1,6 +1,7 @@
 import shading { vec2 }
 import ./bench/bench { tray_size }
 import ./layout { Rect }
+import ./storm/hail
 
 fn run_for(edit world: World, seconds: u8) {
   for _ in 0..Int(seconds) * 10 { world.step(beat_seconds) }
@@ -160,6 +161,46 @@ test "with the core at its limit, stones come to rest where a phone can see and 
   press_at(edit world, farthest.at())
   run_for(edit world, 6)
   expect farthest.rest.x.abs() > 5.5 and world.bench.specimen()?.id == farthest.id
+}
+
+// Steers until the ground has a stone with a ring that formed wholly past the edge of a phone's
+// stage, and then has that stone cut.
+fn cut_far_stone(edit world: World, hand: fn(F32) -> Vec2) {
+  for beat in 0..3000 {
+    press_at(edit world, hand(F32(beat) * beat_seconds))
+    world.step(beat_seconds)
+    far = world.storm.fallen.first_where(fallen => {
+      stone = world.storm.water.stone(fallen.id)
+      stone.layers.any(layer => {
+        stone.path[layer.from..layer.to].all(point => point.place.east.abs() > 7000)
+      })
+    }) else continue
+
+    world.handle(:release(1))
+    world.ask_for(far.id)
+    run_for(edit world, 6)
+    expect world.bench.specimen()?.id == far.id
+    return
+  }
+
+  panic("no such stone fell in five minutes")
+}
+
+fn place_being_read(world: World) -> Vec2 {
+  specimen = world.bench.specimen() else panic("a stone is open")
+  hail.position_of(specimen.stone.path[world.bench.moment()].place)
+}
+
+test "a ring that formed far to the east points to a place that a phone shows" {
+  var world = World(1)
+  world.arrange(phone)
+  cut_far_stone(edit world, _ => vec2(5, 6))
+  world.handle(:turn_rings(-99))
+  for _ in 0..20 {
+    run_for(edit world, 2)
+    expect is_on_stage(world.layout, place_being_read(world))
+    world.handle(:turn_rings(1))
+  }
 }
 
 test "the core is held from a press in the sky until it's released" {
