@@ -203,6 +203,26 @@ test "a ring that formed far to the east points to a place that a phone shows" {
   }
 }
 
+// A core that's swung from side to side can give a path that's wider than the stage.
+test "wherever a stone has been, the moment that's being read is on the stage" {
+  set_time_limit(5m)
+  var world = World(1)
+  world.arrange(Layout { stage: Rect { size: each(vec2(390, 488), vec2(748, 680)) } })
+  (middle, swing, height) = each((F32(-5), F32(0), F32(6)), (5, 0, 6), (0, 7, 7.5))
+  cut_far_stone(edit world, time => vec2(middle + swing * (time * 0.06).sin(), height))
+  world.handle(:toggle_pause)
+  for moment in 0..(world.bench.specimen()?.stone.path.size else 0) {
+    world.handle(:show_moment(moment))
+    run_for(edit world, 1)
+    expect is_on_stage(world.layout, place_being_read(world))
+  }
+
+  // Once the reader goes back to the storm, all of the field is there to be pressed again.
+  press_at(edit world, vec2(0, 6))
+  run_for(edit world, 2)
+  expect [F32(-6.5), 6.5].all(x => is_on_stage(world.layout, vec2(x, 0)))
+}
+
 test "the core is held from a press in the sky until it's released" {
   var world = World(1)
   world.handle(:move(1, vec2(10, 10)))
