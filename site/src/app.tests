@@ -160,22 +160,7 @@ fn expect_rings(tab: BrowserTab, specimen: Specimen) {
 test "a stone from the highest core fits the chart, and even its hairline ring can be read" {
   set_time_limit(5m)
   tab = open_storm(960, 730)
-  var twin = twin_after(0)
-  twin.arrange(layout_of(tab))
-  press_both(tab, edit twin, vec2(0, 12))
-  var frames = 0
-  while high_stone(twin.storm) is none and frames < 600 {
-    follow(edit twin, 1)
-    frames += 1
-  }
-
-  fallen = high_stone(twin.storm) else panic("no such stone fell in a minute")
-  specimen = Specimen(fallen.id, twin.storm.water.stone(fallen.id))
-  wait(frame * frames)
-  tab.pointer_up()
-  press_both(tab, edit twin, fallen.at())
-  tab.pointer_up()
-  expect becomes_true(6s, () => text_of(tab, "#bench hgroup p") == words.summary(specimen))
+  specimen = grow_and_cut(tab, vec2(0, 12), high_stone)
 
   // The top of the path is at the top of the chart, and is marked in the sky too.
   peak = highest_moment(specimen.stone)
@@ -192,6 +177,48 @@ test "a stone from the highest core fits the chart, and even its hairline ring c
   tab.type("Moment of the journey", "{specimen.last_moment()}")
   draw_frame(tab)
   expect_rings(tab, specimen)
+}
+
+test "the picture slides over to show a path that lies past the edge of a phone's stage" {
+  set_time_limit(15m)
+  tab = open_storm(390, 800)
+  specimen = grow_and_cut(tab, vec2(6.5, 6), far_stone)
+
+  // The path's easternmost point ends up 0.6 km inside the stage, which is 14 km across.
+  path = specimen.stone.path
+  moment = path.find_where(point => path.all(other => other.place.east <= point.place.east))
+    else panic("a path is never empty")
+  tab.type("Moment of the journey", "{moment}")
+  wait(3s)
+  draw_frame(tab)
+  expect is_white(color_near(tab, vec2(6.4, hail.position_of(path[moment].place).y)))
+}
+
+fn far_stone(storm: Storm) -> Fallen? {
+  storm.fallen.first_where(fallen => {
+    fallen.age > 1 and storm.water.stone(fallen.id).path.any(point => point.place.east > 8000)
+  })
+}
+
+// Holds the core at `hand` until `find` sees a stone on the ground, and then has that one cut.
+fn grow_and_cut(tab: BrowserTab, hand: Vec2, find: fn(Storm) -> Fallen?) -> Specimen {
+  var twin = twin_after(0)
+  twin.arrange(layout_of(tab))
+  press_both(tab, edit twin, hand)
+  var frames = 0
+  while find(twin.storm) is none and frames < 600 {
+    follow(edit twin, 1)
+    frames += 1
+  }
+
+  fallen = find(twin.storm) else panic("no such stone fell in a minute")
+  specimen = Specimen(fallen.id, twin.storm.water.stone(fallen.id))
+  wait(frame * frames)
+  tab.pointer_up()
+  press_both(tab, edit twin, fallen.at())
+  tab.pointer_up()
+  expect becomes_true(6s, () => text_of(tab, "#bench hgroup p") == words.summary(specimen))
+  specimen
 }
 
 fn press_both(tab: BrowserTab, edit twin: World, place: Vec2) {

@@ -1,7 +1,7 @@
 // Where things are in the window. The style sheet decides that, and the page measures it, so that
 // what the GPU draws lines up with the words around it. Sizes are in CSS pixels, with y running
 // down.
-import shading { Camera2d, Vec2, vec2 }
+import shading { Camera2d, Vec2, clamp, vec2 }
 import ./bench/bench { tray_size }
 
 pub data Rect { at: Vec2 = Vec2.zero(), size: Vec2 = vec2(960, 600) }
@@ -16,11 +16,14 @@ const stage_width: F32 = 14
 const sky_height: F32 = 13.6
 const foreground: F32 = 2
 
+// A place that's brought into view is kept this far inside the stage.
+const edge_margin: F32 = 0.6
+
 // The count of the water lies over the foreground, and needs this many pixels to clear the pond.
 const least_foreground: F32 = 86
 
 // The stage is the part of the window that the storm is fitted into, and the rest are the parts of
-// the bench.
+// the bench. The middle of the stage is `pan` kilometers east of the middle of the field.
 pub data Layout {
   window: Rect = Rect {},
   stage: Rect = Rect {},
@@ -28,6 +31,7 @@ pub data Layout {
   slice: Rect = Rect {},
   chart: Rect = Rect {},
   tray: Rect = Rect {},
+  pan: F32 = 0,
 }
 
 pub fn Layout.pixels_per_km(self) -> F32 {
@@ -48,8 +52,17 @@ pub fn Layout.to_window(self, place: Vec2) -> Vec2 {
 }
 
 fn Layout.origin(self) -> Vec2 {
-  @stage.at
-    + vec2(@stage.size.x / 2, @stage.size.y - max(foreground * @pixels_per_km(), least_foreground))
+  @stage.at + vec2(
+    @stage.size.x / 2 - @pan * @pixels_per_km(),
+    @stage.size.y - max(foreground * @pixels_per_km(), least_foreground),
+  )
+}
+
+// The least pan that shows all from `west` to `east`, or if that's too wide, the part around
+// `focus`.
+pub fn Layout.pan_to_show(self, west: F32, east: F32, focus: F32) -> F32 {
+  reach = @stage.size.x / @pixels_per_km() / 2 - edge_margin
+  clamp(min(max(east - reach, 0), west + reach), focus - reach, focus + reach)
 }
 
 // The camera's height is negative, since the storm's y runs up.

@@ -16,3 +16,13 @@ test "a stage of any shape shows the whole field, and wherever the core can go" 
     }
   }
 }
+
+// A stage of 14 km shows 6.4 km each way, with the margin.
+test "the view slides no farther than it must, and shows the focus of a path that's too wide" {
+  layout = Layout { stage: Rect { size: vec2(280, 600) } }
+  expect layout.pan_to_show(-6, 6, 6) == 0
+  expect layout.pan_to_show(2, 9.4, 2).is_near(3, 0.001)
+  expect layout.pan_to_show(-9.4, -2, -2).is_near(-3, 0.001)
+  expect layout.pan_to_show(-9.4, 9.4, 9.4).is_near(3, 0.001)
+  expect (Layout { ..layout, pan: 3 }.to_window(vec2(3, 0)).x).is_near(140, 0.001)
+}

@@ -6,6 +6,7 @@ import ./bench/specimen { Specimen }
 import ./hands { Hands, PointerId }
 import ./layout { Layout }
 import ./rules/water { StoneId }
+import ./storm/hail
 import ./storm/storm { Storm, beat_seconds }
 import ./storm/updraft
 import ./watcher { Watcher }
@@ -66,7 +67,7 @@ pub type Input =
 // Where the core is being held, if it is.
 pub fn World.hand(self) -> Vec2? { @hands.place() }
 
-pub fn World.arrange(edit self, layout: Layout) { @layout = layout }
+pub fn World.arrange(edit self, layout: Layout) { @layout = Layout { ..layout, pan: @layout.pan } }
 
 pub fn World.handle(edit self, input: Input) {
   match input {
@@ -134,6 +135,7 @@ fn World.ask_for(edit self, id: StoneId) {
 pub fn World.step(edit self, seconds: F32) {
   @bench.step(seconds)
   @fade_path(seconds)
+  @layout.pan = mix(@layout.pan, @wanted_pan(), seconds * 5)
   if @is_paused { return }
 
   @hands.step(seconds)
@@ -147,6 +149,21 @@ fn World.fade_path(edit self, seconds: F32) {
   @path_shown = mix(@path_shown, if is_wanted and @hand() is none { 1 } else { 0 }, seconds * 5)
   if @bench.parting() < 1 { @path_shown = 0 }
   @dimming = mix(@dimming, if @bench.is_being_read() { 1 } else { 0 }, seconds * 5)
+}
+
+// A stone may have strayed off the stage, so the view slides over to its path while it's being
+// read.
+fn World.wanted_pan(self) -> F32 {
+  if not @bench.is_being_read() or @hand() is not none { return 0 }
+  specimen = @bench.specimen() else return 0
+  focus = hail.position_of(specimen.stone.path[@bench.moment()].place).x
+  var west = focus, east = focus
+  for point in specimen.stone.path {
+    x = hail.position_of(point.place).x
+    (west, east) = (min(west, x), max(east, x))
+  }
+
+  @layout.pan_to_show(west, east, focus)
 }
 
 // A stone on the tray is still part of the storm's ice, until it's put out to melt.

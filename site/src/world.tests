@@ -1,7 +1,6 @@
 import shading { vec2 }
 import ./bench/bench { tray_size }
 import ./layout { Rect }
-import ./storm/hail
 
 fn run_for(edit world: World, seconds: u8) {
   for _ in 0..Int(seconds) * 10 { world.step(beat_seconds) }
