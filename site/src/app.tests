@@ -636,3 +636,10 @@ test "on a phone, the bench is below the storm and nothing covers the fallen sto
   expect layout_of(tab).to_window(vec2(0, -0.7)).y < water.at.y
   expect layout_of(tab).to_window(vec2(0, 13)).y > 0 and layout_of(tab).slice.radius() > 60
 }
+
+test "on a small phone that's held sideways, the count of the water stays off the bench" {
+  set_time_limit(5m)
+  tab = open_storm(568, 320)
+  bench = tab.bounding_box(css("#bench"))
+  expect tab.bounding_boxes(css("#water dd")).all(figure => not figure.overlaps(bench))
+}
