@@ -1,5 +1,5 @@
 import shading { direction, floor }
-import test_tabs { BrowserTab, becomes_true, css, open_tab, role, wait }
+import test_tabs { BoundingBox, BrowserTab, becomes_true, css, open_tab, role, wait }
 import ./bench/specimen { Specimen }
 import ./bench/words
 import ./browsing {
@@ -642,4 +642,23 @@ test "on a small phone that's held sideways, the count of the water stays off th
   tab = open_storm(568, 320)
   bench = tab.bounding_box(css("#bench"))
   expect tab.bounding_boxes(css("#water dd")).all(figure => not figure.overlaps(bench))
+}
+
+test "in a window of any usual size, the figures stand apart on the stage, below the fallen stones" {
+  set_time_limit(10m)
+  tab = open_storm(400, 700)
+  sizes = [(320, 560), (360, 640), (480, 320), (568, 320), (600, 560), (667, 375), (1280, 720)]
+  for (width, height) in sizes {
+    tab.resize(width, height)
+    wait(frame)
+    stage = rect_of(tab, "#stage")
+    figures = tab.bounding_boxes(css("#water dl > div"))
+    expect figures.size == 4
+    for k, figure in figures {
+      expect F32(figure.x + figure.width) <= stage.size.x
+      expect F32(figure.y) > layout_of(tab).to_window(vec2(0, -0.6)).y
+      padded = BoundingBox { ..figure, width: figure.width + 4.0 }
+      expect figures[k + 1..].all(later => not later.overlaps(padded))
+    }
+  }
 }

@@ -6,7 +6,19 @@ import widgets/shortcuts { Command }
 import widgets/tooltips
 import ./session
 
-type Action = up | down | west | east | fetch | fetch_west | fetch_east | inner_ring | outer_ring | replay | pause | help
+type Action =
+  | up
+  | down
+  | west
+  | east
+  | fetch
+  | fetch_west
+  | fetch_east
+  | inner_ring
+  | outer_ring
+  | replay
+  | pause
+  | help
 
 const commands: List<Command<Action>> = [
   Command { id: :up, label: "Raise the core", keys: "up" },

@@ -77,7 +77,13 @@ pub fn mark(storm: Storm, asked_for: StoneId?) -> List<Ribbon> {
   fallen = storm.fallen.first_where(stone => stone.id == asked_for) else return []
   tip = fallen.at() + vec2(0, 0.3)
   [vec2(-0.18, 0.22), vec2(0.18, 0.22)].map(arm => {
-    Ribbon { from: tip, to: tip + arm, half_width: 0.04, color: (marker * 2).opaque(), overlap: 0.03 }
+    Ribbon {
+      from: tip,
+      to: tip + arm,
+      half_width: 0.04,
+      color: (marker * 2).opaque(),
+      overlap: 0.03,
+    }
   })
 }
 
