@@ -8,7 +8,7 @@ h1, h2, h3, p { margin: 0; }
 h1, h2 { font-family: Georgia, "Times New Roman", serif; font-weight: normal; }
 
 /* The page measures the stage and the bench's parts, and the GPU draws behind them. */
-main { position: fixed; inset: 0; display: grid; grid-template-columns: 1fr 22rem; color: #eef3fb; background: none; user-select: none; }
+main { position: fixed; inset: 0; display: grid; grid-template-columns: 1fr min(22rem, 55%); color: #eef3fb; background: none; user-select: none; }
 #stage { position: relative; min-width: 0; min-height: 0; pointer-events: none; }
 #stage > [role=alert] { position: absolute; inset: 45% 1rem auto; text-align: center; }
 
@@ -26,8 +26,8 @@ dialog ul { margin: 0.75rem 0; padding-left: 1.1rem; }
 .isotherm.white { color: #fff3e6; }
 .isotherm.clear { color: #8fe6fa; }
 
-#water { inset: auto auto 0.6rem 1.1rem; width: min(25rem, 100% - 2.2rem); }
-#water dl { display: grid; grid-template-columns: repeat(4, 1fr); gap: 0; margin: 0 0 0.25rem; font-size: 0.75rem; line-height: 1.25; white-space: nowrap; }
+#water { inset: auto auto 0.6rem 1.1rem; width: min(25rem, 100% - 2.2rem); container-type: inline-size; }
+#water dl { display: grid; grid-template-columns: repeat(4, 1fr); gap: 0 0.4rem; margin: 0 0 0.25rem; font-size: 0.75rem; line-height: 1.25; white-space: nowrap; }
 #water dl > div { display: block; }
 #water dt { color: inherit; }
 #water dd { margin: 0; font-variant-numeric: tabular-nums; color: #eef3fb; }
@@ -36,6 +36,10 @@ dialog ul { margin: 0.75rem 0; padding-left: 1.1rem; }
 #water .rain { color: #6fb1ff; }
 #water .shares { display: flex; gap: 2px; height: 4px; }
 #water .shares span { border-radius: 2px; background: currentColor; }
+@container (width < 20rem) {
+  #water dl { grid-template-columns: 1fr 1fr; line-height: 1.1; }
+  #water dt { font-size: inherit; }
+}
 
 #bench {
   position: relative; display: grid; gap: 0.6rem; min-height: 0; margin: 0.75rem; padding: 1rem;
