@@ -418,6 +418,14 @@ test "the storm can be paused, and the help lists the keys" {
   expect tab.count(role(:dialog)) == 0
 }
 
+test "in a short window, the help opens at its top" {
+  set_time_limit(5m)
+  tab = open_storm(667, 375)
+  tab.press("?")
+  wait(frame * 3)
+  expect rect_of(tab, "dialog h2").at.y > rect_of(tab, "dialog").at.y
+}
+
 test "the keys steer the core and send for a stone" {
   set_time_limit(5m)
   tab = open_storm()
