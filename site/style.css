@@ -19,6 +19,7 @@ main { position: fixed; inset: 0; display: grid; grid-template-columns: 1fr min(
 #controls { position: absolute; top: 0.7rem; right: 0.4rem; display: flex; pointer-events: auto; }
 #controls > button { color: #eef3fb; }
 dialog { user-select: text; background: #0d1729; }
+dialog h2 { outline: none; }
 dialog ul { margin: 0.75rem 0; padding-left: 1.1rem; }
 .toasts { --toasts-inset: 4.5rem auto auto 1.1rem; width: auto; }
 .toast { color: #ffd84d; background: #0d1729; }

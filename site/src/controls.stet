@@ -91,7 +91,7 @@ pub view Controls(is_paused: Bool) {
 
 view Help(on.close) {
   <dialog.Dialog aria-label="How to grow hail" on.close={on.close()}>
-    <h2>"How to grow hail"</h2>
+    <h2 tabindex="-1" autofocus>"How to grow hail"</h2>
     <ul>
       <li>
         "Hold the core to make it blow harder. A stronger updraft keeps heavier stones aloft."
