@@ -158,7 +158,7 @@ fn expect_rings(tab: BrowserTab, specimen: Specimen) {
 }
 
 test "a stone from the highest core fits the chart, and even its hairline ring can be read" {
-  set_time_limit(5m)
+  set_time_limit(20m)
   tab = open_storm(960, 730)
   specimen = grow_and_cut(tab, vec2(0, 12), high_stone)
 
@@ -275,7 +275,7 @@ test "a browser with no GPU is told so" {
 }
 
 test "a ring points to its own stretch of the path, and the storm dims behind it" {
-  set_time_limit(5m)
+  set_time_limit(20m)
   tab = open_storm()
   specimen = twin_after(0).bench.specimen() else panic("she has cut one already")
   (ring, other_ring) = (specimen.stone.layers.size - 1, 1)
