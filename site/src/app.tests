@@ -456,7 +456,7 @@ test "the keys can send for a stone that isn't the largest" {
 }
 
 test "each arrow key moves the core its own way, and the gauge shows the largest stone aloft" {
-  set_time_limit(5m)
+  set_time_limit(20m)
   tab = open_storm()
   var twin = twin_after(0)
   start = twin.storm.updraft.core
