@@ -56,6 +56,24 @@ fn meters(kilometers: F32) -> air.Meters { (kilometers * 1000).to_int_clamped(-1
 
 pub fn position_of(place: Place) -> Vec2 { vec2(F32(place.east), F32(place.height)) / 1000 }
 
+// The stone aloft that's nearest to a place. Ids are given out in order, so a tie goes to the
+// older.
+pub fn Hail.nearest(self, place: Vec2) -> Flier? {
+  claim (result is none) == @aloft.is_empty()
+  claim if result is some(found) {
+    count_of(found.id, @aloft) > 0 and every other in @aloft {
+      found.meters_from(place) < other.meters_from(place)
+        or found.meters_from(place) == other.meters_from(place) and found.id <= other.id
+    }
+  }
+
+  @aloft.min_by(flier => (flier.meters_from(place), flier.id))
+}
+
+fn Flier.meters_from(self, place: Vec2) -> Int {
+  ((@at - place).length() * 1000).round().to_int_clamped()
+}
+
 // Moves every stone, and returns those that have reached the ground.
 pub fn Hail.fly(edit self, water: Water, updraft: Updraft, seconds: F32) -> List<Flier> {
   proved require every flier in @aloft { water.stones.has(flier.id) }

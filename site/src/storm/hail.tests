@@ -25,3 +25,18 @@ test "a stone gains nothing in a dry puff, or beside a wet one" {
   expect sweep_beside_puff(vec2(0, 0), 0) == (0, 0)
   expect sweep_beside_puff(vec2(0.72, -0.72), 44_000) == (0, 0)
 }
+
+pub fn hail_of(take aloft: List<Flier>) -> Hail { Hail { aloft } }
+
+test "the nearest stone is the nearest in a straight line, and on a tie the older" {
+  hail = hail_of([
+    Flier { id: 7, at: vec2(1, 6) },
+    Flier { id: 3, at: vec2(0, 5) },
+    Flier { id: 9, at: vec2(-1, 6) },
+    Flier { id: 1, at: vec2(0.8, 6.8) },
+  ])
+  expect hail.nearest(vec2(0, 6))?.id == 3
+  expect hail.nearest(vec2(-0.002, 6))?.id == 9
+  expect hail.nearest(vec2(0, 6.3))?.id == 1
+  expect Hail().nearest(vec2(0, 6)) is none
+}

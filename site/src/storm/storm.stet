@@ -23,7 +23,7 @@ pub fn Fallen.at(self) -> Vec2 {
   @rest.mix(vec2(@x, 0), unsettled) + vec2(0, sin(@age * 6).abs() * unsettled * 0.7)
 }
 
-fn Fallen.has_melted(self) -> Bool { @age >= @lifetime }
+fn Fallen.has_melted(self, followed: StoneId?) -> Bool { @id != followed and @age >= @lifetime }
 
 pub type Storm {
   pub readonly water: Water,
@@ -62,15 +62,18 @@ pub fn Storm.new(seed: Int) -> Storm {
 }
 
 // `seconds` is at most a beat, and `hand` is where someone is holding the core, if they are.
-pub fn Storm.step(edit self, seconds: F32, hand: Vec2?) {
+pub fn Storm.step(edit self, seconds: F32, hand: Vec2?, followed: StoneId? = none) {
   // The storm never loses track of a stone, and never touches one that has been picked up.
   claim every id: StoneId { @kept(id) == (old self).kept(id) }
+
+  // The stone that's being followed doesn't melt.
+  claim if followed is some(id) and (old self).places_of(id) > 0 { @places_of(id) > 0 }
 
   @time += seconds
   @updraft.step(F32(@time), seconds, hand)
   @cloud.step(edit @water, edit @dice, @updraft, seconds)
   @fly(seconds)
-  @thaw(seconds)
+  @thaw(seconds, followed)
   aloft = @hail.aloft.sum(flier => @water.stone(flier.id).mass)
   @lightning.step(@updraft.core, F32(aloft) / 1e6, seconds)
 
@@ -130,14 +133,19 @@ fn within_field(x: F32) -> F32 {
   clamp(inside - (x - inside) * 0.3, -field_edge, field_edge)
 }
 
-fn Storm.thaw(edit self, seconds: F32) {
+fn Storm.thaw(edit self, seconds: F32, followed: StoneId?) {
   claim every id: StoneId { @kept(id) == (old self).kept(id) }
 
-  for edit stone in @fallen { stone.age += seconds }
+  for edit stone in @fallen {
+    stone.age += seconds
+
+    // Otherwise it would vanish as soon as it was no longer followed.
+    if stone.id == followed { stone.lifetime += seconds }
+  }
 
   prove every id: StoneId { count_of(id, @fallen) == count_of(id, old @fallen) }
-  melted = @fallen.filter(stone => stone.has_melted())
-  @fallen.retain(stone => not stone.has_melted())
+  melted = @fallen.filter(stone => stone.has_melted(followed))
+  @fallen.retain(stone => not stone.has_melted(followed))
   prove every id: StoneId {
     count_of(id, @fallen) + count_of(id, melted) == count_of(id, old @fallen)
   }
@@ -154,6 +162,14 @@ fn Storm.thaw(edit self, seconds: F32) {
 
     @discard(stone.id)
   }
+}
+
+// Where a stone is, if it's in the air or on the ground.
+pub fn Storm.position_of(self, id: StoneId) -> Vec2? {
+  claim (result is none) == (@places_of(id) == 0)
+
+  if @hail.aloft.first_where(flier => flier.id == id) is some(flier) { return flier.at }
+  (try @fallen.first_where(stone => stone.id == id)).at()
 }
 
 // The stone on the ground that's nearest to a place, if any is near enough to have been meant.

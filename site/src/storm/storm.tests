@@ -1,5 +1,6 @@
 import ../rules/air { Ice }
 import ../rules/stone { Stone }
+import ./hail { hail_of }
 
 // Every stone that lands in the next while, with the core held wherever `hand` says.
 fn harvest(edit storm: Storm, seconds: u16, hand: fn(Storm) -> Vec2?) -> List<Stone> {
@@ -50,6 +51,44 @@ test "stones on the ground melt" {
   lying = storm.fallen.map(stone => stone.id)
   _ = harvest(edit storm, 50, _ => none)
   expect not lying.is_empty() and lying.all(id => not storm.water.stones.has(id))
+}
+
+// A storm whose only stones are at these places and have these masses. Their ids count from 1.
+pub fn storm_with(stones: [(Vec2, Size)]) -> Storm {
+  var storm = Storm(1), aloft = List<Flier>()
+  for puff, (at, mass) in stones {
+    storm.water.lift(puff, mass)
+    id = storm.water.freeze_pellet(puff, hail.place_of(at), mass) else panic("it's too warm")
+    aloft.push(Flier { id, at })
+  }
+
+  storm.hail = hail_of(aloft)
+  storm
+}
+
+// A stone of 471 mg is 1 cm wide, and lasts for ten seconds. Here it's clear of the cloud and the
+// wind.
+test "a followed stone doesn't melt, and has all of its time left when it's let go" {
+  var storm = storm_with([(vec2(30, 3), 471), (vec2(31, 3), 471)])
+  for _ in 0..700 { storm.step(beat_seconds, none, followed: 1) }
+  expect storm.fallen.any(stone => stone.id == 1) and not storm.water.stones.has(2)
+
+  for _ in 0..98 { storm.step(beat_seconds, none) }
+  expect storm.position_of(1) is not none
+
+  for _ in 0..4 { storm.step(beat_seconds, none) }
+  expect storm.position_of(1) is none and not storm.water.stones.has(1)
+}
+
+test "a stone flies and grows the same whether or not it's followed" {
+  var plain = storm_with([(vec2(1, 5), 30)]), watched = storm_with([(vec2(1, 5), 30)])
+  while plain.fallen.all(stone => stone.id != 1) {
+    plain.step(beat_seconds, none)
+    watched.step(beat_seconds, none, followed: 1)
+    expect watched.water.stone(1) == plain.water.stone(1)
+  }
+
+  expect plain.water.stone(1).layers.size > 2
 }
 
 data Move { x: i8, y: i8, is_held: Bool, beats: u8 }
