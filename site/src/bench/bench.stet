@@ -1,4 +1,5 @@
-// The watcher's bench: a tray of the stones that she has kept, and the one that she's reading.
+// The watcher's bench: a tray of the stones that she has kept, the one that's being followed, and
+// which of those is open to be read.
 import shading { Vec2, fract }
 import ../rules/water { StoneId }
 import ./specimen { Specimen }
@@ -17,12 +18,19 @@ const linger_seconds: F32 = 5
 // how long they're taken to go on looking once the replay has ended.
 data Replay { moment: Size = 0, fraction: F32 = 0, since_cut: F32 = 0, watch_left: F32 = 0 }
 
+// A followed stone has no journey to replay yet, so it's shown open, at its latest moment.
+fn Replay.at_newest(specimen: Specimen) -> Replay {
+  Replay { moment: specimen.last_moment(), since_cut: cutting_seconds }
+}
+
 // What keeps the replay still. A pointer rests at an offset in the cut face, and a key or a press
 // on the chart holds whichever moment is being shown.
 type Hold = free | pointer(Vec2) | in_place
 
 pub type Bench {
   pub readonly tray: List<Specimen> = [],
+  // This one is still in the air or on the ground.
+  pub readonly followed: Specimen? = none,
   open_id: StoneId? = none,
   replay: Replay = Replay {},
   hold: Hold = :free,
@@ -33,12 +41,17 @@ pub type Bench {
     every earlier in 0..later { @tray[earlier].id != @tray[later].id }
   }
 
-  // Once she has a stone, one is always open.
-  claim @tray.is_empty() == (@open_id is none)
-  claim if @open_id is some(id) { @has(id) }
+  claim if @followed is some(followed) { not @has(followed.id) }
+
+  // Once she has a stone, or one is being followed, one is always open.
+  claim (@tray.is_empty() and @followed is none) == (@open_id is none)
+  claim if @open_id is some(id) { @has(id) or id == @followed?.id }
 
   // The moment that's being shown is one that the open stone has.
   claim every kept in @tray { kept.id != @open_id or @replay.moment < kept.stone.path.size }
+  claim if @followed is some(followed) and followed.id == @open_id {
+    @replay.moment < followed.stone.path.size
+  }
 
   // The heaviest stone that she has ever had is still there, or else one that's just as heavy.
   claim every method {
@@ -47,6 +60,9 @@ pub type Bench {
     }
   }
   claim every method except [receive] { identical(@tray, old @tray) }
+  claim every method except [follow, grow, stop_following, receive] {
+    identical(@followed, old @followed)
+  }
 
 pub fn Bench.new() -> Bench { Bench {} }
 
@@ -54,7 +70,14 @@ pub fn Bench.has(self, id: StoneId) -> Bool { @tray.any(kept => kept.id == id) }
 
 pub fn Bench.open_slot(self) -> Size? { @tray.find_where(specimen => specimen.id == @open_id) }
 
-pub fn Bench.specimen(self) -> read Specimen? { @tray.get(try @open_slot()) }
+pub fn Bench.shows_followed(self) -> Bool {
+  @followed is some(followed) and followed.id == @open_id
+}
+
+pub fn Bench.specimen(self) -> read Specimen? {
+  if @followed is some(followed) and followed.id == @open_id { return followed }
+  @tray.get(try @open_slot())
+}
 
 pub fn Bench.moment(self) -> Int { @replay.moment }
 
@@ -76,7 +99,8 @@ pub fn Bench.is_replaying(self) -> Bool {
 
 pub fn Bench.heaviest(self) -> Size { @tray.map(specimen => specimen.stone.mass).max() else 0 }
 
-// Puts a new stone on the tray, and opens it unless that would interrupt a reader. If there's no
+// Puts a new stone on the tray, and opens it unless that would interrupt a reader or take the bench
+// from a followed stone. If it's the followed stone itself, following ends. If there's no
 // room, this returns the stone that has to go: the lightest, apart from the new and the open ones.
 pub fn Bench.receive(edit self, take specimen: Specimen) -> StoneId? {
   proved require not @has(specimen.id)
@@ -84,11 +108,20 @@ pub fn Bench.receive(edit self, take specimen: Specimen) -> StoneId? {
   claim result != old specimen.id and result != @open_id
   claim if result is some(id) { (old self).has(id) }
   claim identical(@tray, (old @tray).filter(kept => kept.id != result) + [old specimen])
-  claim @open_id
-    == if old @is_in_use() and old @open_id is not none { old @open_id } else { old specimen.id }
+  claim identical(
+    @followed,
+    if old @followed?.id == old specimen.id { none } else { old @followed },
+  )
+  claim if (old @is_in_use() or @followed is not none) and old @open_id is not none {
+    @open_id == old @open_id
+  } else {
+    @open_id == old specimen.id
+  }
 
   id = specimen.id
-  to_read = if @is_in_use() { @open_id else id } else { id }
+  was_followed = id == @followed?.id
+  is_following = @followed is not none and not was_followed
+  to_read = if @is_in_use() or is_following { @open_id else id } else { id }
   spare = if @tray.size < tray_size { none } else { some(@lightest_apart_from(to_read)) }
 
   // Another stone was there to choose, so one at least as heavy as the spare stays.
@@ -100,6 +133,7 @@ pub fn Bench.receive(edit self, take specimen: Specimen) -> StoneId? {
 
   @tray.retain(kept => kept.id != spare)
   @tray.push(specimen)
+  if was_followed { @followed = none }
   @open_id = to_read
   if to_read == id { @replay = Replay {} }
   spare
@@ -128,7 +162,53 @@ pub fn Bench.cut(edit self, id: StoneId) {
 
   if not @has(id) { return }
   (@open_id, @replay, @linger) = (id, Replay { watch_left: linger_seconds }, 0)
+  @hold_afresh()
+}
+
+// When another stone is opened, only a pointer that's resting on the face keeps its hold.
+fn Bench.hold_afresh(edit self) {
   if @hold is :pointer(offset) { @point_at(offset) } else { @point_away() }
+}
+
+// The stone has the bench at once, in place of any other.
+pub fn Bench.follow(edit self, take specimen: Specimen) {
+  proved require not @has(specimen.id)
+  claim identical(@followed, some(old specimen)) and @shows_followed()
+
+  (@open_id, @replay, @linger) = (specimen.id, Replay.at_newest(specimen), 0)
+  @followed = specimen
+  @hold_afresh()
+}
+
+// Takes the followed stone as it is now. Its path is only added to, so a held moment stays put.
+pub fn Bench.grow(edit self, take specimen: Specimen) {
+  proved require @followed is some(before)
+    and before.id == specimen.id
+    and before.stone.path.size <= specimen.stone.path.size
+  claim identical(@followed, some(old specimen))
+  claim if old @hold is :in_place { @open_id == old @open_id and @moment() == old @moment() }
+
+  @followed = specimen
+  if @shows_followed() and @hold is :pointer(offset) { @point_at(offset) }
+  @return_to_followed()
+}
+
+// A followed stone has the bench, with its newest ring named, whenever no stone is in use.
+fn Bench.return_to_followed(edit self) {
+  if @is_in_use() { return }
+  followed = @followed else return
+  (@open_id, @replay) = (followed.id, Replay.at_newest(followed))
+}
+
+pub fn Bench.stop_following(edit self) {
+  claim @followed is none
+  claim if not old @shows_followed() { @open_id == old @open_id and @moment() == old @moment() }
+
+  was_shown = @shows_followed()
+  @followed = none
+  if not was_shown { return }
+  (@open_id, @replay, @linger) = (@tray.last()?.id, Replay {}, 0)
+  @hold_afresh()
 }
 
 pub fn Bench.show_moment(edit self, moment: Int) {
@@ -155,7 +235,7 @@ pub fn Bench.turn_rings(edit self, count: Int) {
 
 // `offset` is from the center of the cut face, whose radius is 1.0.
 pub fn Bench.point_at(edit self, offset: Vec2) {
-  specimen = @specimen() else return
+  specimen = @specimen() else return @point_away()
   depth = specimen.outline().depth_at(offset)
   if depth > 1.05 { return @point_away() }
   @show_moment(specimen.moment_at(depth))
@@ -163,7 +243,7 @@ pub fn Bench.point_at(edit self, offset: Vec2) {
 }
 
 pub fn Bench.hold_in_place(edit self) {
-  if not @tray.is_empty() { @hold = :in_place }
+  if @open_id is not none { @hold = :in_place }
 }
 
 pub fn Bench.point_away(edit self) { @hold = :free }
@@ -171,9 +251,14 @@ pub fn Bench.point_away(edit self) { @hold = :free }
 pub fn Bench.stop_reading(edit self) { (@hold, @linger, @replay.watch_left) = (:free, 0, 0) }
 
 pub fn Bench.step(edit self, seconds: F32) {
+  claim if @followed is some(followed) and not @is_in_use() {
+    @shows_followed() and @moment() == followed.last_moment()
+  }
+
   @replay.since_cut += seconds
   if not @is_replaying() { @replay.watch_left = max(@replay.watch_left - seconds, 0) }
   if @hold is :free { @linger = max(@linger - seconds, 0) }
+  @return_to_followed()
   if @is_being_read() or @parting() < 1 { return }
   last = (@specimen() else return).last_moment()
   ahead = @replay.fraction + seconds * replay_moments_per_second

@@ -1,5 +1,7 @@
 import shading { direction, vec2 }
+import ../rules/air { Meters }
 import ../storm/storm { harvest_with }
+import ./words
 import ./specimen { four_rings, specimen_of }
 
 fn weighing(id: StoneId, mass: Size) -> Specimen { specimen_of(id, 5000, [(5000, mass), (0, 0)]) }
@@ -167,4 +169,92 @@ test "an empty bench ignores its controls" {
   bench.cut(4)
   bench.step(0.1)
   expect bench.ring() is none and not bench.is_being_read()
+}
+
+// A pellet from 5 km, after the first few moments of a journey that crosses 6 km three times.
+fn pellet_after(moments: Int) -> Specimen {
+  journey: List<(Meters, Size)> = [
+    (5600, 7), (6200, 9), (7000, 10), (5800, 17), (5200, 20), (6100, 30), (6900, 906), (0, 0),
+  ]
+  specimen_of(9, 5000, journey[..moments])
+}
+
+fn ring_named(bench: Bench) -> Text {
+  (some(open), some(ring)) = (bench.specimen(), bench.ring()) else return "none"
+  words.ring_name(open, ring)
+}
+
+test "a followed stone's newest ring is named, and one that a key holds stays as the stone grows" {
+  var bench = Bench()
+  bench.follow(pellet_after(0))
+  expect ring_named(bench) == "Ring 1 of 1: clear ice" and bench.parting() == 1
+  bench.grow(pellet_after(2))
+  expect ring_named(bench) == "Ring 2 of 2: white ice"
+  bench.grow(pellet_after(5))
+  expect ring_named(bench) == "Ring 3 of 3: clear ice"
+
+  bench.turn_rings(-1)
+  bench.hold_in_place()
+  run_for(edit bench, 200)
+  bench.grow(pellet_after(6))
+  expect ring_named(bench) == "Ring 2 of 4: white ice"
+
+  bench.point_away()
+  run_for(edit bench, 52)
+  expect ring_named(bench) == "Ring 4 of 4: white ice" and not bench.is_in_use()
+
+  // The rings that were buried aloft read the same on the tray.
+  aloft = copy (bench.specimen() else panic("it's being followed"))
+  _ = bench.receive(pellet_after(8))
+  expect bench.followed is none and bench.specimen()?.id == 9
+  for ring in 0..3 {
+    expect words.ring_story(bench.tray[0], ring) == words.ring_story(aloft, ring)
+    expect bench.tray[0].stretch(ring) == aloft.stretch(ring)
+  }
+}
+
+// Of 64 mg, a depth of 0.42 has 4.7 mg under it. Of 1,000 mg, it has 74.
+test "a pointer that rests on a growing stone names whichever ring is under it" {
+  var bench = bench_with(four_rings())
+  bench.point_at(pellet_after(0).outline().point_at(0.42, vec2(0, 1)))
+  bench.follow(pellet_after(5))
+  expect ring_named(bench) == "Ring 1 of 3: clear ice"
+
+  bench.grow(pellet_after(7))
+  expect ring_named(bench) == "Ring 4 of 4: white ice" and bench.moment() == 6
+}
+
+test "a stone that's opened has the bench while it's in use, but one that she finds never does" {
+  var bench = bench_with(four_rings())
+  bench.hold_in_place()
+  bench.follow(pellet_after(1))
+  _ = bench.receive(weighing(2, 900))
+  expect bench.specimen()?.id == 9 and bench.open_slot() is none and not bench.is_in_use()
+
+  bench.cut(1)
+  run_for(edit bench, 60)
+  bench.grow(pellet_after(3))
+  expect bench.specimen()?.id == 1
+
+  run_for(edit bench, 10)
+  expect bench.specimen()?.id == 9 and ring_named(bench) == "Ring 2 of 2: white ice"
+}
+
+test "when following stops, the bench goes back to the tray, and a stone that's in use stays" {
+  var bench = Bench()
+  bench.follow(pellet_after(7))
+  bench.point_at(vec2(0.5, 0))
+  bench.stop_following()
+  expect bench.specimen() is none and not bench.is_in_use()
+
+  bench.follow(pellet_after(7))
+  for id in [1, 2] { _ = bench.receive(weighing(id, 900)) }
+  bench.hold_in_place()
+  bench.stop_following()
+  expect bench.specimen()?.id == 2 and not bench.is_in_use()
+
+  bench.follow(pellet_after(7))
+  bench.cut(1)
+  bench.stop_following()
+  expect bench.specimen()?.id == 1 and bench.is_in_use()
 }
