@@ -31,6 +31,8 @@ pub type Bench {
   pub readonly tray: List<Specimen> = [],
   // This one is still in the air or on the ground.
   pub readonly followed: Specimen? = none,
+  // This is the last stone that was followed to the tray.
+  pub readonly marked: StoneId? = none,
   open_id: StoneId? = none,
   replay: Replay = Replay {},
   hold: Hold = :free,
@@ -42,6 +44,7 @@ pub type Bench {
   }
 
   claim if @followed is some(followed) { not @has(followed.id) }
+  claim if @marked is some(id) { @has(id) }
 
   // Once she has a stone, or one is being followed, one is always open.
   claim (@tray.is_empty() and @followed is none) == (@open_id is none)
@@ -59,7 +62,7 @@ pub type Bench {
       any kept in @tray { kept.stone.mass >= before.stone.mass }
     }
   }
-  claim every method except [receive] { identical(@tray, old @tray) }
+  claim every method except [receive] { identical(@tray, old @tray) and @marked == old @marked }
   claim every method except [follow, grow, stop_following, receive] {
     identical(@followed, old @followed)
   }
@@ -100,13 +103,24 @@ pub fn Bench.is_replaying(self) -> Bool {
 pub fn Bench.heaviest(self) -> Size { @tray.map(specimen => specimen.stone.mass).max() else 0 }
 
 // Puts a new stone on the tray, and opens it unless that would interrupt a reader or take the bench
-// from a followed stone. If it's the followed stone itself, following ends. If there's no
-// room, this returns the stone that has to go: the lightest, apart from the new and the open ones.
+// from a followed stone. If it's the followed stone itself, it takes the mark, and following ends.
+// If there's no room, this returns the stone that has to go: the lightest, apart from the new, the
+// open and the marked ones.
 pub fn Bench.receive(edit self, take specimen: Specimen) -> StoneId? {
   proved require not @has(specimen.id)
   claim (result is none) == (old @tray.size < tray_size)
   claim result != old specimen.id and result != @open_id
   claim if result is some(id) { (old self).has(id) }
+  claim @marked == if old @followed?.id == old specimen.id { old specimen.id } else { old @marked }
+  claim every gone in old @tray {
+    every kept in old @tray {
+      gone.id != result
+        or kept.id == @open_id
+        or kept.id == @marked
+        or gone.stone.mass <= kept.stone.mass
+    }
+  }
+
   claim identical(@tray, (old @tray).filter(kept => kept.id != result) + [old specimen])
   claim identical(
     @followed,
@@ -122,34 +136,41 @@ pub fn Bench.receive(edit self, take specimen: Specimen) -> StoneId? {
   was_followed = id == @followed?.id
   is_following = @followed is not none and not was_followed
   to_read = if @is_in_use() or is_following { @open_id else id } else { id }
-  spare = if @tray.size < tray_size { none } else { some(@lightest_apart_from(to_read)) }
+  marked = if was_followed { some(id) } else { @marked }
+  spare = if @tray.size < tray_size { none } else { some(@lightest_apart_from(to_read, marked)) }
 
   // Another stone was there to choose, so one at least as heavy as the spare stays.
   prove if spare is not none {
-    any kept in @tray { kept.id != spare and kept.id != to_read }
+    any kept in @tray {
+      kept.id != spare and kept.id != to_read and kept.id != marked
+    }
   } by {
     prove @tray[0].id != @tray[1].id and @tray[0].id != @tray[2].id and @tray[1].id != @tray[2].id
+    prove @tray[0].id != @tray[3].id and @tray[1].id != @tray[3].id and @tray[2].id != @tray[3].id
   }
 
   @tray.retain(kept => kept.id != spare)
   @tray.push(specimen)
   if was_followed { @followed = none }
-  @open_id = to_read
+  (@open_id, @marked) = (to_read, marked)
   if to_read == id { @replay = Replay {} }
   spare
 }
 
-fn Bench.lightest_apart_from(self, spared: StoneId) -> StoneId {
+fn Bench.lightest_apart_from(self, open: StoneId, marked: StoneId?) -> StoneId {
   proved require @tray.size == tray_size
   claim never panics
-  claim result != spared and @has(result)
+  claim result != open and result != marked and @has(result)
   claim every one in @tray {
     every other in @tray {
-      one.id != result or other.id == spared or one.stone.mass <= other.stone.mass
+      one.id != result
+        or other.id == open
+        or other.id == marked
+        or one.stone.mass <= other.stone.mass
     }
   }
 
-  others = @tray.filter(kept => kept.id != spared)
+  others = @tray.filter(kept => kept.id != open and kept.id != marked)
   prove @tray[0].id != @tray[1].id and @tray[0].id != @tray[2].id and @tray[1].id != @tray[2].id
   lightest = others.min_by(kept => (kept.stone.mass, kept.id)) else panic("a full tray has several")
   prove every kept in @tray { kept.id != lightest.id or identical(kept, lightest) }

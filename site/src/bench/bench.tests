@@ -258,3 +258,47 @@ test "when following stops, the bench goes back to the tray, and a stone that's 
   bench.stop_following()
   expect bench.specimen()?.id == 1 and bench.is_in_use()
 }
+
+fn follow_in(edit bench: Bench, id: StoneId, mass: Size) -> StoneId? {
+  bench.follow(weighing(id, mass))
+  bench.receive(weighing(id, mass))
+}
+
+// Each stone's id is its weight in grams.
+test "the marked stone stays however light it is, until the next followed stone takes the mark" {
+  var bench = Bench()
+  _ = follow_in(edit bench, 5, 5000)
+  for grams in [300, 250, 200, 150] { _ = bench.receive(weighing(grams, grams * 1000)) }
+
+  var in_use = copy bench
+  in_use.cut(150)
+  expect in_use.receive(weighing(100, 100_000)) == 200
+
+  expect bench.receive(weighing(100, 100_000)) == 150 and bench.marked == 5
+  expect follow_in(edit bench, 8, 8000) == 5 and bench.marked == 8
+}
+
+data Delivery { mass: Weight, is_followed: Bool, opens: u8? }
+
+test "room is made by the lightest stone that isn't new, open or marked" (
+  deliveries: [Delivery; 12],
+) {
+  var bench = Bench(), kept = List<(Size, StoneId)>(), marked: StoneId? = none
+  for id, delivery in deliveries {
+    bench.stop_reading()
+    if delivery.is_followed {
+      bench.follow(weighing(id, delivery.mass))
+      marked = id
+    }
+
+    open = if kept.is_empty() { none } else { delivery.opens.map(k => kept[Int(k) % kept.size].1) }
+    if open is some(chosen) { bench.cut(chosen) }
+    free = kept.filter(one => one.1 != open and one.1 != marked)
+    spare = if kept.size < 5 { none } else { free.sorted().first()?.1 }
+    kept.retain(one => one.1 != spare)
+    kept.push((delivery.mass, id))
+
+    expect bench.receive(weighing(id, delivery.mass)) == spare and bench.marked == marked
+    expect bench.tray.map(one => one.id) == kept.map(one => one.1)
+  }
+}
