@@ -20,6 +20,10 @@ pub fn Hands.new() -> Hands { Hands {} }
 
 spec fn Hands.has(self, pointer: PointerId) -> Bool { @grips.any(grip => grip.pointer == pointer) }
 
+pub spec fn Hands.without(self, pointer: PointerId) -> Hands {
+  Hands { ..self, grips: @grips.filter(grip => grip.pointer != pointer) }
+}
+
 // Where the core is being held. The latest to take hold steers, and the others wait their turn.
 pub fn Hands.place(self) -> Vec2? {
   claim (result is none) == (@grips.is_empty() and @nudge is none)

@@ -17,6 +17,9 @@ const head_start_beats = 770
 // A press below this height asks for a stone, and one above it takes hold of the core.
 const ground_height: F32 = 0.8
 
+// While paused, a press this near to a flying stone follows it.
+const choosing_pixels: F32 = 24
+
 // An arrow key moves the core this far.
 const nudge_km: F32 = 0.35
 
@@ -39,6 +42,11 @@ pub type World {
   claim every id: StoneId { (@storm.kept(id) is not none) == @bench.has(id) }
   claim every specimen in @bench.tray { @storm.kept(specimen.id) == specimen.stone }
 
+  // A followed stone is in the air or on the ground, and the bench has it as it really is.
+  claim if @bench.followed is some(followed) {
+    @storm.places_of(followed.id) == 1 and @storm.water.stones.get(followed.id) == followed.stone
+  }
+
 pub fn World.new(seed: Int) -> World {
   var world = World { storm: Storm(seed) }
   for _ in 0..head_start_beats { world.step(beat_seconds) }
@@ -57,6 +65,7 @@ pub type Input =
   | fetch_largest
   | fetch_next(Side)
   | toggle_pause
+  | toggle_follow
   | point_into_slice(Vec2)
   | hold_ring
   | point_away
@@ -67,9 +76,25 @@ pub type Input =
 // Where the core is being held, if it is.
 pub fn World.hand(self) -> Vec2? { @hands.place() }
 
+pub fn World.followed(self) -> StoneId? { @bench.followed?.id }
+
 pub fn World.arrange(edit self, layout: Layout) { @layout = Layout { ..layout, pan: @layout.pan } }
 
 pub fn World.handle(edit self, input: Input) {
+  // Only the person's own choice ends following, or changes the stone.
+  claim @followed() == old @followed()
+    or input is :toggle_follow
+    or input is :press(_, _) and old @is_paused and @followed() is not none
+
+  // Choosing never steers, resumes the storm or lets go of the core. A pointer that presses anew
+  // can't still have been down.
+  claim if @followed() != old @followed() {
+    @is_paused == old @is_paused and identical(@storm, old @storm) and match input {
+      :press(pointer, _) => identical(@hands, (old @hands).without(pointer))
+      else => identical(@hands, old @hands)
+    }
+  }
+
   match input {
     :press(pointer, point) => @press(pointer, @layout.to_storm(point))
     :move(pointer, point) => @hands.drag(pointer, @layout.to_storm(point))
@@ -79,6 +104,7 @@ pub fn World.handle(edit self, input: Input) {
     :fetch_largest => if @storm.fallen_largest() is some(id) { @ask_for(id) }
     :fetch_next(side) => if @next_stone(side) is some(id) { @ask_for(id) }
     :toggle_pause => @is_paused = not @is_paused
+    :toggle_follow => @toggle_follow()
     :point_into_slice(point) => @bench.point_at(@layout.to_slice(point))
     :hold_ring => @bench.hold_in_place()
     :point_away => @bench.point_away()
@@ -92,11 +118,39 @@ fn World.press(edit self, pointer: PointerId, place: Vec2) {
   // A mouse may have been let go where the page couldn't hear it.
   @hands.lift(pointer)
   if place.y > ground_height {
+    if @is_paused and @flier_pressed_at(place) is some(id) { return @follow(id) }
     @hands.press(pointer, place)
     @start_steering()
   } else if @storm.fallen_nearest(place) is some(id) {
     @ask_for(id)
   }
+}
+
+// A press on the amber ring, or inside it, is meant for the core.
+fn World.flier_pressed_at(self, place: Vec2) -> StoneId? {
+  ring = @storm.updraft.ring_radius(F32(@storm.time)) + updraft.ring_stroke
+  if (place - @storm.updraft.core).length() <= ring { return none }
+  nearest = try @storm.hail.nearest(place)
+  pixels = (nearest.at - place).length() * @layout.pixels_per_km()
+  if pixels <= choosing_pixels { nearest.id } else { none }
+}
+
+fn World.toggle_follow(edit self) {
+  claim if old @followed() is none {
+    @followed() == @storm.hail.nearest(@storm.updraft.core)?.id
+  } else {
+    @followed() is none
+  }
+
+  if @followed() is not none { return @bench.stop_following() }
+  if @storm.hail.nearest(@storm.updraft.core) is some(flier) { @follow(flier.id) }
+}
+
+fn World.follow(edit self, id: StoneId) {
+  proved require hail.count_of(id, @storm.hail.aloft) > 0
+  claim @followed() == id and @bench.specimen()?.id == id
+
+  @bench.follow(Specimen(id, @storm.water.stone(id)))
 }
 
 fn World.nudge(edit self, direction: Vec2) {
@@ -133,14 +187,31 @@ fn World.ask_for(edit self, id: StoneId) {
 }
 
 pub fn World.step(edit self, seconds: F32) {
+  // A followed stone is never lost. It stays followed until it's open on the tray, with the mark.
+  claim @followed() == old @followed()
+    or old @followed() is some(id)
+      and @followed() is none
+      and @bench.has(id)
+      and @bench.specimen()?.id == id
+      and @bench.marked == id
+
   @bench.step(seconds)
   @fade_path(seconds)
   @layout.pan = mix(@layout.pan, @wanted_pan(), seconds * 5)
   if @is_paused { return }
 
   @hands.step(seconds)
-  @storm.step(seconds, @hand())
+  @step_storm(seconds)
   if @watcher.step(@storm, @bench.heaviest(), seconds) is some(id) { @collect(id) }
+}
+
+fn World.step_storm(edit self, seconds: F32) {
+  claim @followed() == old @followed()
+
+  @storm.step(seconds, @hand(), followed: @followed())
+  followed = @bench.followed else return
+  stone = @storm.water.stone(followed.id)
+  if stone != followed.stone { @bench.grow(Specimen(followed.id, stone)) }
 }
 
 // The path shows while it's being replayed or read, but keeps out of the way of someone steering.
@@ -171,15 +242,18 @@ fn World.collect(edit self, id: StoneId) {
   proved require any fallen in @storm.fallen { fallen.id == id }
   claim @bench.has(id)
 
-  // The stone that was asked for is opened, even if another is being read. No other interrupts.
-  claim if id == old @asked_for { @bench.specimen()?.id == id }
+  // A stone that was asked for or followed is opened, even if another is being read. No other
+  // interrupts.
+  claim if id == old @asked_for or id == old @followed() { @bench.specimen()?.id == id }
   claim if id != old @asked_for
+      and id != old @followed()
       and old @bench.is_in_use()
       and (old @bench).specimen() is some(open) {
     @bench.specimen()?.id == open.id
   }
 
+  is_awaited = id == @asked_for or id == @followed()
   @storm.pick_up(id)
   if @bench.receive(Specimen(id, @storm.water.stone(id))) is some(spare) { @storm.discard(spare) }
-  if id == @asked_for { @bench.cut(id) }
+  if is_awaited { @bench.cut(id) }
 }

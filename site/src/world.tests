@@ -1,6 +1,7 @@
 import shading { vec2 }
 import ./bench/bench { tray_size }
 import ./layout { Rect }
+import ./storm/storm { storm_with }
 
 fn run_for(edit world: World, seconds: u8) {
   for _ in 0..Int(seconds) * 10 { world.step(beat_seconds) }
@@ -18,6 +19,10 @@ fn expect_all_ice_has_a_place(world: World) {
   expect placed.sorted() == world.storm.water.stones.keys().sorted()
   for specimen in world.bench.tray {
     expect specimen.stone == world.storm.water.stone(specimen.id)
+  }
+
+  if world.bench.followed is some(followed) {
+    expect followed.stone == world.storm.water.stone(followed.id)
   }
 }
 
@@ -295,7 +300,7 @@ test "a pause stops the storm but not the replay, and steering ends it" {
   run_for(edit world, 1)
   expect world.storm.time == time and world.bench.moment() > moment
 
-  press_at(edit world, vec2(0, 6))
+  press_at(edit world, world.storm.updraft.core)
   run_for(edit world, 1)
   expect world.storm.time > time
 }
@@ -313,6 +318,7 @@ type Deed =
   | open(u8)
   | scrub(i16)
   | pause
+  | follow
 
 fn input_for(deed: Deed, world: World) -> Input {
   match deed {
@@ -328,6 +334,7 @@ fn input_for(deed: Deed, world: World) -> Input {
     :open(slot) => :cut(world.bench.tray[Int(slot) % tray_size].id)
     :scrub(moment) => :show_moment(moment)
     :pause => :toggle_pause
+    :follow => :toggle_follow
   }
 }
 
@@ -342,4 +349,89 @@ test "whatever a person does, all of the ice has a place and a ring stays open" 
     expect_all_ice_has_a_place(world)
     expect world.bench.ring() is not none
   }
+}
+
+// The core starts at (0, 6.9), and the stones' ids count from 1.
+fn world_with(places: [Vec2]) -> World {
+  World { storm: storm_with(places.map(place => (place, 471))) }
+}
+
+fn is_aloft(world: World, id: StoneId?) -> Bool {
+  world.storm.hail.aloft.any(flier => flier.id == id)
+}
+
+test "F follows the stone that's nearest the core, and keeps to it, with the core still held" {
+  var world = world_with([vec2(-2, 6.9), vec2(0, 6), vec2(0.4, 6.9)])
+  press_at(edit world, vec2(0, 6.9))
+  world.handle(:toggle_follow)
+  expect world.followed() == 3 and world.bench.specimen()?.id == 3 and world.hand() is not none
+
+  run_for(edit world, 2)
+  expect world.storm.hail.nearest(world.storm.updraft.core)?.id != 3
+  expect world.followed() == 3 and world.bench.specimen()?.stone == world.storm.water.stone(3)
+  expect world.bench.moment() == 20
+}
+
+test "F again stops following, and the bench shows a stone from the tray" {
+  var world = World(1)
+  press_at(edit world, vec2(0, 6))
+  world.handle(:toggle_follow)
+  expect is_aloft(world, world.bench.specimen()?.id)
+
+  world.handle(:toggle_follow)
+  expect world.followed() is none and world.bench.open_slot() is not none
+  expect world.hand() is not none
+}
+
+test "F does nothing with no stone aloft, and doesn't resume a paused storm" {
+  var empty = world_with([]), paused = world_with([vec2(1, 6)])
+  empty.handle(:toggle_follow)
+  expect empty.followed() is none and empty.bench.specimen() is none
+
+  paused.handle(:toggle_pause)
+  paused.handle(:toggle_follow)
+  expect paused.followed() == 1 and paused.is_paused and not paused.has_been_steered
+}
+
+fn press_beside(edit world: World, place: Vec2, pixels: Vec2) {
+  world.handle(:press(1, world.layout.to_window(place) + pixels))
+}
+
+test "while paused, a press near a flying stone follows it, and any other press steers" {
+  layout = each(Layout {}, phone)
+  far = vec2(3, 5) + vec2(30 / layout.pixels_per_km(), 0)
+  var world = world_with([far, vec2(3, 5), vec2(0.3, 6.9)])
+  world.arrange(layout)
+  press_at(edit world, vec2(3, 5))
+  expect world.followed() is none and world.hand() is not none
+
+  world.handle(:release(1))
+  world.handle(:toggle_pause)
+  press_beside(edit world, vec2(3, 5), vec2(10, 0))
+  world.handle(:move(1, vec2(0, 0)))
+  run_for(edit world, 1)
+  expect world.followed() == 2 and world.is_paused and world.hand() is none
+  expect world.storm.updraft.core == vec2(0, 6.9)
+
+  press_beside(edit world, far, vec2(0, 23.9))
+  expect world.followed() == 1 and world.is_paused
+
+  // The last two are inside the ring, and on its line.
+  (place, pixels) = each(
+    (vec2(3, 5), vec2(-40, 0)),
+    (vec2(3, 5), vec2(-24.1, 0)),
+    (vec2(0.3, 6.9), vec2(0, 0)),
+    (vec2(0.47, 6.9), vec2(0, 0)),
+  )
+  press_beside(edit world, place, pixels)
+  expect world.followed() == 1 and not world.is_paused and world.hand() is not none
+}
+
+test "a finger that chooses a stone just outside the ring leaves the core with the one that holds it" {
+  var world = world_with([vec2(0.3, 6.9)])
+  press_at(edit world, vec2(0, 6))
+  world.handle(:toggle_pause)
+  world.handle(:press(2, world.layout.to_window(vec2(0.5, 6.9))))
+  world.handle(:release(2))
+  expect world.followed() == 1 and world.is_paused and world.hand().map(at => at.y.round()) == 6
 }

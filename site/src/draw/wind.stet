@@ -4,7 +4,7 @@ import gpu
 import graphics as g
 import shading { Quad, Rgba, Vec2, exp, fract, random, rgb, saturate, sin, smoothstep, vec2 }
 import ../rules/air
-import ../storm/updraft { Updraft }
+import ../storm/updraft { Updraft, ring_stroke }
 import ./clouds
 import ./light { Light, clear_ice, white_ice }
 import ./shapes { stroke }
@@ -65,8 +65,8 @@ pub fn draw_core(edit pass: g.RenderPass, updraft: Updraft, light: Light) {
     core => Quad.square(core, 0.8),
     (pixel, core) => {
       offset = pixel.position_2d() - core
-      radius = 0.46 + updraft.boost() * 0.12 + sin(light.time * 2.5) * 0.02
-      ring = light.cover((offset.length() - radius).abs() - 0.018)
+      radius = updraft.ring_radius(light.time)
+      ring = light.cover((offset.length() - radius).abs() - ring_stroke)
       climbing = vec2(offset.x.abs(), (fract(offset.y * 4 - light.time * 1.5) - 0.5) / 4)
       chevron = light.cover(stroke(climbing, vec2(0, 0.07), vec2(0.17, -0.07), 0.016))
       rgb(2.2, 1.15, 0.35).with_alpha(ring + chevron * smoothstep(0.36, 0.12, offset.y.abs()))

@@ -13,6 +13,9 @@ const reach_above: F32 = 2.9
 const reach_below: F32 = 4.2
 const ceiling: F32 = 12.5
 
+// Half the width of the line that the amber ring is drawn with.
+pub const ring_stroke: F32 = 0.018
+
 // From here, the stones circle across the height at which clear ice gives way to white.
 const home: Vec2 = vec2(0, 6.9)
 
@@ -44,6 +47,9 @@ pub fn Updraft.step(edit self, time: F32, seconds: F32, hand: Vec2?) {
 
 // How much of its strength the core owes to being held, from 0.0 to 1.0.
 pub fn Updraft.boost(self) -> F32 { smoothstep(resting_strength + 0.4, held_strength, @strength) }
+
+// The amber ring swells as the core is held, and pulses a little.
+pub fn Updraft.ring_radius(self, time: F32) -> F32 { 0.46 + @boost() * 0.12 + sin(time * 2.5) * 0.02 }
 
 pub fn within_reach(place: Vec2) -> Vec2 { vec2(clamp(place.x, -5, 5), clamp(place.y, 3, 9.5)) }
 
