@@ -1,5 +1,6 @@
 // The weather watcher, who waits in the field and runs for the best stones.
 import shading { Vec2, mix, sign, vec2 }
+import ./bench/bench { Bench }
 import ./rules/water { StoneId }
 import ./storm/storm { Fallen, Storm }
 
@@ -26,26 +27,44 @@ pub fn Watcher.new() -> Watcher { Watcher {} }
 
 pub fn Watcher.send_for(edit self, id: StoneId) { @errand = id }
 
-// Returns the stone that she has just picked up, if any. One that's heavier than `record` is worth
-// cutting her rest short for.
-pub fn Watcher.step(edit self, storm: Storm, record: Int, seconds: F32) -> StoneId? {
+// Returns the stone that she has just picked up, if any. The one that she was sent for comes first,
+// then the one that's being followed, and then her own finds.
+pub fn Watcher.step(edit self, storm: Storm, bench: Bench, asked_for: StoneId?, seconds: F32) -> StoneId? {
   claim if result is some(id) {
     any fallen in storm.fallen { fallen.id == id }
   }
 
+  // Once the followed stone is down, she takes no other unless it was asked for. Nor does she take
+  // that one unasked while another is in use.
+  claim if result is some(id) and id != asked_for and storm.has_landed(bench.followed?.id) {
+    id == bench.followed?.id and (bench.shows_followed() or not bench.is_in_use())
+  }
+
   @rested += seconds
-  if @errand is none { @errand = @choose(storm, record) }
+  is_sent = @errand is not none and @errand == asked_for
+  runs_for_followed = not is_sent and storm.has_landed(bench.followed?.id)
+  if runs_for_followed {
+    @errand = none
+  } else if @errand is none {
+    @errand = @choose(storm, bench.heaviest())
+  }
 
   // The stone that she was going for may have melted.
-  stone = storm.fallen.first_where(fallen => fallen.id == @errand) else {
+  goal = if runs_for_followed { bench.followed?.id } else { @errand }
+  stone = storm.fallen.first_where(fallen => fallen.id == goal) else {
     @errand = none
-    @pose.stoop = max(@pose.stoop - seconds / stooping_seconds, 0)
+    @pose.straighten(seconds)
     @keep_watch(storm.updraft.core.x, seconds)
     return none
   }
 
   if not @pose.walk(stone.rest - vec2(0.3, 0.05), running_speed, seconds) { return none }
   @pose.facing = 1
+  if runs_for_followed and bench.is_in_use() and not bench.shows_followed() {
+    @pose.straighten(seconds)
+    return none
+  }
+
   @pose.stoop = min(@pose.stoop + seconds / stooping_seconds, 1)
   if @pose.stoop < 1 { return none }
 
@@ -53,6 +72,7 @@ pub fn Watcher.step(edit self, storm: Storm, record: Int, seconds: F32) -> Stone
   stone.id
 }
 
+// A stone that's heavier than `record` is worth cutting her rest short for.
 fn Watcher.choose(self, storm: Storm, record: Int) -> StoneId? {
   within_reach = storm.fallen.filter(fallen => fallen.lifetime - fallen.age > 5)
   heaviest = try within_reach.max_by(fallen => storm.water.stone(fallen.id).mass)
@@ -77,6 +97,8 @@ fn Watcher.keep_watch(edit self, core_x: F32, seconds: F32) {
     @pose.facing = if core_x < @pose.at.x { -1 } else { 1 }
   }
 }
+
+fn Pose.straighten(edit self, seconds: F32) { @stoop = max(@stoop - seconds / stooping_seconds, 0) }
 
 // Returns true once she's there.
 fn Pose.walk(edit self, goal: Vec2, speed: F32, seconds: F32) -> Bool {

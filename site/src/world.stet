@@ -194,6 +194,7 @@ pub fn World.step(edit self, seconds: F32) {
       and @bench.has(id)
       and @bench.specimen()?.id == id
       and @bench.marked == id
+  claim @followed() != old @followed() or @bench.marked == old @bench.marked
 
   @bench.step(seconds)
   @fade_path(seconds)
@@ -202,7 +203,7 @@ pub fn World.step(edit self, seconds: F32) {
 
   @hands.step(seconds)
   @step_storm(seconds)
-  if @watcher.step(@storm, @bench.heaviest(), seconds) is some(id) { @collect(id) }
+  if @watcher.step(@storm, @bench, @asked_for, seconds) is some(id) { @collect(id) }
 }
 
 fn World.step_storm(edit self, seconds: F32) {

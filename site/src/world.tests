@@ -435,3 +435,117 @@ test "a finger that chooses a stone just outside the ring leaves the core with t
   world.handle(:release(2))
   expect world.followed() == 1 and world.is_paused and world.hand().map(at => at.y.round()) == 6
 }
+
+fn run_until(edit world: World, seconds: u8, is_done: fn(World) -> Bool) {
+  for _ in 0..Int(seconds) * 10 {
+    if is_done(world) { return }
+    world.step(beat_seconds)
+  }
+
+  panic("it didn't happen in {seconds} seconds")
+}
+
+// Stone 1 is on the tray, and stone 2 is followed and has just landed, with stone 3 beside it. Each
+// is 1 cm wide, since they fall far outside the cloud. `meanwhile` happens while 2 is still aloft.
+fn after_landing(meanwhile: [Input]) -> World {
+  var world = world_with([vec2(-20, 3), vec2(20, 9), vec2(22, 8.5)])
+  run_until(edit world, 10, now => now.storm.has_landed(1))
+  world.ask_for(1)
+  run_until(edit world, 4, now => now.bench.has(1))
+  world.follow(2)
+  for input in meanwhile { world.handle(input) }
+  run_until(edit world, 20, now => now.storm.has_landed(2))
+  expect world.storm.water.stone(2).mass == 471 and world.storm.has_landed(3)
+  world
+}
+
+const reading_another: List<Input> = [:cut(1), :turn_rings(0), :hold_ring]
+
+fn expect_brought_in(world: World, id: StoneId) {
+  expect world.bench.has(id) and world.bench.specimen()?.id == id and world.bench.marked == id
+  expect world.bench.is_replaying() and world.bench.is_in_use() and world.followed() is none
+}
+
+test "a followed stone waits on the ground, unmelted, for as long as another is in use" {
+  var world = after_landing(reading_another)
+  run_for(edit world, 60)
+  expect world.storm.has_landed(2) and not world.storm.water.stones.has(3)
+  expect world.bench.specimen()?.id == 1 and world.bench.moment() == 0
+  expect_all_ice_has_a_place(world)
+
+  world.handle(:point_away)
+  run_until(edit world, 20, now => not now.bench.is_in_use())
+  expect world.storm.has_landed(2) and world.bench.specimen()?.id == 2
+
+  run_for(edit world, 1)
+  expect_brought_in(world, 2)
+}
+
+test "she doesn't wait if the followed stone is asked for, or is itself the one being read" {
+  is_asked_for = each(true, false)
+  var world = after_landing(if is_asked_for { [] } else { [:hold_ring] })
+  if is_asked_for {
+    world.ask_for(2)
+    for input in reading_another { world.handle(input) }
+  }
+
+  run_until(edit world, 6, now => now.bench.has(2))
+  expect_brought_in(world, 2)
+}
+
+test "a stone that she's sent for is opened and replayed before the followed one, and gets no mark" {
+  var world = after_landing([])
+  world.ask_for(3)
+  run_until(edit world, 6, now => now.bench.has(3))
+  while world.bench.is_in_use() {
+    expect world.bench.specimen()?.id == 3 and world.storm.has_landed(2)
+    expect world.bench.marked is none
+    world.step(beat_seconds)
+  }
+
+  run_until(edit world, 3, now => now.bench.has(2))
+  expect_brought_in(world, 2)
+}
+
+test "a stone that's no longer followed is left to melt like any other" {
+  var world = after_landing(reading_another)
+  run_for(edit world, 1)
+  world.handle(:toggle_follow)
+  world.handle(:point_away)
+  run_for(edit world, 11)
+  expect not world.storm.water.stones.has(2) and world.bench.marked is none
+}
+
+test "she gives up a find of her own for the followed stone" {
+  var world = world_with([vec2(20, 3), vec2(-20, 3.8)])
+  world.follow(2)
+  run_until(edit world, 10, now => now.watcher.errand == 1)
+  run_until(edit world, 10, now => not now.bench.tray.is_empty())
+  expect_brought_in(world, 2)
+}
+
+// Her own finds keep coming meanwhile.
+test "in a real storm, a followed stone has the bench all the way, and its buried rings never change" {
+  set_time_limit(2m)
+  var world = World(1)
+  run_for(edit world, u8(each(0..4) * 5))
+  if each(true, false) { press_at(edit world, vec2(0, 6)) }
+  world.handle(:toggle_follow)
+  var seen = copy (world.bench.followed else panic("some hail is aloft"))
+  while world.followed() is not none {
+    world.step(beat_seconds)
+    shown = world.bench.specimen() else panic("a stone is open")
+    expect shown.id == seen.id and shown.stone == world.storm.water.stone(seen.id)
+    expect world.followed() is none or world.bench.ring() == shown.stone.layers.size - 1
+    for ring in 0..seen.stone.layers.size - 1 {
+      expect shown.stone.layers[ring] == seen.stone.layers[ring]
+      expect shown.stretch(ring) == seen.stretch(ring)
+    }
+
+    seen = shown
+  }
+
+  expect_brought_in(world, seen.id)
+  run_for(edit world, 150)
+  expect world.bench.marked == seen.id and world.bench.has(seen.id)
+}

@@ -164,6 +164,8 @@ fn Storm.thaw(edit self, seconds: F32, followed: StoneId?) {
   }
 }
 
+pub fn Storm.has_landed(self, id: StoneId?) -> Bool { @fallen.any(stone => stone.id == id) }
+
 // Where a stone is, if it's in the air or on the ground.
 pub fn Storm.position_of(self, id: StoneId) -> Vec2? {
   claim (result is none) == (@places_of(id) == 0)
