@@ -8,16 +8,19 @@ h1, h2, h3, p { margin: 0; }
 h1, h2 { font-family: Georgia, "Times New Roman", serif; font-weight: normal; }
 
 /* The page measures the stage and the bench's parts, and the GPU draws behind them. */
-main { position: fixed; inset: 0; display: grid; grid-template-columns: 1fr min(22rem, 55%); color: #eef3fb; background: none; user-select: none; }
+main { --followed: #a6ff6b; position: fixed; inset: 0; display: grid; grid-template-columns: 1fr min(22rem, 55%); color: #eef3fb; background: none; user-select: none; }
 #stage { position: relative; min-width: 0; min-height: 0; pointer-events: none; }
 #stage > [role=alert] { position: absolute; inset: 45% 1rem auto; text-align: center; }
 
 #masthead, .isotherm, #water { position: absolute; text-shadow: 0 1px 3px #050a18, 0 0 10px #050a1899; }
-#masthead { inset: 0.7rem 5.5rem auto 1.1rem; }
+#masthead { inset: 0.7rem 0.4rem auto 1.1rem; }
+/* The words flow round the buttons. */
+#masthead::before { content: ""; float: right; width: 7rem; height: 2.25rem; }
 #masthead h1 { font-size: clamp(1.15rem, 2.2vw, 1.7rem); line-height: 1.25; }
 #hint { font-size: 0.85rem; color: #dbe6f7; font-variant-numeric: tabular-nums; }
 #controls { position: absolute; top: 0.7rem; right: 0.4rem; display: flex; pointer-events: auto; }
 #controls > button { color: #eef3fb; }
+#controls > button[aria-pressed=true] { color: var(--followed); background: #0b1428cc; }
 dialog { user-select: text; background: #0d1729; }
 dialog h2 { outline: none; }
 dialog ul { margin: 0.75rem 0; padding-left: 1.1rem; }
@@ -47,7 +50,9 @@ dialog ul { margin: 0.75rem 0; padding-left: 1.1rem; }
   grid-template: "name" auto "slice" minmax(0, 1fr) "chart" auto "ring" auto "tray" auto / minmax(0, 1fr);
   align-self: center; height: min(100% - 1.5rem, 44rem); box-sizing: border-box;
 }
-#bench hgroup { grid-area: name; }
+#bench hgroup { grid-area: name; display: flex; flex-wrap: wrap; align-items: baseline; justify-content: space-between; gap: 0; }
+#bench hgroup p { width: 100%; }
+#whereabouts { font-size: 0.78rem; color: var(--followed); }
 #bench h2 { font-size: 1.45rem; line-height: 1.25; }
 #bench h3 { flex: 1; font-size: 0.95rem; color: #ffd84d; }
 #bench p { font-size: 0.84rem; line-height: 1.4; color: #aebbd0; font-variant-numeric: tabular-nums; }
@@ -62,7 +67,8 @@ dialog ul { margin: 0.75rem 0; padding-left: 1.1rem; }
 #ring header { display: flex; align-items: center; }
 #ring p { height: 4.2em; }
 #tray { grid-area: tray; display: grid; grid-template-columns: repeat(5, 1fr); height: 4.5rem; }
-#tray button { display: flex; align-items: end; justify-content: center; padding: 0 0 0.15rem; border-radius: 0.5rem; font-size: 0.75rem; color: #aebbd0; background: none; cursor: pointer; }
+#tray button { position: relative; display: flex; align-items: end; justify-content: center; padding: 0 0 0.15rem; border-radius: 0.5rem; font-size: 0.75rem; color: #aebbd0; background: none; cursor: pointer; }
+#tray svg { position: absolute; top: 2px; left: 2px; width: 0.9rem; height: 0.9rem; color: var(--followed); }
 #tray button:hover { background: #ffffff10; }
 #tray button[aria-pressed=true] { color: #ffd84d; box-shadow: inset 0 0 0 1px #ffd84d66; }
 

@@ -25,7 +25,7 @@ view Page() {
       if session.report is some(report) {
         <Masthead gauges={report.gauges}/>
         <WaterCount tally={report.tally}/>
-        <Controls is_paused={report.is_paused}/>
+        <Controls is_paused={report.is_paused} is_following={report.is_following}/>
       }
     </div>
     <BenchPanel reading={session.report?.reading} tray={session.report?.tray else []}/>

@@ -670,3 +670,54 @@ test "in a window of any usual size, the figures stand apart on the stage, below
     }
   }
 }
+
+fn followed_by(twin: World) -> Specimen { twin.bench.followed else panic("a stone is followed") }
+
+test "the Follow button and the F key put a flying stone on the bench, and take it off again" {
+  set_time_limit(5m)
+  tab = open_storm()
+  var twin = twin_after(0)
+  tab.click("Follow")
+  twin.handle(:toggle_follow)
+  wait(frame * 19)
+  draw_frame(tab)
+  follow(edit twin, 20)
+  specimen = followed_by(twin)
+  expect tab.attribute("Follow", "aria-pressed") == "true"
+  expect text_of(tab, "#whereabouts") == "Still aloft"
+  expect text_of(tab, "#bench hgroup p") == words.summary(specimen)
+  expect text_of(tab, "#ring h3") == words.ring_name(specimen, specimen.stone.layers.size - 1)
+  expect tab.count(css("#tray [aria-pressed=true]")) == 0
+
+  tab.press("p")
+  expect specimen.stone.layers.size > 2
+  expect_rings(tab, specimen)
+
+  tab.press("f")
+  wait(frame)
+  expect tab.attribute("Follow", "aria-pressed") == "false" and text_of(tab, "#whereabouts") == ""
+  expect tab.count(css("#tray [aria-pressed=true]")) == 1
+}
+
+test "a stone that's pressed while paused is followed to the ground, and marked on the tray" {
+  set_time_limit(5m)
+  tab = open_storm(400, 700)
+  lowest = twin_after(0).storm.hail.aloft
+      .filter(flier => flier.at.y > 1.5)
+      .min_by(flier => hail.place_of(flier.at).height)
+    else panic("some hail is aloft")
+  tab.press("p")
+  point_at(tab, layout_of(tab).to_window(lowest.at))
+  tab.pointer_down()
+  tab.pointer_up()
+  wait(frame)
+  expect text_of(tab, "#whereabouts") == "Still aloft" and tab.count(css("#tray svg")) == 0
+
+  tab.click("Resume")
+  expect becomes_true(20s, () => text_of(tab, "#whereabouts") == "Has landed")
+  width = text_of(tab, "#bench hgroup p").cut_text(" · ").0
+  expect becomes_true(6s, () => tab.count(css("#tray svg")) == 1)
+  expect tab.attribute("Read stone {lowest.id}, {width}, which you followed", "aria-pressed")
+    == "true"
+  expect tab.attribute("Follow", "aria-pressed") == "false" and text_of(tab, "#whereabouts") == ""
+}

@@ -13,6 +13,7 @@ pub view BenchPanel(reading: Reading?, tray: List<Slot>) {
   <section id="bench" aria-label="The watcher’s bench">
     <hgroup>
       <h2>{reading?.title else "Waiting for hail"}</h2>
+      <span id="whereabouts" role="status">{reading?.whereabouts else ""}</span>
       <p class="muted">{reading?.summary else ""}</p>
     </hgroup>
     <div
@@ -60,10 +61,11 @@ pub view BenchPanel(reading: Reading?, tray: List<Slot>) {
       for slot in tray {
         <button
           class="plain"
-          aria-label="Read stone {slot.id}, {slot.width}"
+          aria-label="Read stone {slot.id}, {slot.width}{if slot.is_marked { ", which you followed" } else { "" }}"
           aria-pressed={slot.is_open}
           on.click={session.send(:cut(slot.id))}
         >
+          if slot.is_marked { <Icon name={icons.focus}/> }
           {slot.width}
         </button>
       }

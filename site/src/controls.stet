@@ -1,4 +1,4 @@
-// The keyboard's shortcuts, the pause button and the help.
+// The keyboard's shortcuts, the buttons over the storm, and the help.
 import icons { Icon }
 import shading { vec2 }
 import widgets/dialog
@@ -11,6 +11,7 @@ type Action =
   | down
   | west
   | east
+  | follow
   | fetch
   | fetch_west
   | fetch_east
@@ -25,6 +26,7 @@ const commands: List<Command<Action>> = [
   Command { id: :down, label: "Lower the core", keys: "down" },
   Command { id: :west, label: "Move the core left", keys: "left" },
   Command { id: :east, label: "Move the core right", keys: "right" },
+  Command { id: :follow, label: "Follow the stone nearest the core, or stop", keys: "f" },
   Command { id: :fetch, label: "Cut the largest stone on the ground", keys: "c" },
   Command { id: :fetch_west, label: "Send her to the next stone on the left", keys: "," },
   Command { id: :fetch_east, label: "Send her to the next stone on the right", keys: "." },
@@ -45,6 +47,7 @@ pub fn press_key(event: KeyEvent) {
     :down => session.send(:nudge(vec2(0, -1)))
     :west => session.send(:nudge(vec2(-1, 0)))
     :east => session.send(:nudge(vec2(1, 0)))
+    :follow => session.send(:toggle_follow)
     :fetch => session.send(:fetch_largest)
     :fetch_west => session.send(:fetch_next(:west))
     :fetch_east => session.send(:fetch_next(:east))
@@ -62,10 +65,20 @@ fn read_ring(turns: Int) {
   session.send(:hold_ring)
 }
 
-pub view Controls(is_paused: Bool) {
+pub view Controls(is_paused: Bool, is_following: Bool) {
   live pause_label = if is_paused { "Resume" } else { "Pause" }
 
   <div id="controls">
+    <button
+      class="ghost icon"
+      aria-label="Follow"
+      aria-pressed={is_following}
+      data-tip={if is_following { "Stop following" } else { "Follow a stone" }}
+      data-tip-keys="F"
+      on.click={session.send(:toggle_follow)}
+    >
+      <Icon name={icons.focus}/>
+    </button>
     <button
       class="ghost icon"
       aria-label={@pause_label}

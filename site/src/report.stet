@@ -1,5 +1,4 @@
 // All that the page's words and controls show of the world.
-import ./bench/bench { Bench }
 import ./bench/words
 import ./rules/air
 import ./rules/water { StoneId, Tally }
@@ -9,6 +8,8 @@ import ./world { World }
 
 pub data Reading {
   title: Text,
+  // Only a followed stone has this, since any other is on the tray.
+  whereabouts: Text?,
   summary: Text,
   ring_name: Text,
   ring_story: Text,
@@ -16,7 +17,7 @@ pub data Reading {
   last_moment: Int,
 }
 
-pub data Slot { key id: StoneId, width: Text, is_open: Bool }
+pub data Slot { key id: StoneId, width: Text, is_open: Bool, is_marked: Bool }
 
 // The two lines are in pixels from the top of the window.
 pub data Gauges {
@@ -33,6 +34,7 @@ pub data Report {
   gauges: Gauges,
   tally: Tally,
   is_paused: Bool,
+  is_following: Bool,
 }
 
 pub fn Report.of(world: World) -> Report {
@@ -44,21 +46,25 @@ pub fn Report.of(world: World) -> Report {
   Report {
     gauges: gauges_of(world),
     is_paused: world.is_paused,
+    is_following: world.followed() is not none,
     tally: world.storm.water.tally(),
-    reading: reading_of(bench),
+    reading: reading_of(world),
     tray: bench.tray.map(kept => Slot {
       id: kept.id,
       width: words.width(kept.stone.mass),
       is_open: kept.id == bench.specimen()?.id,
+      is_marked: kept.id == bench.marked,
     }),
   }
 }
 
-fn reading_of(bench: Bench) -> Reading? {
+fn reading_of(world: World) -> Reading? {
+  bench = world.bench
   specimen = try bench.specimen()
   ring = try bench.ring()
   Reading {
     title: words.title(specimen.stone.mass),
+    whereabouts: if bench.shows_followed() { words.whereabouts(world.storm.has_landed(specimen.id)) } else { none },
     summary: words.summary(specimen),
     ring_name: words.ring_name(specimen, ring),
     ring_story: words.ring_story(specimen, ring),

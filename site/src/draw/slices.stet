@@ -14,7 +14,7 @@ import ./shapes { rough_noise }
 // A face is sampled at this many depths, which is more than it has pixels along its radius.
 const band_count = 320
 
-// `slot` is the stone's place on the tray. The ring that's marked lies between the depths `inner`
+// `slot` is the stone's place on the tray, and a followed stone's comes after those. The ring that's marked lies between the depths `inner`
 // and `outer`, which are equal if none is.
 data Face {
   center: Vec2,
@@ -27,8 +27,9 @@ data Face {
 }
 
 pub fn draw(edit pass: g.RenderPass, bench: Bench, layout: Layout) {
-  slot = bench.open_slot() else return
-  bands = gpu.Buffer.of(bench.tray.flat_map(bands_of))
+  open = bench.specimen() else return
+  var bands = bench.tray.flat_map(bands_of)
+  if bench.shows_followed() { bands += bands_of(open) }
   var faces = List<Face>()
   for k, kept in bench.tray {
     place = layout.tray_slot(k)
@@ -41,22 +42,23 @@ pub fn draw(edit pass: g.RenderPass, bench: Bench, layout: Layout) {
     })
   }
 
-  (inner, outer) = bench.tray[slot].edges(bench.ring() else return)
+  (inner, outer) = open.edges(bench.ring() else return)
   faces.push(Face {
     center: layout.slice.center(),
     radius: layout.slice.radius(),
-    outline: bench.tray[slot].outline(),
-    slot,
+    outline: open.outline(),
+    slot: bench.open_slot() else bench.tray.size,
     parting: bench.parting(),
     inner,
     outer,
   })
 
+  all_bands = gpu.Buffer.of(bands)
   pass.draw_quads(
     gpu.Buffer.of(faces),
     :premultiplied,
     face => Quad.square(face.center, face.radius * 1.4),
-    (pixel, face) => face.color_at((pixel.position_2d() - face.center) / face.radius, bands),
+    (pixel, face) => face.color_at((pixel.position_2d() - face.center) / face.radius, all_bands),
   )
 }
 
