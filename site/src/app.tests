@@ -721,3 +721,24 @@ test "a stone that's pressed while paused is followed to the ground, and marked 
     == "true"
   expect tab.attribute("Follow", "aria-pressed") == "false" and text_of(tab, "#whereabouts") == ""
 }
+
+test "a pointer that's held on a followed stone's chart keeps to its place as the chart grows" {
+  set_time_limit(5m)
+  tab = open_storm(400, 700)
+  var twin = twin_after(0)
+  tab.press("f")
+  twin.handle(:toggle_follow)
+  wait(frame)
+  chart = rect_of(tab, "#chart")
+  point_at(tab, chart.at + chart.size * vec2(0.2, 0.5))
+  tab.pointer_down()
+  point_at(tab, chart.at + chart.size * vec2(0.75, 0.5))
+  wait(frame * 30)
+  follow(edit twin, 31)
+
+  // The page leaves a slider's own value alone while it's pressed, so it's read just afterward.
+  tab.pointer_up()
+  wait(frame)
+  moment = tab.value("Moment of the journey").to_int() else panic("a slider holds a number")
+  expect (F32(moment) - F32(followed_by(twin).last_moment()) * 0.75).abs() < 1.5
+}

@@ -9,6 +9,8 @@ fn point_into_slice(event: PointerEvent) {
   session.send(:point_into_slice(vec2(F32(event.client_x), F32(event.client_y))))
 }
 
+fn share_of(event: PointerEvent) -> F32 { F32(event.x / event.width) }
+
 pub view BenchPanel(reading: Reading?, tray: List<Slot>) {
   <section id="bench" aria-label="The watcher’s bench">
     <hgroup>
@@ -32,7 +34,8 @@ pub view BenchPanel(reading: Reading?, tray: List<Slot>) {
       max={reading?.last_moment else 1}
       value={reading?.moment else 0}
       on.input={session.send(:show_moment(value))}
-      on.pointerdown={session.send(:hold_ring)}
+      on.pointerdown={session.send(:hold_chart(share_of(event)))}
+      on.pointermove={session.send(:drag_chart(share_of(event)))}
       on.pointerup={session.send(:point_away)}
       on.pointerleave={session.send(:point_away)}
       on.keydown={if event.key.starts_with("Arrow") { event.stop_propagation() }}

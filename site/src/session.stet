@@ -66,7 +66,7 @@ fn play(edit world: World, canvas: HTMLCanvasElement) {
 
     graphics.resize_to_display(canvas, most_pixels: 2_600_000)
     world.arrange(measure_layout())
-    needs_report = @inputs.any(input => input is not :move(_, _))
+    needs_report = @inputs.any(input => input is not (:move(_, _) | :drag_chart(_)))
     for input in replace(edit @inputs, []) { world.handle(input) }
 
     // Steps are all the same length. A hidden tab gets no frames, so the gap is limited.

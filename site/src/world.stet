@@ -55,7 +55,7 @@ pub fn World.new(seed: Int) -> World {
 
 pub type Side = west | east
 
-// Points are in the window's pixels.
+// Points are in the window's pixels, and a place on the chart is a share of its width.
 pub type Input =
   | press(PointerId, Vec2)
   | move(PointerId, Vec2)
@@ -68,6 +68,8 @@ pub type Input =
   | toggle_follow
   | point_into_slice(Vec2)
   | hold_ring
+  | hold_chart(F32)
+  | drag_chart(F32)
   | point_away
   | turn_rings(Int)
   | show_moment(Int)
@@ -107,6 +109,8 @@ pub fn World.handle(edit self, input: Input) {
     :toggle_follow => @toggle_follow()
     :point_into_slice(point) => @bench.point_at(@layout.to_slice(point))
     :hold_ring => @bench.hold_in_place()
+    :hold_chart(share) => @bench.hold_chart(share)
+    :drag_chart(share) => @bench.drag_chart(share)
     :point_away => @bench.point_away()
     :turn_rings(count) => @bench.turn_rings(count)
     :show_moment(moment) => @bench.show_moment(moment)

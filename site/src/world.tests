@@ -313,6 +313,7 @@ type Deed =
   | fetch_next(Side)
   | point(i8)
   | hold
+  | hold_chart(i8)
   | turn(i8)
   | point_away
   | open(u8)
@@ -329,6 +330,7 @@ fn input_for(deed: Deed, world: World) -> Input {
     :fetch_next(side) => :fetch_next(side)
     :point(x) => :point_into_slice(world.layout.from_slice(vec2(F32(x) / 100, 0)))
     :hold => :hold_ring
+    :hold_chart(x) => :hold_chart(F32(x) / 100)
     :turn(count) => :turn_rings(count)
     :point_away => :point_away
     :open(slot) => :cut(world.bench.tray[Int(slot) % tray_size].id)

@@ -23,9 +23,9 @@ fn Replay.at_newest(specimen: Specimen) -> Replay {
   Replay { moment: specimen.last_moment(), since_cut: cutting_seconds }
 }
 
-// What keeps the replay still. A pointer rests at an offset in the cut face, and a key or a press
-// on the chart holds whichever moment is being shown.
-type Hold = free | pointer(Vec2) | in_place
+// What keeps the replay still. A pointer rests at an offset in the cut face, or is held a share of
+// the way along the chart. A key holds whichever moment is being shown.
+type Hold = free | pointer(Vec2) | chart(F32) | in_place
 
 pub type Bench {
   pub readonly tray: List<Specimen> = [],
@@ -210,8 +210,18 @@ pub fn Bench.grow(edit self, take specimen: Specimen) {
   claim if old @hold is :in_place { @open_id == old @open_id and @moment() == old @moment() }
 
   @followed = specimen
-  if @shows_followed() and @hold is :pointer(offset) { @point_at(offset) }
+  if @shows_followed() { @look_under_pointer() }
   @return_to_followed()
+}
+
+// A growing stone's face and chart shrink to fit, so they slide under a pointer that keeps still.
+fn Bench.look_under_pointer(edit self) {
+  last = (@specimen() else return).last_moment()
+  match @hold {
+    :pointer(offset) => @point_at(offset)
+    :chart(share) => @show_moment((share * F32(last)).round().to_int_clamped())
+    :free | :in_place => {}
+  }
 }
 
 // A followed stone has the bench, with its newest ring named, whenever no stone is in use.
@@ -265,6 +275,14 @@ pub fn Bench.point_at(edit self, offset: Vec2) {
 
 pub fn Bench.hold_in_place(edit self) {
   if @open_id is not none { @hold = :in_place }
+}
+
+pub fn Bench.hold_chart(edit self, share: F32) {
+  if @open_id is not none { @hold = :chart(share) }
+}
+
+pub fn Bench.drag_chart(edit self, share: F32) {
+  if @hold is :chart(_) { @hold = :chart(share) }
 }
 
 pub fn Bench.point_away(edit self) { @hold = :free }

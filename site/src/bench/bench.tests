@@ -302,3 +302,17 @@ test "room is made by the lightest stone that isn't new, open or marked" (
     expect bench.tray.map(one => one.id) == kept.map(one => one.1)
   }
 }
+
+test "a pointer that's held on a growing stone's chart names whichever ring is under it" {
+  var bench = Bench()
+  bench.follow(pellet_after(2))
+  bench.drag_chart(0)
+  expect not bench.is_being_read()
+
+  bench.hold_chart(0)
+  bench.drag_chart(0.55)
+  bench.grow(pellet_after(4))
+  expect ring_named(bench) == "Ring 2 of 3: white ice"
+  bench.grow(pellet_after(7))
+  expect ring_named(bench) == "Ring 3 of 4: clear ice"
+}
