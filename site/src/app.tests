@@ -3,8 +3,8 @@ import test_tabs { BoundingBox, BrowserTab, becomes_true, css, open_tab, role, w
 import ./bench/specimen { Specimen }
 import ./bench/words
 import ./browsing {
-  brightness, color_near, color_of, draw_frame, follow, frame, is_amber, is_blue_sky, is_ice_blue,
-  is_white, layout_of, open_storm, point_at, rect_of, text_of, twin_after,
+  brightness, color_near, color_of, draw_frame, follow, frame, is_amber, is_blue_sky, is_green,
+  is_ice_blue, is_white, layout_of, open_storm, point_at, rect_of, text_of, twin_after,
 }
 import ./rules/stone { Stone, Waypoint }
 import ./storm/hail
@@ -741,4 +741,59 @@ test "a pointer that's held on a followed stone's chart keeps to its place as th
   wait(frame)
   moment = tab.value("Moment of the journey").to_int() else panic("a slider holds a number")
   expect (F32(moment) - F32(followed_by(twin).last_moment()) * 0.75).abs() < 1.5
+}
+
+fn place_of_followed(twin: World) -> Vec2 {
+  twin.storm.position_of(followed_by(twin).id) else panic("a followed stone has a place")
+}
+
+// Runs the twin until the followed stone's place is as wanted, and then draws the page there.
+fn draw_when(tab: BrowserTab, edit twin: World, is_wanted: fn(Vec2) -> Bool) -> Vec2 {
+  var frames = 0
+  while frames == 0 or not is_wanted(place_of_followed(twin)) {
+    follow(edit twin, 1)
+    frames += 1
+  }
+
+  wait(frame * (frames - 1))
+  draw_frame(tab)
+  twin.layout.to_window(place_of_followed(twin))
+}
+
+// The mark has a corner on each diagonal.
+fn has_mark_at(tab: BrowserTab, point: Vec2) -> Bool {
+  [vec2(1, 1), vec2(1, -1), vec2(-1, 1), vec2(-1, -1)].all(way => {
+    [8, 9, 10, 11].any(k => is_green(color_of(tab, point + way * F32(k))))
+  })
+}
+
+test "on a phone, an arrow points to a followed stone that's off the stage, until it comes back" {
+  set_time_limit(15m)
+  tab = open_storm(390, 800)
+  var twin = twin_after(0)
+  twin.arrange(layout_of(tab))
+  press_both(tab, edit twin, vec2(6, 6))
+  wait(frame * 200)
+  follow(edit twin, 200)
+  tab.press("f")
+  twin.handle(:toggle_follow)
+
+  away = draw_when(tab, edit twin, place => place.x > 7.5)
+  expect [362, 372, 382].all(x => is_green(color_of(tab, vec2(F32(x), away.y))))
+  expect text_of(tab, "#bench hgroup p") == words.summary(followed_by(twin))
+  expect twin.layout.pan == 0 and has_core_at(tab, vec2(5, 6))
+
+  back = draw_when(tab, edit twin, place => place.x < 5.5)
+  expect has_mark_at(tab, back)
+  expect List.filled_by(120, k => vec2(382, F32(k * 4))).all(at => not is_green(color_of(tab, at)))
+
+  // A trail is 48 waypoints long, so any part of the path that's older is drawn only for following.
+  path = followed_by(twin).stone.path
+  older = path[..path.size - 48]
+    .filter(point => point.frozen > 0 and point.place.east < 6800)
+    .map(point => hail.position_of(point.place))
+    .filter(
+      place => (place - vec2(5, 6)).length() > 1 and (place - place_of_followed(twin)).length() > 1
+    )
+  expect older.size > 50 and older.all(place => color_near(tab, place).g > 150)
 }

@@ -76,3 +76,5 @@ pub fn is_ice_blue(color: TestColor) -> Bool { color.b > 170 and color.b > color
 pub fn is_white(color: TestColor) -> Bool { min(color.r, min(color.g, color.b)) > 190 }
 
 pub fn is_amber(color: TestColor) -> Bool { color.r > 190 and color.r > color.b + 50 }
+
+pub fn is_green(color: TestColor) -> Bool { color.g > 220 and color.r < 200 and color.b < 150 }

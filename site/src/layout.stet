@@ -11,6 +11,13 @@ pub fn Rect.center(self) -> Vec2 { @at + @size / 2 }
 // The radius of the largest circle that fits inside.
 pub fn Rect.radius(self) -> F32 { min(@size.x, @size.y) / 2 }
 
+pub fn Rect.has(self, point: Vec2) -> Bool { @nearest_point(point, 0) == point }
+
+// The nearest point that's at least `margin` inside.
+pub fn Rect.nearest_point(self, point: Vec2, margin: F32) -> Vec2 {
+  point.max(@at + vec2(margin, margin)).min(@at + @size - vec2(margin, margin))
+}
+
 // The stage always shows at least this many kilometers.
 const stage_width: F32 = 14
 const sky_height: F32 = 13.6

@@ -64,7 +64,11 @@ fn reading_of(world: World) -> Reading? {
   ring = try bench.ring()
   Reading {
     title: words.title(specimen.stone.mass),
-    whereabouts: if bench.shows_followed() { words.whereabouts(world.storm.has_landed(specimen.id)) } else { none },
+    whereabouts: if bench.shows_followed() {
+      words.whereabouts(world.storm.has_landed(specimen.id))
+    } else {
+      none
+    },
     summary: words.summary(specimen),
     ring_name: words.ring_name(specimen, ring),
     ring_story: words.ring_story(specimen, ring),

@@ -29,7 +29,13 @@ pub fn Watcher.send_for(edit self, id: StoneId) { @errand = id }
 
 // Returns the stone that she has just picked up, if any. The one that she was sent for comes first,
 // then the one that's being followed, and then her own finds.
-pub fn Watcher.step(edit self, storm: Storm, bench: Bench, asked_for: StoneId?, seconds: F32) -> StoneId? {
+pub fn Watcher.step(
+  edit self,
+  storm: Storm,
+  bench: Bench,
+  asked_for: StoneId?,
+  seconds: F32,
+) -> StoneId? {
   claim if result is some(id) {
     any fallen in storm.fallen { fallen.id == id }
   }

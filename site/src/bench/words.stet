@@ -30,7 +30,9 @@ pub fn title(mass: Size) -> Text {
   "As big as {likeness((hail.diameter(mass) * 10).round().to_int_clamped())}"
 }
 
-pub fn whereabouts(has_landed: Bool) -> Text { if has_landed { "Has landed" } else { "Still aloft" } }
+pub fn whereabouts(has_landed: Bool) -> Text {
+  if has_landed { "Has landed" } else { "Still aloft" }
+}
 
 pub fn summary(specimen: Specimen) -> Text {
   real_seconds = F32(specimen.depths.size) * beat_seconds * 1000 / meters_per_second

@@ -12,6 +12,9 @@ pub const clear_ice: Rgb = rgb(0.05, 0.72, 0.9)
 // This marks the ring that's being read, and its stretch of the path.
 pub const marker: Rgb = rgb(1, 0.68, 0.07)
 
+// This marks the stone that's being followed. The style sheet has the same green.
+pub const followed_green: Rgb = rgb(0.38, 1, 0.15)
+
 // This marks the stretches where a stone gathered nothing.
 pub const no_ice: Rgb = rgb(0.3, 0.3, 0.38)
 

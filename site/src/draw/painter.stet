@@ -11,6 +11,7 @@ import ./bolts
 import ./clouds
 import ./figure
 import ./film
+import ./followed
 import ./journey
 import ./land { Land }
 import ./light { Light }
@@ -53,6 +54,7 @@ pub fn Painter.draw(edit self, world: World, canvas: HTMLCanvasElement, shows_li
     )
     slices.draw(edit pass, world.bench, world.layout)
     journey.draw(edit pass, world)
+    ribbons.draw(edit pass, followed.mark(world), 0.7)
   })
 }
 
@@ -69,7 +71,7 @@ fn Painter.render_scene(self, edit frame: g.Frame, world: World, light: Light) -
     wind.draw_motes(edit pass, @motes, storm.updraft, map, light)
     wind.draw_isotherms(edit pass, light)
     wind.draw_core(edit pass, storm.updraft, light)
-    ribbons.draw(edit pass, stones.trails(storm), light.pixel)
+    ribbons.draw(edit pass, stones.trails(storm) + followed.path(world), light.pixel)
     stones.draw(edit pass, stones.on_the_ground(storm) + stones.aloft(storm), light)
     figure.draw(edit pass, world.watcher.pose, light)
     ribbons.draw(edit pass, stones.mark(storm, world.asked_for), light.pixel)

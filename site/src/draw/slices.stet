@@ -14,8 +14,8 @@ import ./shapes { rough_noise }
 // A face is sampled at this many depths, which is more than it has pixels along its radius.
 const band_count = 320
 
-// `slot` is the stone's place on the tray, and a followed stone's comes after those. The ring that's marked lies between the depths `inner`
-// and `outer`, which are equal if none is.
+// `slot` is the stone's place on the tray, and a followed stone's comes after those. The ring
+// that's marked lies between the depths `inner` and `outer`, which are equal if none is.
 data Face {
   center: Vec2,
   radius: F32,

@@ -48,11 +48,12 @@ pub fn trails(storm: Storm) -> List<Ribbon> {
 pub data Ball { at: Vec2, radius: F32, whiteness: F32, turn: F32, glow: F32 }
 
 // Stones are drawn thousands of times too large, or they couldn't be seen.
+pub fn radius_of(stone: Stone) -> F32 { 0.035 + hail.diameter(stone.mass) * 0.025 }
+
 pub fn Ball.of(stone: Stone, at: Vec2, turn: F32, glow: F32, scale: F32 = 1) -> Ball {
-  radius = (0.035 + hail.diameter(stone.mass) * 0.025) * scale
   Ball {
     at,
-    radius,
+    radius: radius_of(stone) * scale,
     whiteness: if stone.layers.last()?.ice == Ice.white { 1 } else { 0 },
     turn,
     glow,

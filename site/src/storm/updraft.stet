@@ -49,7 +49,9 @@ pub fn Updraft.step(edit self, time: F32, seconds: F32, hand: Vec2?) {
 pub fn Updraft.boost(self) -> F32 { smoothstep(resting_strength + 0.4, held_strength, @strength) }
 
 // The amber ring swells as the core is held, and pulses a little.
-pub fn Updraft.ring_radius(self, time: F32) -> F32 { 0.46 + @boost() * 0.12 + sin(time * 2.5) * 0.02 }
+pub fn Updraft.ring_radius(self, time: F32) -> F32 {
+  0.46 + @boost() * 0.12 + sin(time * 2.5) * 0.02
+}
 
 pub fn within_reach(place: Vec2) -> Vec2 { vec2(clamp(place.x, -5, 5), clamp(place.y, 3, 9.5)) }
 
