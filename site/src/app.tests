@@ -797,3 +797,39 @@ test "on a phone, an arrow points to a followed stone that's off the stage, unti
     )
   expect older.size > 50 and older.all(place => color_near(tab, place).g > 150)
 }
+
+test "the core's ring shows all the way round, in front of a followed path or one that's read" {
+  set_time_limit(15m)
+  tab = open_storm()
+  var twin = twin_after(0)
+  twin.arrange(layout_of(tab))
+  press_both(tab, edit twin, vec2(0, 6))
+  wait(frame * 10)
+  follow(edit twin, 10)
+  tab.press("f")
+  twin.handle(:toggle_follow)
+  wait(frame * 200)
+  follow(edit twin, 200)
+  tab.press("p")
+  draw_frame(tab)
+  expect_whole_ring(tab, twin)
+
+  tab.pointer_up()
+  tab.press("[")
+  wait(1s)
+  draw_frame(tab)
+  expect_whole_ring(tab, twin)
+}
+
+// A path's amber outline might pass for the ring, but it's yellower.
+fn expect_whole_ring(tab: BrowserTab, twin: World) {
+  (core, layout) = (twin.storm.updraft.core, layout_of(tab))
+  radius = twin.storm.updraft.ring_radius(F32(twin.storm.time))
+  expect followed_by(twin).stone.path
+      .count(point => (hail.position_of(point.place) - core).length() < radius)
+    > 10
+  for k in 0..72 {
+    color = color_of(tab, layout.to_window(core + direction(F32(k) * 0.0873) * radius))
+    expect color.r > 190 and color.r > color.g + 35 and color.g > color.b + 35
+  }
+}

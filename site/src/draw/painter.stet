@@ -47,6 +47,7 @@ pub fn Painter.draw(edit self, world: World, canvas: HTMLCanvasElement, shows_li
   scene = @render_scene(edit frame, world, light)
   glow = film.render_glow(edit frame, scene)
   (pane, exposure) = (world.layout.bench, 1 - world.dimming * 0.7)
+  any_path_shown = if world.followed() is none { world.path_shown } else { 1 }
   frame.render_to_screen(black, (edit pass) => {
     pass.camera = world.layout.window_camera()
     pass.fill(
@@ -54,6 +55,7 @@ pub fn Painter.draw(edit self, world: World, canvas: HTMLCanvasElement, shows_li
     )
     slices.draw(edit pass, world.bench, world.layout)
     journey.draw(edit pass, world)
+    wind.draw_core_in_front(edit pass, storm.updraft, light, world.layout, any_path_shown)
     ribbons.draw(edit pass, followed.mark(world), 0.7)
   })
 }
@@ -70,8 +72,8 @@ fn Painter.render_scene(self, edit frame: g.Frame, world: World, light: Light) -
     ribbons.draw(edit pass, bolts.of(storm.lightning, light), light.pixel)
     wind.draw_motes(edit pass, @motes, storm.updraft, map, light)
     wind.draw_isotherms(edit pass, light)
-    wind.draw_core(edit pass, storm.updraft, light)
     ribbons.draw(edit pass, stones.trails(storm) + followed.path(world), light.pixel)
+    wind.draw_core(edit pass, storm.updraft, light)
     stones.draw(edit pass, stones.on_the_ground(storm) + stones.aloft(storm), light)
     figure.draw(edit pass, world.watcher.pose, light)
     ribbons.draw(edit pass, stones.mark(storm, world.asked_for), light.pixel)

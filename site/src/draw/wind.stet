@@ -3,6 +3,7 @@
 import gpu
 import graphics as g
 import shading { Quad, Rgba, Vec2, exp, fract, random, rgb, saturate, sin, smoothstep, vec2 }
+import ../layout { Layout }
 import ../rules/air
 import ../storm/updraft { Updraft, ring_stroke }
 import ./clouds
@@ -63,15 +64,43 @@ pub fn draw_core(edit pass: g.RenderPass, updraft: Updraft, light: Light) {
     gpu.Buffer.of([updraft.core]),
     :add,
     core => Quad.square(core, 0.8),
+    (pixel, core) => rgb(2.2, 1.15, 0.35)
+      .with_alpha(core_cover(pixel.position_2d() - core, updraft, light, 0)),
+  )
+}
+
+// The core is only light, so it would be lost in a bright path. While there's one in the sky, the
+// core is drawn again in front of it, with a dark edge. This is in the window's pixels.
+pub fn draw_core_in_front(
+  edit pass: g.RenderPass,
+  updraft: Updraft,
+  light: Light,
+  layout: Layout,
+  opacity: F32,
+) {
+  (scale, stage) = (layout.pixels_per_km(), layout.stage)
+  pass.draw_quads(
+    gpu.Buffer.of([layout.to_window(updraft.core)]),
+    :premultiplied,
+    core => Quad.square(core, 0.8 * scale),
     (pixel, core) => {
-      offset = pixel.position_2d() - core
-      radius = updraft.ring_radius(light.time)
-      ring = light.cover((offset.length() - radius).abs() - ring_stroke)
-      climbing = vec2(offset.x.abs(), (fract(offset.y * 4 - light.time * 1.5) - 0.5) / 4)
-      chevron = light.cover(stroke(climbing, vec2(0, 0.07), vec2(0.17, -0.07), 0.016))
-      rgb(2.2, 1.15, 0.35).with_alpha(ring + chevron * smoothstep(0.36, 0.12, offset.y.abs()))
+      offset = (pixel.position_2d() - core) * vec2(1, -1) / scale
+      line = core_cover(offset, updraft, light, 0.4 / scale)
+      edge = core_cover(offset, updraft, light, 2.2 / scale) * 0.85
+      shown = if stage.has(pixel.position_2d()) { opacity } else { 0 }
+      (rgb(1, 0.55, 0.16) * line).with_alpha(max(line, edge)) * shown
     },
   )
+}
+
+// How much of a pixel the ring and its climbing chevrons cover, if their lines are `spread` wider
+// on each side.
+fn core_cover(offset: Vec2, updraft: Updraft, light: Light, spread: F32) -> F32 {
+  ring =
+    light.cover((offset.length() - updraft.ring_radius(light.time)).abs() - ring_stroke - spread)
+  climbing = vec2(offset.x.abs(), (fract(offset.y * 4 - light.time * 1.5) - 0.5) / 4)
+  chevron = light.cover(stroke(climbing, vec2(0, 0.07), vec2(0.17, -0.07), 0.016 + spread))
+  ring + chevron * smoothstep(0.36, 0.12, offset.y.abs())
 }
 
 pub fn draw_isotherms(edit pass: g.RenderPass, light: Light) {
