@@ -57,8 +57,11 @@ dialog ul { margin: 0.75rem 0; padding-left: 1.1rem; }
 #bench h3 { flex: 1; font-size: 0.95rem; color: #ffd84d; }
 #bench p { font-size: 0.84rem; line-height: 1.4; color: #aebbd0; font-variant-numeric: tabular-nums; }
 #slice { grid-area: slice; touch-action: none; cursor: crosshair; }
+#plot { grid-area: chart; position: relative; margin: 0 0 0.8rem 2.4rem; font-size: 0.68rem; line-height: 1; color: #aebbd0; font-variant-numeric: tabular-nums; white-space: nowrap; }
+#plot .guide { position: absolute; right: calc(100% + 0.3rem); translate: 0 -50%; }
+#duration { position: absolute; top: calc(100% + 0.3rem); right: 0; }
 /* The chart of the journey is a slider, whose own track and thumb are hidden. */
-#chart { grid-area: chart; width: 100%; height: 5.5rem; margin: 0; padding: 0; border: 0; appearance: none; background: none; cursor: ew-resize; touch-action: none; }
+#chart { display: block; width: 100%; height: 5.5rem; margin: 0; padding: 0; border: 0; appearance: none; background: none; cursor: ew-resize; touch-action: none; }
 #chart::-webkit-slider-runnable-track { background: none; }
 #chart::-webkit-slider-thumb { appearance: none; width: 1px; opacity: 0; }
 #chart::-moz-range-track, #chart::-moz-range-progress { background: none; }
@@ -81,6 +84,7 @@ dialog ul { margin: 0.75rem 0; padding-left: 1.1rem; }
   #ring p { height: auto; }
   #ring button { width: 1.4rem; min-width: 0; padding: 0; }
   #hint, .isotherm { font-size: 0.7rem; }
+  #plot { margin-left: 2.2rem; font-size: 0.62rem; }
   #chart { height: 2.8rem; }
   #tray { height: 3.5rem; }
 }

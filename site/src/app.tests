@@ -172,6 +172,7 @@ test "a stone from the highest core fits the chart, and even its hairline ring c
   top = chart.at + vec2(chart.size.x * F32(peak) / F32(specimen.last_moment()), 0)
   expect is_white(color_of(tab, top)) and brightness(color_of(tab, top - vec2(0, 8))) < 60
   expect is_white(color_near(tab, hail.position_of(specimen.stone.path[peak].place)))
+  expect_chart_labels(tab, F32(specimen.stone.path[peak].place.height) / 1000)
 
   // The outermost ring's outline is clear of the thin one.
   tab.type("Moment of the journey", "{specimen.last_moment()}")
@@ -832,4 +833,35 @@ fn expect_whole_ring(tab: BrowserTab, twin: World) {
     color = color_of(tab, layout.to_window(core + direction(F32(k) * 0.0873) * radius))
     expect color.r > 190 and color.r > color.g + 35 and color.g > color.b + 35
   }
+}
+
+// Each label is level with its line, and stands clear of the chart, the face and its neighbors.
+fn expect_chart_labels(tab: BrowserTab, ceiling_km: F32) {
+  expect tab.texts(css("#plot .guide")) == ["ground", "3 km", "6 km"]
+  chart = rect_of(tab, "#chart")
+  labels = tab.bounding_boxes(css("#plot span"))
+  for k in 0..3 {
+    line = chart.at.y + chart.size.y * (1 - F32(k * 3) / ceiling_km)
+    expect F32(labels[k].y + labels[k].height / 2.0).is_near(line, 1)
+  }
+
+  others = tab.bounding_boxes(css("#chart, #slice, #ring p, #ring h3, #tray"))
+  for k, label in labels {
+    expect (others + labels[k + 1..]).all(other => not other.overlaps(label))
+  }
+}
+
+test "the chart's lines and its length are labeled, in a window of any usual size" {
+  set_time_limit(5m)
+  tab = open_storm(400, 700)
+  tab.press("p")
+  for (width, height) in [(320, 560), (390, 800), (568, 320), (667, 375), (1280, 720)] {
+    tab.resize(width, height)
+    wait(frame)
+    expect_chart_labels(tab, 10.5)
+  }
+
+  // Each waypoint stands for 6.7 seconds, and this stone has 585.
+  expect twin_after(0).bench.specimen()?.stone.path.size == 585
+  expect text_of(tab, "#duration") == "65 min"
 }

@@ -2,6 +2,7 @@
 // here.
 import icons { Icon }
 import shading { vec2 }
+import ./chart { Guide }
 import ./report { Reading, Slot }
 import ./session
 
@@ -26,20 +27,28 @@ pub view BenchPanel(reading: Reading?, tray: List<Slot>) {
       on.pointermove={point_into_slice(event)}
       on.pointerleave={session.send(:point_away)}
     ></div>
-    <input
-      id="chart"
-      type="range"
-      aria-label="Moment of the journey"
-      min="0"
-      max={reading?.last_moment else 1}
-      value={reading?.moment else 0}
-      on.input={session.send(:show_moment(value))}
-      on.pointerdown={session.send(:hold_chart(share_of(event)))}
-      on.pointermove={session.send(:drag_chart(share_of(event)))}
-      on.pointerup={session.send(:point_away)}
-      on.pointerleave={session.send(:point_away)}
-      on.keydown={if event.key.starts_with("Arrow") { event.stop_propagation() }}
-    />
+    <div id="plot">
+      <input
+        id="chart"
+        type="range"
+        aria-label="Moment of the journey"
+        min="0"
+        max={reading?.last_moment else 1}
+        value={reading?.moment else 0}
+        on.input={session.send(:show_moment(value))}
+        on.pointerdown={session.send(:hold_chart(share_of(event)))}
+        on.pointermove={session.send(:drag_chart(share_of(event)))}
+        on.pointerup={session.send(:point_away)}
+        on.pointerleave={session.send(:point_away)}
+        on.keydown={if event.key.starts_with("Arrow") { event.stop_propagation() }}
+      />
+      if reading is some(shown) {
+        for guide in Guide.all {
+          <span class="guide" style.top="{shown.chart.y_of(guide.height)}%">{guide.label}</span>
+        }
+        <span id="duration">{shown.duration}</span>
+      }
+    </div>
     <div id="ring">
       <header>
         <h3>{reading?.ring_name else ""}</h3>

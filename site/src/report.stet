@@ -1,5 +1,8 @@
 // All that the page's words and controls show of the world.
+import shading { vec2 }
 import ./bench/words
+import ./chart { Chart }
+import ./layout { Rect }
 import ./rules/air
 import ./rules/water { StoneId, Tally }
 import ./storm/hail
@@ -15,6 +18,9 @@ pub data Reading {
   ring_story: Text,
   moment: Int,
   last_moment: Int,
+  duration: Text,
+  // The page places the chart's labels by percentages, so this one is 100 high.
+  chart: Chart,
 }
 
 pub data Slot { key id: StoneId, width: Text, is_open: Bool, is_marked: Bool }
@@ -74,6 +80,8 @@ fn reading_of(world: World) -> Reading? {
     ring_story: words.ring_story(specimen, ring),
     moment: bench.moment(),
     last_moment: specimen.last_moment(),
+    duration: words.duration(specimen),
+    chart: Chart.of(specimen.stone, Rect { size: vec2(100, 100) }),
   }
 }
 

@@ -34,13 +34,17 @@ pub fn whereabouts(has_landed: Bool) -> Text {
   if has_landed { "Has landed" } else { "Still aloft" }
 }
 
-pub fn summary(specimen: Specimen) -> Text {
+pub fn duration(specimen: Specimen) -> Text {
   real_seconds = F32(specimen.depths.size) * beat_seconds * 1000 / meters_per_second
+  "{(real_seconds / 60).to_fixed(0)} min"
+}
+
+pub fn summary(specimen: Specimen) -> Text {
   [
     width(specimen.stone.mass),
     grams(specimen.stone.mass),
     specimen.trips().with_noun("trip up", "trips up"),
-    "{(real_seconds / 60).to_fixed(0)} min",
+    duration(specimen),
   ].join(" · ")
 }
 

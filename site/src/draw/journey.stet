@@ -4,17 +4,12 @@ import gpu
 import graphics as g
 import shading { Quad, Rgb, Vec2, black, fract, rgb, smoothstep, vec2, white }
 import ../bench/specimen { Specimen }
-import ../layout { Rect }
-import ../rules/air
-import ../rules/stone { Stone }
+import ../chart { Chart, Guide }
 import ../storm/hail
 import ../world { World }
 import ./light { clear_ice, marker, white_ice }
 import ./ribbons { Ribbon }
 import ./stones
-
-// The top of the chart stands for this many meters, unless the stone went higher.
-const usual_ceiling = 10_500
 
 pub fn draw(edit pass: g.RenderPass, world: World) {
   specimen = world.bench.specimen() else return
@@ -30,7 +25,7 @@ pub fn draw(edit pass: g.RenderPass, world: World) {
   depth = specimen.depths[world.bench.moment()]
   on_ring = layout.from_slice(specimen.outline().point_at(depth, toward))
 
-  lines = chart.guides()
+  lines = guides(chart)
     + path(specimen, ring, in_chart, 0.9, 1)
     + path(specimen, ring, in_storm, 1 + world.dimming * 0.6, shown)
     + [Ribbon { from: on_ring, to: place, half_width: 0.6, color: marker.with_alpha(shown * 0.8) }]
@@ -98,39 +93,21 @@ fn along(points: [Vec2], playhead: F32) -> Vec2 {
   points[moment].mix(points[min(moment + 1, points.size - 1)], fract(playhead))
 }
 
-// The top of the `box` stands for the height `ceiling`.
-data Chart { box: Rect, ceiling: air.Meters }
+fn guides(chart: Chart) -> List<Ribbon> {
+  Guide.all.map(guide => {
+    from = vec2(chart.box.at.x, chart.y_of(guide.height))
+    color = match guide {
+      :ground => rgb(0.4, 0.6, 0.3)
+      :freezing => clear_ice
+      :white_ice => white_ice
+    }
 
-fn Chart.of(stone: Stone, box: Rect) -> Chart {
-  claim every point in stone.path { point.place.height <= result.ceiling }
-  claim result.ceiling == usual_ceiling
-    or any point in stone.path { point.place.height == result.ceiling }
-
-  highest = stone.path.map(point => point.place.height).max() else 0
-  Chart { box, ceiling: max(highest, usual_ceiling) }
-}
-
-fn Chart.points(self, stone: Stone) -> List<Vec2> {
-  List.filled_by(stone.path.size, moment => {
-    progress = F32(moment) / F32(max(stone.path.size - 1, 1))
-    vec2(@box.at.x + @box.size.x * progress, @y_of(stone.path[moment].place.height))
-  })
-}
-
-fn Chart.y_of(self, height: air.Meters) -> F32 {
-  @box.at.y + @box.size.y * (1 - F32(height) / F32(@ceiling))
-}
-
-// The ground, and the two heights at which the ice changes.
-fn Chart.guides(self) -> List<Ribbon> {
-  guides: List<(air.Meters, Rgb)> = [
-    (0, rgb(0.4, 0.6, 0.3)),
-    (air.freezing_height, clear_ice),
-    (air.white_ice_height, white_ice),
-  ]
-  guides.map(((height, color)) => {
-    from = vec2(@box.at.x, @y_of(height))
-    Ribbon { from, to: from + vec2(@box.size.x, 0), half_width: 0.5, color: color.with_alpha(0.14) }
+    Ribbon {
+      from,
+      to: from + vec2(chart.box.size.x, 0),
+      half_width: 0.5,
+      color: color.with_alpha(0.14),
+    }
   })
 }
 

@@ -1,4 +1,6 @@
 import ../bench/specimen { specimen_of }
+import ../layout { Rect }
+import ../rules/air
 import ../storm/storm { harvest_with }
 
 // The chart of a stone that goes from 6 km up to a peak, and down through 3 km to the ground.
@@ -9,7 +11,7 @@ fn expect_chart(peak: air.Meters, pixels_high: F32, wanted: [F32; 4]) {
     expect (point - vec2(600 + F32(moment) * 100, wanted[moment])).length() < 0.01
   }
 
-  for k, guide in chart.guides() { expect guide.from.y.is_near(wanted[[3, 2, 0][k]], 0.01) }
+  for k, guide in guides(chart) { expect guide.from.y.is_near(wanted[[3, 2, 0][k]], 0.01) }
 }
 
 test "the chart and its guides reach up to 10.5 km, or to the top of a higher path" {
