@@ -865,3 +865,19 @@ test "the chart's lines and its length are labeled, in a window of any usual siz
   expect twin_after(0).bench.specimen()?.stone.path.size == 585
   expect text_of(tab, "#duration") == "65 min"
 }
+
+test "on a phone, the pointer line stops short of the water's figures and the stone's title" {
+  set_time_limit(10m)
+  tab = open_storm(390, 800)
+  tab.press("[")
+  wait(1s)
+  draw_frame(tab)
+  (water, title) = (rect_of(tab, "#water"), rect_of(tab, "#bench hgroup"))
+  expect has_line_at(tab, water.at.y - 12) and has_line_at(tab, title.at.y - 8)
+  expect not has_line_at(tab, water.center().y) and not has_line_at(tab, title.center().y)
+}
+
+// The line comes up from the cut face, on the left, to a path that's near the middle.
+fn has_line_at(tab: BrowserTab, y: F32) -> Bool {
+  List.filled_by(100, k => vec2(F32(95 + k), y)).any(point => is_amber(color_of(tab, point)))
+}

@@ -30,7 +30,8 @@ const edge_margin: F32 = 0.6
 const least_foreground: F32 = 86
 
 // The stage is the part of the window that the storm is fitted into, and the rest are the parts of
-// the bench. The middle of the stage is `pan` kilometers east of the middle of the field.
+// the bench, and the `words` that no line may strike through. The middle of the stage is `pan`
+// kilometers east of the middle of the field.
 pub data Layout {
   window: Rect = Rect {},
   stage: Rect = Rect {},
@@ -38,6 +39,7 @@ pub data Layout {
   slice: Rect = Rect {},
   chart: Rect = Rect {},
   tray: Rect = Rect {},
+  words: List<Rect> = [],
   pan: F32 = 0,
 }
 

@@ -100,12 +100,15 @@ fn measure_layout() -> Layout {
     slice: measure("#slice"),
     chart: measure("#chart"),
     tray: measure("#tray"),
+    words: ["#water", "#bench hgroup", "#ring"].filter_map(selector => box_of(selector)),
   }
 }
 
+fn measure(selector: Str) -> Rect { box_of(selector) else panic("the page has no {selector}") }
+
 // Nothing is smaller than a pixel, so that it's safe to divide by a size.
-fn measure(selector: Str) -> Rect {
-  box = page.rect(selector) else panic("the page has no {selector}")
+fn box_of(selector: Str) -> Rect? {
+  box = try page.rect(selector)
   Rect {
     at: vec2(F32(box.x), F32(box.y)),
     size: vec2(F32(box.width), F32(box.height)).max(vec2(1, 1)),

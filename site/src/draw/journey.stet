@@ -5,11 +5,14 @@ import graphics as g
 import shading { Quad, Rgb, Vec2, black, fract, rgb, smoothstep, vec2, white }
 import ../bench/specimen { Specimen }
 import ../chart { Chart, Guide }
+import ../layout { Rect }
 import ../storm/hail
 import ../world { World }
 import ./light { clear_ice, marker, white_ice }
 import ./ribbons { Ribbon }
 import ./stones
+
+const piece_pixels: F32 = 4
 
 pub fn draw(edit pass: g.RenderPass, world: World) {
   specimen = world.bench.specimen() else return
@@ -28,13 +31,26 @@ pub fn draw(edit pass: g.RenderPass, world: World) {
   lines = guides(chart)
     + path(specimen, ring, in_chart, 0.9, 1)
     + path(specimen, ring, in_storm, 1 + world.dimming * 0.6, shown)
-    + [Ribbon { from: on_ring, to: place, half_width: 0.6, color: marker.with_alpha(shown * 0.8) }]
+    + pointer_line(on_ring, place, layout.words, shown * 0.8)
   ribbons.draw(edit pass, lines, 0.7)
   draw_dots(edit pass, [
     Dot { at: along(in_chart, playhead), radius: 4.5, opacity: 1 },
     Dot { at: on_ring, radius: 4, opacity: shown },
     Dot { at: place, radius: 4 + depth * 7, opacity: shown },
   ])
+}
+
+// It's made of short pieces, so that it can leave out those that would cross some words.
+fn pointer_line(from: Vec2, to: Vec2, words: [Rect], opacity: F32) -> List<Ribbon> {
+  count = ((to - from).length() / piece_pixels).ceil().to_int_clamped(1, 4000)
+  pieces = List.filled_by(count, k => Ribbon {
+    from: from.mix(to, F32(k) / F32(count)),
+    to: from.mix(to, F32(k + 1) / F32(count)),
+    half_width: 0.6,
+    color: marker.with_alpha(opacity),
+  })
+
+  pieces.filter(piece => words.all(box => not box.has(piece.from) and not box.has(piece.to)))
 }
 
 // The whole path is colored by the ice that formed along it, and one ring's stretch is outlined.

@@ -1,5 +1,4 @@
 import ../bench/specimen { specimen_of }
-import ../layout { Rect }
 import ../rules/air
 import ../storm/storm { harvest_with }
 
@@ -26,5 +25,17 @@ test "the whole path of a stone from the highest core fits in the chart" {
     points = Chart.of(stone, Rect { at: vec2(600, 300), size: vec2(300, 88) }).points(stone)
     expect points.size == stone.path.size
     expect points.all(point => 600 <= point.x <= 900 and 300 <= point.y <= 388)
+  }
+}
+
+test "the pointer line runs from end to end, but for a gap at each block of words" {
+  words = [
+    Rect { at: vec2(0, 101), size: vec2(50, 38) },
+    Rect { at: vec2(60, 0), size: vec2(50, 400) },
+  ]
+  pieces = pointer_line(vec2(20, 400), vec2(20, 0), words, 1)
+  for y in 0..400 {
+    is_drawn = pieces.any(piece => piece.to.y <= F32(y) + 0.5 <= piece.from.y)
+    expect is_drawn == not (100 <= y < 140)
   }
 }
