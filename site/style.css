@@ -13,11 +13,15 @@ main { --followed: #a6ff6b; position: fixed; inset: 0; display: grid; grid-templ
 #stage > [role=alert] { position: absolute; inset: 45% 1rem auto; text-align: center; }
 
 #masthead, .isotherm, #water { position: absolute; text-shadow: 0 1px 3px #050a18, 0 0 10px #050a1899; }
-#masthead { inset: 0.7rem 0.4rem auto 1.1rem; }
+#masthead { inset: 0.7rem 0.4rem auto 1.1rem; container-type: inline-size; }
 /* The words flow round the buttons. */
-#masthead::before { content: ""; float: right; width: 7rem; height: 2.25rem; }
+#masthead::before { content: ""; float: right; width: 6.4rem; height: 2rem; }
 #masthead h1 { font-size: clamp(1.15rem, 2.2vw, 1.7rem); line-height: 1.25; }
 #hint { font-size: 0.85rem; color: #dbe6f7; font-variant-numeric: tabular-nums; }
+/* These lie over sunlit cloud and over the pond, so each has a dark plate behind it. */
+#hint span, #water { border-radius: 0.3rem; background: #0b1428c4; }
+#hint span { margin-left: -0.3rem; padding: 0.1rem 0.3rem; -webkit-box-decoration-break: clone; box-decoration-break: clone; }
+#water { box-shadow: 0 0 0 0.25rem #0b1428c4; }
 #controls { position: absolute; top: 0.7rem; right: 0.4rem; display: flex; pointer-events: auto; }
 #controls > button { color: #eef3fb; }
 #controls > button[aria-pressed=true] { color: var(--followed); background: #0b1428cc; }
@@ -37,12 +41,13 @@ dialog ul { margin: 0.75rem 0; padding-left: 1.1rem; }
 #water dd { margin: 0; font-variant-numeric: tabular-nums; color: #eef3fb; }
 #water .droplets { color: #c9b8f5; }
 #water .ice { color: #ffffff; }
-#water .rain { color: #6fb1ff; }
+#water .rain { color: #8cc2ff; }
 #water .shares { display: flex; gap: 2px; height: 4px; }
 #water .shares span { border-radius: 2px; background: currentColor; }
 @container (width < 20rem) {
   #water dl { grid-template-columns: 1fr 1fr; line-height: 1.1; }
   #water dt { font-size: inherit; }
+  #masthead h1 { font-size: 1rem; }
 }
 
 #bench {

@@ -881,3 +881,20 @@ test "on a phone, the pointer line stops short of the water's figures and the st
 fn has_line_at(tab: BrowserTab, y: F32) -> Bool {
   List.filled_by(100, k => vec2(F32(95 + k), y)).any(point => is_amber(color_of(tab, point)))
 }
+
+// A test can only read the canvas's own colors, so the plates themselves were checked by eye.
+test "the hint's plate covers neither a button nor the core, in a window of any usual size" {
+  set_time_limit(5m)
+  tab = open_storm(400, 700)
+  tab.press("p")
+  core = twin_after(0).storm.updraft.core
+  for (width, height) in [(320, 560), (390, 800), (480, 320), (568, 320), (667, 375), (1280, 720)] {
+    tab.resize(width, height)
+    wait(frame)
+    plate = rect_of(tab, "#hint span")
+    expect plate.at.y + plate.size.y < layout_of(tab).to_window(core + vec2(0, 0.5)).y
+
+    buttons = rect_of(tab, "#controls")
+    expect plate.at.x + plate.size.x <= buttons.at.x or plate.at.y >= buttons.at.y + buttons.size.y
+  }
+}

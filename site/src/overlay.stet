@@ -7,11 +7,13 @@ pub view Masthead(gauges: Gauges) {
   <hgroup id="masthead">
     <h1>"A Hailstone’s Round Trips"</h1>
     <p id="hint">
-      if gauges.has_been_steered {
-        "Updraft {gauges.wind_speed} m/s · largest stone aloft {words.width(gauges.heaviest_aloft)}"
-      } else {
-        "Hold and drag the amber core to keep hail aloft."
-      }
+      <span>
+        if gauges.has_been_steered {
+          "Updraft {gauges.wind_speed} m/s · largest stone aloft {words.width(gauges.heaviest_aloft)}"
+        } else {
+          "Hold and drag the amber core to keep hail aloft."
+        }
+      </span>
     </p>
   </hgroup>
   <p class="isotherm white" style.top="{gauges.white_line}px">"↑ white ice · −20 °C"</p>
