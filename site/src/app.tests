@@ -415,6 +415,8 @@ test "the storm can be paused, and the help lists the keys" {
 
   tab.press("?")
   expect tab.has_text(role(:dialog), "Cut the largest stone on the ground")
+  expect tab.has_text(role(:dialog), "Follow picks the stone nearest the core, or you can pause")
+  expect tab.has_text(role(:dialog), "For rings, hold it at the white-ice line.")
   tab.click("Back to the storm")
   expect tab.count(role(:dialog)) == 0
 }

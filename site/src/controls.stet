@@ -111,7 +111,13 @@ view Help(on.close) {
       </li>
       <li>"Move it gently. Slide it under a falling stone to send that one round again."</li>
       <li>
-        "A high core makes white ice, and a low one clear ice. Go slowly up and down for rings."
+        "A high core makes white ice, and a low one clear ice. For rings, hold it at the white-ice "
+        "line."
+      </li>
+      <li>
+        "Follow picks the stone nearest the core, or you can pause and press any flying stone. Keep "
+        "the core with it, and watch it grow on the bench. When it lands, she cuts it open and marks "
+        "it on the tray."
       </li>
       <li>"Let go, and the big ones fall. Press a stone on the ground to have it cut open."</li>
       <li>"Point at a ring, or drag along the chart, to see where that ice formed."</li>

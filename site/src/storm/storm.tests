@@ -45,6 +45,19 @@ test "a high core makes mostly white ice, and a low one mostly clear" {
   expect share_of(:clear, harvest_with(vec2(0, 4))) > 0.75
 }
 
+fn most_rings(hand: fn(Storm) -> Vec2?) -> Int {
+  var storm = Storm(1)
+  harvest(edit storm, 200, hand).map(stone => stone.layers.size).max() else 0
+}
+
+// The help gives this advice.
+test "the core makes more rings at the white-ice line than above it, below it, or going up and down" {
+  set_time_limit(2m)
+  (middle, swing) = each((F32(4.5), F32(0)), (7.5, 0), (6, 2.5))
+  expect most_rings(_ => vec2(0, 6))
+    > most_rings(storm => vec2(0, middle + swing * sin(F32(storm.time) * 0.2)))
+}
+
 test "stones on the ground melt" {
   var storm = Storm(1)
   _ = harvest(edit storm, 40, _ => none)
