@@ -90,7 +90,7 @@ pub fn World.handle(edit self, input: Input) {
 
   // Choosing never steers, resumes the storm or lets go of the core. A pointer that presses anew
   // can't still have been down.
-  claim if @followed() != old @followed() {
+  claim if input is :toggle_follow or @followed() != old @followed() {
     @is_paused == old @is_paused and identical(@storm, old @storm) and match input {
       :press(pointer, _) => identical(@hands, (old @hands).without(pointer))
       else => identical(@hands, old @hands)
@@ -200,6 +200,9 @@ pub fn World.step(edit self, seconds: F32) {
       and @bench.marked == id
   claim @followed() != old @followed() or @bench.marked == old @bench.marked
 
+  // A ring that was buried aloft stays as it was, up to and including the stone's arrival.
+  claim if old @followed() is some(id) { @storm.water.has_only_grown(id, old @storm.water) }
+
   @bench.step(seconds)
   @fade_path(seconds)
   @layout.pan = mix(@layout.pan, @wanted_pan(), seconds * 5)
@@ -248,11 +251,11 @@ fn World.collect(edit self, id: StoneId) {
   claim @bench.has(id)
 
   // A stone that was asked for or followed is opened, even if another is being read. No other
-  // interrupts.
+  // interrupts a reader, or takes the bench while a stone is followed.
   claim if id == old @asked_for or id == old @followed() { @bench.specimen()?.id == id }
   claim if id != old @asked_for
       and id != old @followed()
-      and old @bench.is_in_use()
+      and (old @bench.is_in_use() or old @followed() is not none)
       and (old @bench).specimen() is some(open) {
     @bench.specimen()?.id == open.id
   }

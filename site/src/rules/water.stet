@@ -138,6 +138,13 @@ pub fn Water.melt(edit self, id: StoneId) {
   @rain += stone.mass
 }
 
+// If the stone was there before, it still is, and nothing of it has changed except by growing.
+pub spec fn Water.has_only_grown(self, id: StoneId, before: Water) -> Bool {
+  if before.stones.get(id) is some(earlier) {
+    @stones.get(id) is some(now) and has_grown_from(now, earlier)
+  }
+}
+
 spec fn differ_only_at(puff: PuffId, now: [Milligrams], before: [Milligrams]) -> Bool {
   now.size == before.size
     and every other in 0..now.size { other == puff or now[other] == before[other] }

@@ -112,6 +112,8 @@ pub fn Hail.sweep(self, edit water: Water, cloud: Cloud, seconds: F32) {
     count_of(id, @aloft) > 0 or water.stones.get(id) == (old water).stones.get(id)
   }
 
+  claim every id: StoneId { water.has_only_grown(id, old water) }
+
   // The waypoint is where the stone is, and the droplets come from the cloud around it.
   claim every flier in @aloft { ends_at(water.stones.get(flier.id), flier.at) }
   claim every puff: PuffId {
@@ -124,7 +126,7 @@ pub fn Hail.sweep(self, edit water: Water, cloud: Cloud, seconds: F32) {
 
 fn Flier.sweep(self, edit water: Water, cloud: Cloud, seconds: F32) {
   proved require water.stones.has(@id)
-  claim ends_at(water.stones.get(@id), @at)
+  claim ends_at(water.stones.get(@id), @at) and water.has_only_grown(@id, old water)
   claim every other: StoneId {
     other == @id or water.stones.get(other) == (old water).stones.get(other)
   }

@@ -66,8 +66,8 @@ pub fn Storm.step(edit self, seconds: F32, hand: Vec2?, followed: StoneId? = non
   // The storm never loses track of a stone, and never touches one that has been picked up.
   claim every id: StoneId { @kept(id) == (old self).kept(id) }
 
-  // The stone that's being followed doesn't melt.
-  claim if followed is some(id) and (old self).places_of(id) > 0 { @places_of(id) > 0 }
+  // The stone that's being followed doesn't melt, and its buried rings don't change.
+  claim if followed is some(id) { @water.has_only_grown(id, old @water) }
 
   @time += seconds
   @updraft.step(F32(@time), seconds, hand)
@@ -85,6 +85,7 @@ pub fn Storm.step(edit self, seconds: F32, hand: Vec2?, followed: StoneId? = non
 }
 
 fn Storm.beat(edit self) {
+  claim every id: StoneId { @water.has_only_grown(id, old @water) }
   claim every id: StoneId { @kept(id) == (old self).kept(id) }
 
   @hail.sweep(edit @water, @cloud, beat_seconds)
@@ -92,6 +93,7 @@ fn Storm.beat(edit self) {
 }
 
 fn Storm.fly(edit self, seconds: F32) {
+  claim every id: StoneId { @water.has_only_grown(id, old @water) }
   claim every id: StoneId { @kept(id) == (old self).kept(id) }
 
   landed = @hail.fly(@water, @updraft, seconds)
@@ -107,6 +109,8 @@ fn Storm.fly(edit self, seconds: F32) {
       }
     }
 
+    invariant every id: StoneId { @water.has_only_grown(id, old @water) }
+
     @land(flier)
   }
 }
@@ -115,6 +119,7 @@ fn Storm.fly(edit self, seconds: F32) {
 fn Storm.land(edit self, flier: Flier) {
   proved require @kept(flier.id) is not none
   claim @kept(flier.id) is none
+  claim every id: StoneId { @water.has_only_grown(id, old @water) }
   claim hail.ends_at(@water.stones.get(flier.id), vec2(flier.at.x, 0))
   claim every id: StoneId { id == flier.id or @kept(id) == (old self).kept(id) }
 
@@ -134,6 +139,7 @@ fn within_field(x: F32) -> F32 {
 }
 
 fn Storm.thaw(edit self, seconds: F32, followed: StoneId?) {
+  claim if followed is some(id) { @water.stones.get(id) == (old @water).stones.get(id) }
   claim every id: StoneId { @kept(id) == (old self).kept(id) }
 
   for edit stone in @fallen {
@@ -159,6 +165,8 @@ fn Storm.thaw(edit self, seconds: F32, followed: StoneId?) {
         @kept(id) == (old self).kept(id)
       }
     }
+
+    invariant if followed is some(id) { @water.stones.get(id) == (old @water).stones.get(id) }
 
     @discard(stone.id)
   }
@@ -211,6 +219,7 @@ pub fn Storm.pick_up(edit self, id: StoneId) {
   proved require count_of(id, @fallen) > 0
   claim @kept(id) is not none and (old self).kept(id) is none
   claim every other: StoneId { other == id or @kept(other) == (old self).kept(other) }
+  claim identical(@water, old @water)
 
   @fallen.retain(stone => stone.id != id)
 }
@@ -219,6 +228,9 @@ pub fn Storm.discard(edit self, id: StoneId) {
   proved require @kept(id) is not none
   claim @kept(id) is none
   claim every other: StoneId { other == id or @kept(other) == (old self).kept(other) }
+  claim every other: StoneId {
+    other == id or @water.stones.get(other) == (old @water).stones.get(other)
+  }
 
   @water.melt(id)
 }
