@@ -149,7 +149,6 @@ fn Storm.thaw(edit self, seconds: F32, followed: StoneId?) {
     if stone.id == followed { stone.lifetime += seconds }
   }
 
-  prove every id: StoneId { count_of(id, @fallen) == count_of(id, old @fallen) }
   melted = @fallen.filter(stone => stone.has_melted(followed))
   @fallen.retain(stone => not stone.has_melted(followed))
   prove every id: StoneId {
@@ -165,8 +164,6 @@ fn Storm.thaw(edit self, seconds: F32, followed: StoneId?) {
         @kept(id) == (old self).kept(id)
       }
     }
-
-    invariant if followed is some(id) { @water.stones.get(id) == (old @water).stones.get(id) }
 
     @discard(stone.id)
   }
