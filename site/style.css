@@ -23,7 +23,7 @@ main { --followed: #a6ff6b; position: fixed; inset: 0; display: grid; grid-templ
 #hint span { margin-left: -0.3rem; padding: 0.1rem 0.3rem; -webkit-box-decoration-break: clone; box-decoration-break: clone; }
 #water { box-shadow: 0 0 0 0.25rem #0b1428c4; }
 #controls { position: absolute; top: 0.7rem; right: 0.4rem; display: flex; pointer-events: auto; }
-#controls > button { color: #eef3fb; }
+#controls > button { color: #eef3fb; touch-action: none; }
 #controls > button[aria-pressed=true] { color: var(--followed); background: #0b1428cc; }
 dialog { user-select: text; background: #0d1729; }
 dialog h2 { outline: none; }

@@ -900,3 +900,20 @@ test "the hint's plate covers neither a button nor the core, in a window of any 
     expect plate.at.x + plate.size.x <= buttons.at.x or plate.at.y >= buttons.at.y + buttons.size.y
   }
 }
+
+test "a finger can tap Follow, by itself or while another goes on holding the core" {
+  set_time_limit(5m)
+  tab = open_storm(400, 700)
+  button = rect_of(tab, "#controls [aria-label=Follow]").center()
+  for is_following in ["true", "false"] {
+    tab.tap("Follow")
+    wait(frame)
+    expect tab.attribute("Follow", "aria-pressed") == is_following
+  }
+
+  tab.finger_down(css("main"), 200.0, 200.0, finger: 1)
+  tab.finger_down(css("main"), F64(button.x), F64(button.y), finger: 2)
+  tab.finger_up(finger: 2)
+  wait(4s)
+  expect tab.attribute("Follow", "aria-pressed") == "true" and wind_speed(tab) >= 45
+}
