@@ -55,7 +55,14 @@ pub fn Painter.draw(edit self, world: World, canvas: HTMLCanvasElement, shows_li
     )
     slices.draw(edit pass, world.bench, world.layout)
     journey.draw(edit pass, world)
-    wind.draw_core_in_front(edit pass, storm.updraft, light, world.layout, any_path_shown)
+    wind.draw_core_in_front(
+      edit pass,
+      storm.updraft,
+      light,
+      world.layout,
+      stones.aloft(storm),
+      any_path_shown,
+    )
     ribbons.draw(edit pass, followed.mark(world), 0.7)
   })
 }

@@ -8,7 +8,8 @@ import ../rules/air
 import ../storm/updraft { Updraft, ring_stroke }
 import ./clouds
 import ./light { Light, clear_ice, white_ice }
-import ./shapes { stroke }
+import ./shapes { disc, stroke }
+import ./stones { Ball }
 
 const mote_count = 1100
 const mote_seconds: F32 = 2.2
@@ -70,15 +71,18 @@ pub fn draw_core(edit pass: g.RenderPass, updraft: Updraft, light: Light) {
 }
 
 // The core is only light, so it would be lost in a bright path. While there's one in the sky, the
-// core is drawn again in front of it, with a dark edge. This is in the window's pixels.
+// core is drawn again in front of it, with a dark edge that spares any stone that's passing. This
+// is in the window's pixels.
 pub fn draw_core_in_front(
   edit pass: g.RenderPass,
   updraft: Updraft,
   light: Light,
   layout: Layout,
+  aloft: [Ball],
   opacity: F32,
 ) {
   (scale, stage) = (layout.pixels_per_km(), layout.stage)
+  balls = gpu.Buffer.of(aloft)
   pass.draw_quads(
     gpu.Buffer.of([layout.to_window(updraft.core)]),
     :premultiplied,
@@ -86,7 +90,11 @@ pub fn draw_core_in_front(
     (pixel, core) => {
       offset = (pixel.position_2d() - core) * vec2(1, -1) / scale
       line = core_cover(offset, updraft, light, 0.4 / scale)
-      edge = core_cover(offset, updraft, light, 2.2 / scale) * 0.85
+      var edge = core_cover(offset, updraft, light, 2.2 / scale) * 0.85
+      for ball in balls.items() {
+        edge *= 1 - light.cover(disc(updraft.core + offset, ball.at, ball.radius))
+      }
+
       shown = if stage.has(pixel.position_2d()) { opacity } else { 0 }
       (rgb(1, 0.55, 0.16) * line).with_alpha(max(line, edge)) * shown
     },
