@@ -15,10 +15,12 @@ pub type Water {
   pub readonly droplets: List<Milligrams>,
   pub readonly stones: Map<StoneId, Stone> = Map(),
   pub readonly rain: Milligrams,
+  // New stones' ids count upward, and those of stones from an earlier storm count downward.
+  pub readonly least_id: StoneId = 0,
   next_id: StoneId = 1,
 } where droplets.size == puff_count
   claim @droplets.sum() + @stones.values().sum(stone => stone.mass) + @rain == total
-  claim every id, _ in @stones { id < @next_id }
+  claim @least_id <= @next_id and every id, _ in @stones { @least_id <= id < @next_id }
 
   // Whatever happens to the water, a stone that's still there has kept its path and its layers.
   claim every method {
@@ -29,8 +31,9 @@ pub type Water {
 
   // An id is never used twice, so a stone can't melt and come back with another past.
   claim every method {
-    @next_id >= old @next_id
-      and every id, _ in @stones { (old @stones).has(id) or id >= old @next_id }
+    @next_id >= old @next_id and @least_id <= old @least_id and every id, _ in @stones {
+      (old @stones).has(id) or id >= old @next_id or id < old @least_id
+    }
   }
 
 pub fn Water.new() -> Water { Water { droplets: List.filled(puff_count, 0), rain: total } }
@@ -136,6 +139,33 @@ pub fn Water.melt(edit self, id: StoneId) {
 
   stone = @stones.swap_remove(id) else panic("stone {id} has melted already")
   @rain += stone.mass
+}
+
+// Counts stones from an earlier storm as this one's ice, unless there's too little water for them.
+pub fn Water.take_in(edit self, stones: Map<StoneId, Stone>) -> Bool {
+  proved require every id, _ in stones { id < @least_id }
+
+  mass = stones.values().sum(stone => stone.mass)
+  if mass > @rain + @droplets.sum() { return false }
+  @rain_until(mass)
+  for id, stone in stones {
+    @stones[id] = stone
+    @rain -= stone.mass
+    @least_id = min(@least_id, id)
+  }
+
+  true
+}
+
+// The puffs make up any shortfall in equal shares. One may run dry, so that can take several
+// rounds.
+fn Water.rain_until(edit self, wanted: Int) {
+  proved require wanted <= @rain + @droplets.sum()
+
+  while @rain < wanted {
+    share = (wanted - @rain).ceil_div(puff_count)
+    for puff in 0..puff_count { _ = @shed(puff, min(share, wanted - @rain)) }
+  }
 }
 
 // If the stone was there before, it still is, and nothing of it has changed except by growing.

@@ -23,3 +23,36 @@ test "nothing can take more water than there is" {
   expect water.shed(1, 5000) == 0
   expect water.tally() == Tally { droplets: total - 100, ice: 100, rain: 0 }
 }
+
+fn stones_weighing(masses: [Milligrams]) -> Map<StoneId, Stone> {
+  var stones = Map<StoneId, Stone>()
+  for k, mass in masses {
+    stones[-1 - k] = Stone.pellet(cold, mass) else panic("it's cold enough")
+  }
+
+  stones
+}
+
+test "stones from an earlier storm are made of fallen rain, and don't use up a new stone's id" {
+  var water = Water()
+  water.lift(3, 1000)
+  expect water.take_in(stones_weighing([200, 50]))
+  expect water.tally() == Tally { droplets: 1000, ice: 250, rain: total - 1250 }
+  expect water.freeze_pellet(3, cold, 60) == 1
+
+  water.melt(-1)
+  expect water.tally() == Tally { droplets: 940, ice: 110, rain: total - 1050 }
+}
+
+test "if there's too little rain for them, the puffs share the rest, down to their last droplet" {
+  var water = Water()
+  for puff, amount in [10, 5000, 8000] { water.lift(puff, amount) }
+  var drained = copy water, refusing = copy water
+  expect not refusing.take_in(stones_weighing([total, 1])) and refusing == water
+
+  expect drained.take_in(stones_weighing([total - 1, 1]))
+  expect drained.tally() == Tally { droplets: 0, ice: total, rain: 0 }
+
+  expect water.take_in(stones_weighing([total - 13_010, 2010]))
+  expect water.droplets[..3] == [0, 4000, 7000] and water.rain == 0
+}
