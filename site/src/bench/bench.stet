@@ -2,6 +2,7 @@
 // which of those is open to be read.
 import shading { Vec2, fract }
 import ../rules/water { StoneId }
+import ./saved_tray { SavedTray }
 import ./specimen { Specimen }
 
 pub const tray_size = 5
@@ -68,6 +69,17 @@ pub type Bench {
   }
 
 pub fn Bench.new() -> Bench { Bench {} }
+
+// The stones' new ids are all less than `below`. The newest is already cut, and about to replay.
+pub fn Bench.from_saved(saved: SavedTray, below: StoneId) -> Bench {
+  tray = saved.specimens(below)
+  Bench {
+    open_id: tray.last()?.id,
+    tray,
+    marked: saved.marked.map(id => saved.new_id(id, below)),
+    replay: Replay { since_cut: cutting_seconds },
+  }
+}
 
 pub fn Bench.has(self, id: StoneId) -> Bool { @tray.any(kept => kept.id == id) }
 

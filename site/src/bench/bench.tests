@@ -1,3 +1,4 @@
+import json
 import shading { direction, vec2 }
 import ../rules/air { Meters }
 import ../storm/storm { harvest_with }
@@ -315,4 +316,51 @@ test "a pointer that's held on a growing stone's chart names whichever ring is u
   expect ring_named(bench) == "Ring 2 of 3: white ice"
   bench.grow(pellet_after(7))
   expect ring_named(bench) == "Ring 3 of 4: clear ice"
+}
+
+fn reloaded(bench: Bench) -> Bench {
+  text = json.encode(SavedTray.of(bench))
+  Bench.from_saved(json.try_decode<SavedTray>(text) else panic("it was just written"), 0)
+}
+
+test "a real stone that comes back, once or twice, has the same ice, path and face" {
+  for id, stone in harvest_with(vec2(0, 6)) {
+    var bench = bench_with(Specimen(id, stone))
+    before = copy bench.tray[0]
+    for _ in 0..2 {
+      bench = reloaded(bench)
+      back = bench.tray[0]
+      expect back.id < 0 and back.number == id and back.stone == stone
+      expect back.outline() == before.outline() and back.depths == before.depths
+    }
+  }
+}
+
+// The stones' numbers, each with whether it's marked.
+fn looks_of(bench: Bench) -> List<(Int, Bool)> {
+  bench.tray.map(kept => (kept.number, kept.id == bench.marked))
+}
+
+// Within a visit, stones don't arrive in the order of their ages, which is what settles a tie.
+test "a tray that's reloaded keeps and gives up the same stones as one that isn't" (
+  visits: [[(Delivery, u8); 4]; 4],
+) {
+  var benches = [Bench(), Bench()]
+  for visit, deliveries in visits {
+    benches[1] = reloaded(benches[1])
+    for k, (delivery, age) in deliveries {
+      id = visit * 10_000 + Int(age) * 10 + k
+      for edit bench in benches {
+        bench.stop_reading()
+        if delivery.is_followed { bench.follow(weighing(id, delivery.mass)) }
+        if delivery.opens is some(slot) and not bench.tray.is_empty() {
+          bench.cut(bench.tray[Int(slot) % bench.tray.size].id)
+        }
+
+        _ = bench.receive(weighing(id, delivery.mass))
+      }
+
+      expect looks_of(benches[1]) == looks_of(benches[0])
+    }
+  }
 }

@@ -5,9 +5,11 @@ import shading { Vec2, noise, sqrt, vec2 }
 import ../rules/stone { Layer, Stone, Waypoint }
 import ../rules/water { StoneId }
 
-// `depths` says where the stone's surface was at each moment.
+// `number` is the id that it had in the storm that grew it, which names it and shapes its face in
+// every later visit too. `depths` says where the stone's surface was at each moment.
 pub type Specimen {
   pub readonly id: StoneId,
+  pub readonly number: Int,
   pub readonly stone: Stone,
   pub readonly depths: List<F32>,
 }
@@ -16,13 +18,19 @@ pub type Specimen {
 pub fn Specimen.new(id: StoneId, take stone: Stone) -> Specimen {
   claim result.id == id and identical(result.stone, old stone)
 
+  Specimen.numbered(id, id, stone)
+}
+
+pub fn Specimen.numbered(id: StoneId, number: Int, take stone: Stone) -> Specimen {
+  claim result.id == id and result.number == number and identical(result.stone, old stone)
+
   var depths = List<F32>(), mass = 0
   for point in stone.path {
     mass += point.frozen
     depths.push((F32(mass) / F32(stone.mass)).cbrt())
   }
 
-  Specimen { id, stone, depths }
+  Specimen { id, number, stone, depths }
 }
 
 pub fn Specimen.last_moment(self) -> Int { @depths.size - 1 }
@@ -67,7 +75,7 @@ pub fn Specimen.trips(self) -> Int {
 // knobs toward the surface. The shader and the pointer share this, so they agree about each ring.
 pub data Outline { seed: F32 }
 
-pub fn Specimen.outline(self) -> Outline { Outline { seed: F32(@id % 251) * 3.7 } }
+pub fn Specimen.outline(self) -> Outline { Outline { seed: F32(@number % 251) * 3.7 } }
 
 pub fn Outline.depth_at(self, offset: Vec2) -> F32 {
   offset.length() * (1 + offset.length() * @hollow(offset.normalize_or_zero()))

@@ -1,4 +1,5 @@
 // A hailstone: the path that it has taken, and the layers of ice that it gathered on the way.
+import json { Json }
 import ./air { Ice, Place }
 
 pub type Milligrams = Size
@@ -35,6 +36,9 @@ pub type Stone {
   claim every k in 1..@layers.size { @layers[k].ice != @layers[k - 1].ice }
 
   claim every method { has_grown_from(self, old self) }
+
+// A stone that's read from text is refused unless it keeps those claims.
+pub Stone is Json
 
 // The pellet that a stone starts as, unless the air is too warm or there's nothing to freeze.
 pub fn Stone.pellet(place: Place, mass: Milligrams) -> Stone? {
