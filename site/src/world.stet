@@ -2,6 +2,7 @@
 // GPU.
 import shading { Vec2, mix }
 import ./bench/bench { Bench }
+import ./bench/saved_tray { SavedTray }
 import ./bench/specimen { Specimen }
 import ./hands { Hands, PointerId }
 import ./layout { Layout }
@@ -47,10 +48,24 @@ pub type World {
     @storm.places_of(followed.id) == 1 and @storm.water.stones.get(followed.id) == followed.stone
   }
 
-pub fn World.new(seed: Int) -> World {
+// The head start is always made with the watcher's own finds, so a saved tray can't change it.
+pub fn World.new(seed: Int, saved: SavedTray? = none) -> World {
   var world = World { storm: Storm(seed) }
   for _ in 0..head_start_beats { world.step(beat_seconds) }
+  if saved is some(tray) { world.bring_back(tray) }
   world
+}
+
+// The tray's stones melt, and the saved ones take their place. Nothing changes if there are none,
+// or if the storm has too little water for them.
+fn World.bring_back(edit self, saved: SavedTray) {
+  if saved.stones.is_empty() { return }
+  var restocked = copy @storm
+  for kept in @bench.tray { restocked.discard(kept.id) }
+  restored = Bench.from_saved(saved, restocked.water.least_id)
+  if restocked.take_in(Map.of(restored.tray, kept => (kept.id, kept.stone))) {
+    (@storm, @bench) = (restocked, restored)
+  }
 }
 
 pub type Side = west | east

@@ -231,3 +231,10 @@ pub fn Storm.discard(edit self, id: StoneId) {
 
   @water.melt(id)
 }
+
+// Stones from an earlier storm are kept like those that were picked up, if there's water for them.
+pub fn Storm.take_in(edit self, stones: Map<StoneId, Stone>) -> Bool {
+  proved require every id, _ in stones { id < @water.least_id }
+
+  @water.take_in(stones)
+}

@@ -68,15 +68,15 @@ test "stones on the ground melt" {
 
 // A storm whose only stones are at these places and have these masses. Their ids count from 1.
 pub fn storm_with(stones: [(Vec2, Size)]) -> Storm {
-  var storm = Storm(1), aloft = List<Flier>()
-  for puff, (at, mass) in stones {
-    storm.water.lift(puff, mass)
-    id = storm.water.freeze_pellet(puff, hail.place_of(at), mass) else panic("it's too warm")
-    aloft.push(Flier { id, at })
-  }
-
-  storm.hail = hail_of(aloft)
+  var storm = Storm(1)
+  for (at, mass) in stones { add_stone(edit storm, at, mass) }
   storm
+}
+
+pub fn add_stone(edit storm: Storm, at: Vec2, mass: Size) {
+  storm.water.lift(0, mass)
+  id = storm.water.freeze_pellet(0, hail.place_of(at), mass) else panic("it's too warm")
+  storm.hail = hail_of(storm.hail.aloft + [Flier { id, at }])
 }
 
 // A stone of 471 mg is 1 cm wide, and lasts for ten seconds. Here it's clear of the cloud and the
