@@ -417,6 +417,7 @@ test "the storm can be paused, and the help lists the keys" {
   expect tab.has_text(role(:dialog), "Cut the largest stone on the ground")
   expect tab.has_text(role(:dialog), "Follow picks the stone nearest the core, or you can pause")
   expect tab.has_text(role(:dialog), "For rings, hold it at the white-ice line.")
+  expect tab.has_text(role(:dialog), "This browser keeps the tray")
   tab.click("Back to the storm")
   expect tab.count(role(:dialog)) == 0
 }

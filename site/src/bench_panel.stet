@@ -73,7 +73,7 @@ pub view BenchPanel(reading: Reading?, tray: List<Slot>) {
       for slot in tray {
         <button
           class="plain"
-          aria-label="Read stone {slot.id}, {slot.width}{if slot.is_marked { ", which you followed" } else { "" }}"
+          aria-label="Read stone {slot.number}, {slot.width}{if slot.is_marked { ", which you followed" } else { "" }}"
           aria-pressed={slot.is_open}
           on.click={session.send(:cut(slot.id))}
         >

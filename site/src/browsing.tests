@@ -7,8 +7,10 @@ import ./world { World }
 // The GPU is drawn in software, so the window is small and frames are few.
 pub const frame = 100ms
 
-pub fn open_storm(width: Int = 960, height: Int = 560) -> BrowserTab {
+// `remembered` is put in the browser's storage first, as the tray.
+pub fn open_storm(width: Int = 960, height: Int = 560, remembered: Str? = none) -> BrowserTab {
   tab = open_blank_tab()
+  if remembered is not none { tab.store(:local, "tray", remembered) }
   tab.add_gpu()
   tab.resize(160, 100)
   tab.set_frame_rate(10)

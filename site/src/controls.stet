@@ -137,6 +137,7 @@ view Help(on.close) {
       </li>
       <li>"Let go, and the big ones fall. Press a stone on the ground to have it cut open."</li>
       <li>"Point at a ring, or drag along the chart, to see where that ice formed."</li>
+      <li>"This browser keeps the tray, so its stones will be there when you come back."</li>
     </ul>
     <shortcuts.Sheet commands={commands}/>
     <footer><button class="primary" on.click={on.close()}>"Back to the storm"</button></footer>

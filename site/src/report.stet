@@ -23,7 +23,7 @@ pub data Reading {
   chart: Chart,
 }
 
-pub data Slot { key id: StoneId, width: Text, is_open: Bool, is_marked: Bool }
+pub data Slot { key id: StoneId, number: Int, width: Text, is_open: Bool, is_marked: Bool }
 
 // The two lines are in pixels from the top of the window.
 pub data Gauges {
@@ -57,6 +57,7 @@ pub fn Report.of(world: World) -> Report {
     reading: reading_of(world),
     tray: bench.tray.map(kept => Slot {
       id: kept.id,
+      number: kept.number,
       width: words.width(kept.stone.mass),
       is_open: kept.id == bench.specimen()?.id,
       is_marked: kept.id == bench.marked,

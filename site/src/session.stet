@@ -2,9 +2,11 @@
 import browser
 import gpu
 import graphics
+import json
 import page
 import shading { vec2 }
 import widgets/toasts
+import ./bench/saved_tray { SavedTray }
 import ./bench/words
 import ./draw/painter { Painter }
 import ./layout { Layout, Rect }
@@ -15,6 +17,9 @@ const step_seconds = 1.0 / 60.0
 
 // Figures that changed at every frame would be a blur.
 const report_milliseconds = 90.0
+
+// This is only read as the page opens, so each tab goes on with its own tray.
+const tray_key = "tray"
 
 pub var has_gpu: Bool? = none
 pub var report: Report? = none
@@ -29,11 +34,20 @@ pub fn send(input: Input) {
 
 // A browser may take its GPU away, as after a long sleep. The storm waits until it's back.
 pub fn run(canvas: HTMLCanvasElement) {
-  var world = World(1)
+  var world = World(1, saved: recall_tray())
   loop {
     _ = await Window.next_frame()
     if @has_gpu == true { await play(edit world, canvas) }
   }
+}
+
+fn recall_tray() -> SavedTray? {
+  json.try_decode<SavedTray>(try Storage.get(:local, tray_key))
+}
+
+// If the browser refuses, the storm goes on, and the tray's next change tries again.
+fn remember_tray(world: World) {
+  _ = Storage.set(:local, tray_key, json.encode(SavedTray.of(world.bench)))
 }
 
 task find_gpu {
@@ -85,8 +99,11 @@ fn play(edit world: World, canvas: HTMLCanvasElement) {
 }
 
 fn advance(edit world: World) {
-  record = world.bench.heaviest()
+  (record, newest) = (world.bench.heaviest(), world.bench.tray.last()?.id)
   world.step(F32(step_seconds))
+
+  // The tray and its mark only change when a stone arrives.
+  if world.bench.tray.last()?.id != newest { remember_tray(world) }
   mass = world.bench.heaviest()
   if mass <= record { return }
   toasts.show("A record stone: {words.width(mass)} across!", kind: :success)
