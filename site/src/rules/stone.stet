@@ -25,6 +25,7 @@ pub type Stone {
   claim every k in 1..@layers.size { @layers[k].from == @layers[k - 1].to }
 
   // A layer is exactly the water that froze along its stretch, and is the kind that formed there.
+  // allow(slow-guard): the stretches don't overlap, so this visits each waypoint once.
   claim every layer in @layers {
     0 < layer.mass == @path[layer.from..layer.to].sum(point => point.frozen)
   }
