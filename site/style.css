@@ -76,7 +76,9 @@ dialog ul { margin: 0.75rem 0; padding-left: 1.1rem; }
 #ring p { height: 4.2em; }
 #tray { grid-area: tray; display: grid; grid-template-columns: repeat(5, 1fr); height: 4.5rem; }
 #tray button { position: relative; display: flex; align-items: end; justify-content: center; padding: 0 0 0.15rem; border-radius: 0.5rem; font-size: 0.75rem; color: #aebbd0; background: none; cursor: pointer; }
-#tray svg { position: absolute; top: 2px; left: 2px; width: 0.9rem; height: 0.9rem; color: var(--followed); }
+/* The mark's four corners stand round the stone, which is drawn where Layout.tray_slot says. */
+#tray svg { position: absolute; top: calc(4px + 31%); left: 50%; width: auto; max-width: none; height: 84%; margin: 0; translate: -50% -50%; stroke-width: 0.8; color: var(--followed); pointer-events: none; }
+#tray button.marked { color: var(--followed); }
 #tray button:hover { background: #ffffff10; }
 #tray button[aria-pressed=true] { color: #ffd84d; box-shadow: inset 0 0 0 1px #ffd84d66; }
 
@@ -92,6 +94,7 @@ dialog ul { margin: 0.75rem 0; padding-left: 1.1rem; }
   #plot { margin-left: 2.2rem; font-size: 0.62rem; }
   #chart { height: 2.8rem; }
   #tray { height: 3.5rem; }
+  #tray button { line-height: 1; }
 }
 @media (max-aspect-ratio: 1/1) {
   main { grid-template: minmax(0, 1fr) max(19.5rem, 33%) / minmax(0, 1fr); }

@@ -1,5 +1,7 @@
+import json
 import shading { direction, floor }
 import test_tabs { BoundingBox, BrowserTab, becomes_true, css, open_tab, role, wait }
+import ./bench/saved_tray { tray_of }
 import ./bench/specimen { Specimen }
 import ./bench/words
 import ./browsing {
@@ -917,4 +919,19 @@ test "a finger can tap Follow, by itself or while another goes on holding the co
   tab.finger_up(finger: 2)
   wait(4s)
   expect tab.attribute("Follow", "aria-pressed") == "true" and wind_speed(tab) >= 45
+}
+
+// The marked stone is the heaviest, so it's drawn as large as any can be.
+test "the tray's mark stands round its own stone, clear of its rings and its size" {
+  set_time_limit(5m)
+  saved = tray_of([(1, 300), (2, 2400), (3, 250), (4, 200), (5, 150)], marked: 2)
+  tab = open_storm(400, 700, remembered: json.encode(saved))
+  for (width, height) in [(1280, 760), (390, 800), (320, 560), (667, 375)] {
+    tab.resize(width, height)
+    wait(frame)
+    slot = layout_of(tab).tray_slot(1)
+    (mark, size) = (rect_of(tab, "#tray svg path"), rect_of(tab, "#tray .marked span"))
+    expect (mark.center() - slot.center()).length() < 1 and mark.radius() >= slot.radius()
+    expect mark.size.x < slot.size.x - 10 and mark.at.y + mark.size.y + 1 < size.at.y
+  }
 }

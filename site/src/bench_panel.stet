@@ -73,12 +73,13 @@ pub view BenchPanel(reading: Reading?, tray: List<Slot>) {
       for slot in tray {
         <button
           class="plain"
+          class.marked={slot.is_marked}
           aria-label="Read stone {slot.number}, {slot.width}{if slot.is_marked { ", which you followed" } else { "" }}"
           aria-pressed={slot.is_open}
           on.click={session.send(:cut(slot.id))}
         >
-          if slot.is_marked { <Icon name={icons.focus}/> }
-          {slot.width}
+          if slot.is_marked { <Icon name={icons.scan}/> }
+          <span>{slot.width}</span>
         </button>
       }
     </div>
