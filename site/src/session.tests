@@ -1,6 +1,6 @@
-import test_tabs { BrowserTab, becomes_true, css, role, wait }
+import test_tabs { BrowserTab, TestColor, becomes_true, css, role, wait }
 import ./bench/saved_tray { tray_of, tray_with_light_mark }
-import ./browsing { frame, open_storm, text_of }
+import ./browsing { color_of, draw_frame, frame, open_storm, rect_of, text_of }
 
 with test_tabs
 
@@ -45,6 +45,28 @@ test "the tray that she has gathered after 67 seconds is there after a reload, a
     expect labels(tab) == before and summary(tab) == "8.1 cm · 249.805 g · 4 trips up · 79 min"
     expect text_of(tab, "#ring h3").starts_with("Ring 1 of 5") and tab.count(css(".toast")) == 0
   }
+}
+
+// A grid of colors from each of the cut face, the chart and the tray, with one moment being read.
+fn picture_of_bench(tab: BrowserTab) -> List<TestColor> {
+  tab.press("p")
+  tab.type("Moment of the journey", "300")
+  wait(3s)
+  draw_frame(tab)
+  ["#slice", "#chart", "#tray"].flat_map(selector => {
+    box = rect_of(tab, selector)
+    List.filled_by(144, k => color_of(tab, box.at + box.size * vec2(F32(k % 12), F32(k / 12)) / 12))
+  })
+}
+
+test "stones that come back are drawn just as they were" {
+  set_time_limit(10m)
+  tab = open_storm(400, 700)
+  before = picture_of_bench(tab)
+  tab.store(:local, "tray", json.encode(SavedTray.of(World(1).bench)))
+  reload(tab)
+  expect (tab.value("Moment of the journey").to_int() else panic("a slider holds a number")) < 20
+  expect before.any(color => color.r > 190) and picture_of_bench(tab) == before
 }
 
 test "a reload keeps the mark, but not the followed stone, the held ring or the pause" {
