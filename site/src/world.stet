@@ -59,13 +59,48 @@ pub fn World.new(seed: Int, saved: SavedTray? = none) -> World {
 // The tray's stones melt, and the saved ones take their place. Nothing changes if there are none,
 // or if the storm has too little water for them.
 fn World.bring_back(edit self, saved: SavedTray) {
+  spec ice = saved.stones.sum(one => one.stone.mass)
+  spec fits = ice <= old @storm.water.rain + old @storm.water.droplets.sum()
+  claim if fits and not saved.stones.is_empty() {
+    saved.describes(@bench)
+      and @followed() is none
+      and @bench.specimen()?.id == @bench.tray.last()?.id
+  }
+
+  // A tray never comes back in part, or with a stone that has changed.
+  claim saved.describes(@bench) or identical(self, old self)
+
+  // The rest of the storm is left alone.
+  claim identical(@storm.hail, old @storm.hail) and identical(@storm.fallen, old @storm.fallen)
+  claim every id: StoneId {
+    @storm.places_of(id) == 0 or @storm.water.stones.get(id) == (old @storm).water.stones.get(id)
+  }
+
+  claim identical(@storm.cloud, old @storm.cloud)
+  claim if ice <= old @storm.water.rain { @storm.water.droplets == old @storm.water.droplets }
+
   if saved.stones.is_empty() { return }
   var restocked = copy @storm
-  for kept in @bench.tray { restocked.discard(kept.id) }
-  restored = Bench.from_saved(saved, restocked.water.least_id)
-  if restocked.take_in(Map.of(restored.tray, kept => (kept.id, kept.stone))) {
-    (@storm, @bench) = (restocked, restored)
+  for at, kept in @bench.tray {
+    invariant every id: StoneId {
+      (restocked.kept(id) is not none) == any k in at..@bench.tray.size { @bench.tray[k].id == id }
+    }
+
+    invariant restocked.water.rain >= @storm.water.rain
+    invariant restocked.water.droplets == @storm.water.droplets
+    invariant every id: StoneId {
+      @storm.places_of(id) == 0 or restocked.water.stones.get(id) == @storm.water.stones.get(id)
+    }
+
+    restocked.discard(kept.id)
   }
+
+  restored = Bench.from_saved(saved, restocked.water.least_id)
+  stones = Map.of(restored.tray, kept => (kept.id, kept.stone))
+  prove stones.values() == restored.tray.map(kept => kept.stone)
+  prove stones.values().sum(stone => stone.mass) == ice
+  prove every id: StoneId { stones.has(id) == restored.has(id) }
+  if restocked.take_in(stones) { (@storm, @bench) = (restocked, restored) }
 }
 
 pub type Side = west | east
@@ -98,6 +133,8 @@ pub fn World.followed(self) -> StoneId? { @bench.followed?.id }
 pub fn World.arrange(edit self, layout: Layout) { @layout = Layout { ..layout, pan: @layout.pan } }
 
 pub fn World.handle(edit self, input: Input) {
+  claim identical(@bench.tray, old @bench.tray) and @bench.marked == old @bench.marked
+
   // Only the person's own choice ends following, or changes the stone.
   claim @followed() == old @followed()
     or input is :toggle_follow
@@ -217,6 +254,10 @@ pub fn World.step(edit self, seconds: F32) {
 
   // A ring that was buried aloft stays as it was, up to and including the stone's arrival.
   claim if old @followed() is some(id) { @storm.water.has_only_grown(id, old @storm.water) }
+
+  // The page can tell from the newest stone alone whether there's a change to remember.
+  claim (@bench.tray.last()?.id == old @bench.tray.last()?.id)
+    == (identical(@bench.tray, old @bench.tray) and @bench.marked == old @bench.marked)
 
   @bench.step(seconds)
   @fade_path(seconds)

@@ -72,6 +72,9 @@ pub fn Bench.new() -> Bench { Bench {} }
 
 // The stones' new ids are all less than `below`. The newest is already cut, and about to replay.
 pub fn Bench.from_saved(saved: SavedTray, below: StoneId) -> Bench {
+  claim saved.describes(result) and every kept in result.tray { kept.id < below }
+  claim result.followed is none and result.specimen()?.id == result.tray.last()?.id
+
   tray = saved.specimens(below)
   Bench {
     open_id: tray.last()?.id,

@@ -20,7 +20,26 @@ pub type SavedTray { pub readonly stones: List<SavedStone>, pub readonly marked:
 
 pub SavedTray is Json { is_saved = true }
 
+pub proof fn reads_back(saved: SavedTray) {
+  claim json.try_decode<SavedTray>(json.encode(saved)) == saved
+}
+
+// The bench has the same stones in the same order, and agrees about which is marked and which of
+// any two is the older. Only their ids may differ.
+pub spec fn SavedTray.describes(self, bench: Bench) -> Bool {
+  bench.tray.size == @stones.size and every k in 0..@stones.size {
+    bench.tray[k].stone == @stones[k].stone
+      and bench.tray[k].number == @stones[k].number
+      and (bench.tray[k].id == bench.marked) == (@stones[k].id == @marked)
+      and every other in 0..@stones.size {
+        (bench.tray[k].id < bench.tray[other].id) == (@stones[k].id < @stones[other].id)
+      }
+  }
+}
+
 pub fn SavedTray.of(bench: Bench) -> SavedTray {
+  claim result.describes(bench)
+
   SavedTray {
     stones: bench.tray.map(kept => SavedStone {
       id: kept.id,

@@ -144,11 +144,26 @@ pub fn Water.melt(edit self, id: StoneId) {
 // Counts stones from an earlier storm as this one's ice, unless there's too little water for them.
 pub fn Water.take_in(edit self, stones: Map<StoneId, Stone>) -> Bool {
   proved require every id, _ in stones { id < @least_id }
+  spec ice = stones.values().sum(stone => stone.mass)
+  claim result == (ice <= old @rain + old @droplets.sum())
+  claim if result {
+    every id: StoneId {
+      @stones.get(id) == if stones.has(id) { stones.get(id) } else { (old @stones).get(id) }
+    }
+  } else {
+    identical(self, old self)
+  }
+
+  // The cloud only gives what the fallen rain can't.
+  claim if result { @rain == max(old @rain - ice, 0) }
+  claim if ice <= old @rain { @droplets == old @droplets }
 
   mass = stones.values().sum(stone => stone.mass)
   if mass > @rain + @droplets.sum() { return false }
   @rain_until(mass)
   for id, stone in stones {
+    invariant @rain - _rest.entry_list().sum(later => later.value.mass) == max(old @rain - mass, 0)
+
     @stones[id] = stone
     @rain -= stone.mass
     @least_id = min(@least_id, id)
@@ -161,6 +176,9 @@ pub fn Water.take_in(edit self, stones: Map<StoneId, Stone>) -> Bool {
 // rounds.
 fn Water.rain_until(edit self, wanted: Int) {
   proved require wanted <= @rain + @droplets.sum()
+  claim @rain == max(old @rain, wanted) and identical(@stones, old @stones)
+  claim @least_id == old @least_id and @next_id == old @next_id
+  claim if wanted <= old @rain { @droplets == old @droplets }
 
   while @rain < wanted {
     share = (wanted - @rain).ceil_div(puff_count)

@@ -235,6 +235,11 @@ pub fn Storm.discard(edit self, id: StoneId) {
 // Stones from an earlier storm are kept like those that were picked up, if there's water for them.
 pub fn Storm.take_in(edit self, stones: Map<StoneId, Stone>) -> Bool {
   proved require every id, _ in stones { id < @water.least_id }
+  claim if result {
+    every id: StoneId {
+      @kept(id) == if stones.has(id) { stones.get(id) } else { (old self).kept(id) }
+    }
+  }
 
   @water.take_in(stones)
 }
