@@ -935,3 +935,17 @@ test "the tray's mark stands round its own stone, clear of its rings and its siz
     expect mark.size.x < slot.size.x - 10 and mark.at.y + mark.size.y + 1 < size.at.y
   }
 }
+
+test "a paused click on a stone that's about to land follows it, and leaves the tray alone" {
+  set_time_limit(5m)
+  tab = open_storm(1280, 760)
+  wait(frame * 14)
+  tab.press("p")
+  point_at(tab, vec2(517, 630))
+  tab.pointer_down()
+  tab.pointer_up()
+  wait(4s)
+  expect text_of(tab, "#bench hgroup p").starts_with("6.4 cm · 125.235 g")
+  expect text_of(tab, "#whereabouts") == "Still aloft" and tab.is_visible("Resume")
+  expect tab.texts(css("#tray button")).first() == "2.6 cm"
+}

@@ -679,3 +679,35 @@ test "a tray that's empty, or outweighs the rain and the cloud together, is igno
   (world, first) = (World(1, saved: tray_of(stones)), World(1))
   expect world.bench == first.bench and world.storm.water == first.storm.water
 }
+
+// A first visit in a window of 1280 by 760, after this many tenths of a second.
+fn desktop_after(tenths: Int) -> World {
+  var world = World(1)
+  world.arrange(Layout { stage: Rect { size: vec2(928, 760) } })
+  for _ in 0..tenths * 6 { world.step(1.0 / 60.0) }
+  world
+}
+
+// What the bench says, once she has had time to fetch a stone.
+fn summary_after_click(edit world: World, point: Vec2) -> Text {
+  world.handle(:press(1, point))
+  world.handle(:release(1))
+  run_as_page(edit world, 4)
+  words.summary(world.bench.specimen() else panic("a stone is open"))
+}
+
+test "while paused, a press on a stone that's just above the hills follows it" {
+  var world = desktop_after(18)
+  world.handle(:toggle_pause)
+  expect summary_after_click(edit world, vec2(517, each(F32(621), 630)))
+    .starts_with("6.4 cm · 125.235 g")
+  expect is_aloft(world, world.followed()) and world.is_paused and masses_of(world)[0] == 8107
+}
+
+test "a paused press on a lying stone fetches it, and an unpaused one ignores a flying stone" {
+  var paused = desktop_after(18), running = desktop_after(18)
+  paused.handle(:toggle_pause)
+  expect summary_after_click(edit paused, vec2(542, 661)).starts_with("4.2 cm · 34.276 g")
+  expect summary_after_click(edit running, vec2(517, 630)).starts_with("2.3 cm · 5.828 g")
+  expect not paused.is_paused and paused.followed() is none and running.followed() is none
+}
