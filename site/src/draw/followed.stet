@@ -1,5 +1,6 @@
 // Draws the followed stone's path so far, and its mark, which is an arrow while it's off the stage.
 import shading { Rgb, Vec2, black, vec2 }
+import ../balls
 import ../layout { Layout }
 import ../storm/hail
 import ../world { World }
@@ -35,7 +36,7 @@ pub fn mark(world: World) -> List<Ribbon> {
   place = world.storm.position_of(followed.id) else return []
   point = world.layout.to_window(place)
   strokes = if world.layout.stage.has(point) {
-    corners(point, stones.radius_of(followed.stone) * world.layout.pixels_per_km() + 7)
+    corners(point, balls.radius_of(followed.stone) * world.layout.pixels_per_km() + 7)
   } else {
     arrow(world.layout, point)
   }

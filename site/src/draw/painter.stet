@@ -4,6 +4,7 @@ import browser
 import gpu
 import graphics as g
 import shading { Rgb, Vec2, black, transparent, vec2 }
+import ../balls
 import ../storm/storm { Storm }
 import ../world { World }
 import ./billows
@@ -60,7 +61,7 @@ pub fn Painter.draw(edit self, world: World, canvas: HTMLCanvasElement, shows_li
       storm.updraft,
       light,
       world.layout,
-      stones.aloft(storm),
+      balls.aloft(storm),
       any_path_shown,
     )
     ribbons.draw(edit pass, followed.mark(world), 0.7)
@@ -81,7 +82,7 @@ fn Painter.render_scene(self, edit frame: g.Frame, world: World, light: Light) -
     wind.draw_isotherms(edit pass, light)
     ribbons.draw(edit pass, stones.trails(storm) + followed.path(world), light.pixel)
     wind.draw_core(edit pass, storm.updraft, light)
-    stones.draw(edit pass, stones.on_the_ground(storm) + stones.aloft(storm), light)
+    stones.draw(edit pass, balls.on_the_ground(storm) + balls.aloft(storm), light)
     figure.draw(edit pass, world.watcher.pose, light)
     ribbons.draw(edit pass, stones.mark(storm, world.asked_for), light.pixel)
   })

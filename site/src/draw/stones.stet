@@ -4,8 +4,9 @@ import graphics as g
 import shading {
   Quad, Rgb, Rgba, Vec2, direction, exp, mix, noise, rgb, saturate, smoothstep, vec2,
 }
+import ../balls { Ball }
 import ../rules/air { Ice }
-import ../rules/stone { Stone, Waypoint }
+import ../rules/stone { Waypoint }
 import ../rules/water { StoneId }
 import ../storm/hail
 import ../storm/storm { Storm }
@@ -44,35 +45,6 @@ pub fn trails(storm: Storm) -> List<Ribbon> {
   pieces
 }
 
-// `whiteness` is 1.0 if the outer layer is white, and 0.0 if it's clear.
-pub data Ball { at: Vec2, radius: F32, whiteness: F32, turn: F32, glow: F32 }
-
-// Stones are drawn thousands of times too large, or they couldn't be seen.
-pub fn radius_of(stone: Stone) -> F32 { 0.035 + hail.diameter(stone.mass) * 0.025 }
-
-pub fn Ball.of(stone: Stone, at: Vec2, turn: F32, glow: F32, scale: F32 = 1) -> Ball {
-  Ball {
-    at,
-    radius: radius_of(stone) * scale,
-    whiteness: if stone.layers.last()?.ice == Ice.white { 1 } else { 0 },
-    turn,
-    glow,
-  }
-}
-
-pub fn aloft(storm: Storm) -> List<Ball> {
-  storm.hail.aloft.map(flier => {
-    Ball.of(storm.water.stone(flier.id), flier.at, F32(flier.id % 97) + flier.at.y * 1.5, 1)
-  })
-}
-
-pub fn on_the_ground(storm: Storm) -> List<Ball> {
-  storm.fallen.map(fallen => {
-    left = smoothstep(0, 3, fallen.lifetime - fallen.age)
-    Ball.of(storm.water.stone(fallen.id), fallen.at(), F32(fallen.id % 97), 0.15, scale: left * 0.8)
-  })
-}
-
 // An arrowhead hangs over the stone that a person has asked for, until it's picked up.
 pub fn mark(storm: Storm, asked_for: StoneId?) -> List<Ribbon> {
   fallen = storm.fallen.first_where(stone => stone.id == asked_for) else return []
@@ -93,14 +65,14 @@ pub fn draw(edit pass: g.RenderPass, balls: [Ball], light: Light) {
     gpu.Buffer.of(balls),
     :premultiplied,
     ball => Quad.square(ball.at, ball.radius * 3.5),
-    (pixel, ball) => ball.color_at(pixel.position_2d(), light),
+    (pixel, ball) => color_at(ball, pixel.position_2d(), light),
   )
 }
 
-fn Ball.color_at(self, at: Vec2, light: Light) -> Rgba {
-  offset = (at - @at) / max(@radius, 0.001)
-  tumbled = offset.rotate(direction(@turn))
-  reach = offset.length() * (0.9 + noise(tumbled.normalize_or_zero() * 1.6) * 0.2)
+fn color_at(ball: Ball, at: Vec2, light: Light) -> Rgba {
+  (whiteness, glow) = (ball.whiteness, ball.glow)
+  (offset, reach) = (ball.offset_of(at), ball.reach_of(at))
+  tumbled = offset.rotate(direction(ball.turn))
   sunward = saturate(0.55 + offset.dot(vec2(-0.4, 0.42)) + (noise(tumbled * 3) - 0.5) * 0.3)
   glint = smoothstep(0.4, 0.1, (offset - vec2(-0.35, 0.38)).length())
 
@@ -108,9 +80,9 @@ fn Ball.color_at(self, at: Vec2, light: Light) -> Rgba {
   frosted = rgb(0.4, 0.45, 0.7).mix(white_ice * 2.4, sunward)
   glassy =
     clear_ice * (0.5 + (1 - sunward) * 1.3) + rgb(1, 1.3, 1.4) * (reach.powi(5) * 0.8 + glint * 2)
-  cover = light.cover((reach - 1) * @radius)
+  cover = light.cover((reach - 1) * ball.radius)
   halo =
-    clear_ice.mix(white_ice, @whiteness) * (exp(-reach * 1.1) * smoothstep(3.2, 1, reach) * @glow)
-  (halo * 0.6).mix(glassy.mix(frosted, max(@whiteness, 0.6 - @glow)) * mix(0.5, 1, @glow), cover)
+    clear_ice.mix(white_ice, whiteness) * (exp(-reach * 1.1) * smoothstep(3.2, 1, reach) * glow)
+  (halo * 0.6).mix(glassy.mix(frosted, max(whiteness, 0.6 - glow)) * mix(0.5, 1, glow), cover)
     .with_alpha(cover)
 }

@@ -3,13 +3,13 @@
 import gpu
 import graphics as g
 import shading { Quad, Rgba, Vec2, exp, fract, random, rgb, saturate, sin, smoothstep, vec2 }
+import ../balls { Ball }
 import ../layout { Layout }
 import ../rules/air
 import ../storm/updraft { Updraft, ring_stroke }
 import ./clouds
 import ./light { Light, clear_ice, white_ice }
 import ./shapes { disc, stroke }
-import ./stones { Ball }
 
 const mote_count = 1100
 const mote_seconds: F32 = 2.2
