@@ -48,3 +48,15 @@ pub fn Ball.reach_of(self, place: Vec2) -> F32 {
 }
 
 pub fn Ball.covers(self, place: Vec2) -> Bool { @reach_of(place) <= 1 }
+
+// The stone that's seen at a place, if there's one.
+pub fn in_front(balls: [Ball], place: Vec2) -> StoneId? {
+  claim (result is none) == every ball in balls { not ball.covers(place) }
+  claim every k, ball in balls {
+    if ball.covers(place) and every later in balls[k + 1..] { not later.covers(place) } {
+      result == ball.id
+    }
+  }
+
+  balls.last_where(ball => ball.covers(place))?.id
+}

@@ -1,6 +1,7 @@
 // The storm, the watcher and her bench, and what a person is doing to them. Nothing here needs a
 // GPU.
 import shading { Vec2, mix }
+import ./balls
 import ./bench/bench { Bench }
 import ./bench/saved_tray { SavedTray }
 import ./bench/specimen { Specimen }
@@ -146,6 +147,17 @@ pub fn World.handle(edit self, input: Input) {
     @is_paused == old @is_paused and identical(@storm, old @storm) and match input {
       :press(pointer, _) => identical(@hands, (old @hands).without(pointer))
       else => identical(@hands, old @hands)
+    }
+  }
+
+  // A paused press on a flying stone never sends her for any. Near the ground, it follows the one
+  // that's drawn in front there.
+  claim if input is :press(_, point) and old @is_paused {
+    place = @layout.to_storm(point)
+    if balls.in_front(balls.aloft(old @storm), place) is some(id) {
+      identical(@watcher, old @watcher)
+        and @asked_for == old @asked_for
+        and (place.y > ground_height or @followed() == id and @is_paused)
     }
   }
 

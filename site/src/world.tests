@@ -4,7 +4,7 @@ import ./bench/bench { tray_size }
 import ./bench/saved_tray { tray_of, tray_with_light_mark }
 import ./bench/words
 import ./layout { Rect }
-import ./storm/storm { add_stone, storm_with }
+import ./storm/storm { add_stone, lay_stone, storm_with }
 
 fn run_for(edit world: World, seconds: u8) {
   for _ in 0..Int(seconds) * 10 { world.step(beat_seconds) }
@@ -710,4 +710,44 @@ test "a paused press on a lying stone fetches it, and an unpaused one ignores a 
   expect summary_after_click(edit paused, vec2(542, 661)).starts_with("4.2 cm · 34.276 g")
   expect summary_after_click(edit running, vec2(517, 630)).starts_with("2.3 cm · 5.828 g")
   expect not paused.is_paused and paused.followed() is none and running.followed() is none
+}
+
+// A stone of 60 g is drawn 0.16 km in radius while it flies, and 0.13 once it lies. On this
+// stage, 24 pixels are 0.6 km.
+const forty_to_the_km = Layout { stage: Rect { size: vec2(560, 800) } }
+
+fn paused_with(flying: Vec2, lying: [Vec2]) -> World {
+  var world = World { storm: storm_with([(flying, 60_000)]), layout: forty_to_the_km }
+  for rest in lying { lay_stone(edit world.storm, rest, 60_000) }
+  world.handle(:toggle_pause)
+  world
+}
+
+type Hundredths = Int where -50 <= it <= 50
+
+test "while paused, a flying stone can be chosen at any height, whatever lies near it" (
+  height: u8,
+  lying: [(Hundredths, Hundredths); 3],
+  across: Hundredths,
+) {
+  flying = vec2(3, 0.01 + F32(height) / 200)
+  var world = paused_with(flying, lying.map(((x, y)) => vec2(3 + F32(x) / 100, F32(y) / 100)))
+  press_at(edit world, flying + vec2(F32(across) * 0.0025, 0))
+  expect world.followed() == 1 and world.is_paused and world.watcher.errand is none
+}
+
+// Stone 1 flies at (0, 0.5), and stone 2 lies on the horizon. Each press is between them.
+test "near the ground, a paused press that's on no stone goes to the nearest middle that may have it" {
+  (lying_x, press, followed, fetched): (F32, Vec2, StoneId?, StoneId?) = each(
+    (0, vec2(0, 0.27), 1, none),
+    (0, vec2(0, 0.23), none, 2),
+    (1.4, vec2(0.59, 0.5), 1, none),
+    (1.4, vec2(0.61, 0.5), none, 2),
+    (3, vec2(0.59, 0.5), 1, none),
+    (3, vec2(0.61, 0.5), none, none),
+  )
+  var world = paused_with(vec2(0, 0.5), [vec2(lying_x, 0)])
+  press_at(edit world, press)
+  expect world.followed() == followed and world.watcher.errand == fetched
+  expect world.is_paused == (fetched is none) and world.hand() is none
 }

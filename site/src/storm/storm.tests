@@ -73,10 +73,22 @@ pub fn storm_with(stones: [(Vec2, Size)]) -> Storm {
   storm
 }
 
-pub fn add_stone(edit storm: Storm, at: Vec2, mass: Size) {
+// Nothing freezes below 3 km, so a stone that's lower has come from there.
+fn freeze_stone(edit storm: Storm, at: Vec2, mass: Size) -> StoneId {
   storm.water.lift(0, mass)
-  id = storm.water.freeze_pellet(0, hail.place_of(at), mass) else panic("it's too warm")
+  storm.water.freeze_pellet(0, hail.place_of(vec2(at.x, max(at.y, 3))), mass)
+    else panic("too little rain has fallen")
+}
+
+pub fn add_stone(edit storm: Storm, at: Vec2, mass: Size) {
+  id = freeze_stone(edit storm, at, mass)
   storm.hail = hail_of(storm.hail.aloft + [Flier { id, at }])
+}
+
+// The stone has stopped bouncing, and melts in `seconds_left`.
+pub fn lay_stone(edit storm: Storm, rest: Vec2, mass: Size, seconds_left: F32 = 30) {
+  id = freeze_stone(edit storm, rest, mass)
+  storm.fallen.push(Fallen { id, x: rest.x, rest, lifetime: 20 + seconds_left, age: 20 })
 }
 
 // A stone of 471 mg is 1 cm wide, and lasts for ten seconds. Here it's clear of the cloud and the
