@@ -26,6 +26,8 @@ fn Ball.of(id: StoneId, stone: Stone, at: Vec2, turn: F32, glow: F32, scale: F32
 
 // These are in front of those on the ground.
 pub fn aloft(storm: Storm) -> List<Ball> {
+  claim every ball in result { hail.count_of(ball.id, storm.hail.aloft) > 0 }
+
   storm.hail.aloft.map(flier => {
     Ball.of(flier.id, storm.water.stone(flier.id), flier.at, flier.at.y * 1.5, 1)
   })

@@ -8,7 +8,7 @@ import ./bench/specimen { Specimen }
 import ./hands { Hands, PointerId }
 import ./layout { Layout }
 import ./rules/water { StoneId }
-import ./storm/hail
+import ./storm/hail { Flier }
 import ./storm/storm { Storm, beat_seconds }
 import ./storm/updraft
 import ./watcher { Watcher }
@@ -16,7 +16,7 @@ import ./watcher { Watcher }
 // The storm has been going this long when the page opens, so that there's already hail to see.
 const head_start_beats = 770
 
-// A press below this height asks for a stone, and one above it takes hold of the core.
+// A press below this height is meant for a stone, and never takes hold of the core.
 const ground_height: F32 = 0.8
 
 // While paused, a press this near to a flying stone follows it.
@@ -189,8 +189,10 @@ fn World.press(edit self, pointer: PointerId, place: Vec2) {
     if @is_paused and @flier_pressed_at(place) is some(id) { return @follow(id) }
     @hands.press(pointer, place)
     @start_steering()
-  } else if @storm.fallen_nearest(place) is some(id) {
-    @ask_for(id)
+  } else if @is_paused and @low_flier_pressed_at(place) is some(id) {
+    @follow(id)
+  } else if @storm.fallen_nearest(place) is some(stone) {
+    @ask_for(stone.id)
   }
 }
 
@@ -198,9 +200,24 @@ fn World.press(edit self, pointer: PointerId, place: Vec2) {
 fn World.flier_pressed_at(self, place: Vec2) -> StoneId? {
   ring = @storm.updraft.ring_radius(F32(@storm.time)) + updraft.ring_stroke
   if (place - @storm.updraft.core).length() <= ring { return none }
+  @flier_near(place)?.id
+}
+
+// Near the ground, a press is for the stone that's drawn under it, or else for the nearest middle.
+fn World.low_flier_pressed_at(self, place: Vec2) -> StoneId? {
+  claim if result is some(id) { hail.count_of(id, @storm.hail.aloft) > 0 }
+
+  if balls.in_front(balls.aloft(@storm), place) is some(id) { return id }
+  if balls.in_front(balls.on_the_ground(@storm), place) is not none { return none }
+  flier = try @flier_near(place)
+  lying = @storm.fallen_nearest(place) else return flier.id
+  if (flier.at - place).length() <= (lying.at() - place).length() { flier.id } else { none }
+}
+
+fn World.flier_near(self, place: Vec2) -> Flier? {
   nearest = try @storm.hail.nearest(place)
   pixels = (nearest.at - place).length() * @layout.pixels_per_km()
-  if pixels <= choosing_pixels { nearest.id } else { none }
+  if pixels <= choosing_pixels { nearest } else { none }
 }
 
 fn World.toggle_follow(edit self) {

@@ -180,9 +180,9 @@ pub fn Storm.position_of(self, id: StoneId) -> Vec2? {
 }
 
 // The stone on the ground that's nearest to a place, if any is near enough to have been meant.
-pub fn Storm.fallen_nearest(self, place: Vec2) -> StoneId? {
+pub fn Storm.fallen_nearest(self, place: Vec2) -> Fallen? {
   nearest = try @fallen.min_by(stone => ((stone.at() - place).length() * 1000).to_int_clamped())
-  if (nearest.at() - place).length() < 1.5 { nearest.id } else { none }
+  if (nearest.at() - place).length() < 1.5 { nearest } else { none }
 }
 
 // The stones on the ground, from west to east.
