@@ -751,3 +751,12 @@ test "near the ground, a paused press that's on no stone goes to the nearest mid
   expect world.followed() == followed and world.watcher.errand == fetched
   expect world.is_paused == (fetched is none) and world.hand() is none
 }
+
+// One of 182.883 g has nearly melted, and lies hidden behind it.
+test "a press on the rightmost stone on the ground fetches it, on its middle or off it" {
+  set_time_limit(2m)
+  var world = desktop_after(1030)
+  world.handle(:toggle_pause)
+  expect summary_after_click(edit world, vec2(588, each(F32(666), 669)))
+    .starts_with("5.0 cm · 59.562 g")
+}
