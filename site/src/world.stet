@@ -161,6 +161,16 @@ pub fn World.handle(edit self, input: Input) {
     }
   }
 
+  // A press on a lying stone sends her for the one that's drawn in front there, unless the storm is
+  // paused and a flying stone hides it.
+  claim if input is :press(_, point) {
+    place = @layout.to_storm(point)
+    is_hidden = old @is_paused and balls.in_front(balls.aloft(old @storm), place) is not none
+    if balls.in_front(balls.on_the_ground(old @storm), place) is some(id) and not is_hidden {
+      @asked_for == id and @watcher.errand == id
+    }
+  }
+
   match input {
     :press(pointer, point) => @press(pointer, @layout.to_storm(point))
     :move(pointer, point) => @hands.drag(pointer, @layout.to_storm(point))

@@ -760,3 +760,29 @@ test "a press on the rightmost stone on the ground fetches it, on its middle or 
   expect summary_after_click(edit world, vec2(588, each(F32(666), 669)))
     .starts_with("5.0 cm · 59.562 g")
 }
+
+// Stone 1 lies at (0, 0), and stone 2 landed after it, 0.1 km to the east. The last press is on
+// bare ground.
+test "where two lying stones overlap, a press fetches the later, unless it has melted from there" {
+  (seconds_left, press, fetched): (F32, Vec2, StoneId) = each(
+    (30, vec2(0, 0), 2),
+    (30, vec2(-0.1, 0), 1),
+    (0.5, vec2(0.08, 0), 1),
+    (0.5, vec2(0.1, 0), 2),
+    (0.5, vec2(0.3, 0), 2),
+  )
+  var world = world_with([])
+  lay_stone(edit world.storm, vec2(0, 0), 60_000)
+  lay_stone(edit world.storm, vec2(0.1, 0), 60_000, seconds_left: seconds_left)
+  if each(true, false) { world.handle(:toggle_pause) }
+  press_at(edit world, press)
+  expect world.watcher.errand == fetched and not world.is_paused
+}
+
+// A bounce can be 0.45 km high, and this stone is drawn 0.42 km in radius.
+test "a press on a huge stone at the top of its bounce fetches it, and doesn't steer" {
+  var world = world_with([])
+  lay_stone(edit world.storm, vec2(0, 0.45), 3_600_000)
+  press_at(edit world, vec2(0, ground_height + 0.02))
+  expect world.watcher.errand == 1 and world.hand() is none
+}
