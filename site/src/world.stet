@@ -195,14 +195,17 @@ pub fn World.handle(edit self, input: Input) {
 fn World.press(edit self, pointer: PointerId, place: Vec2) {
   // A mouse may have been let go where the page couldn't hear it.
   @hands.lift(pointer)
-  if place.y > ground_height {
+  lying = balls.in_front(balls.on_the_ground(@storm), place)
+
+  // A huge stone's bounce can take the top of it into the sky.
+  if place.y > ground_height and lying is none {
     if @is_paused and @flier_pressed_at(place) is some(id) { return @follow(id) }
     @hands.press(pointer, place)
     @start_steering()
   } else if @is_paused and @low_flier_pressed_at(place) is some(id) {
     @follow(id)
-  } else if @storm.fallen_nearest(place) is some(stone) {
-    @ask_for(stone.id)
+  } else if (lying else @storm.fallen_nearest(place)?.id) is some(id) {
+    @ask_for(id)
   }
 }
 

@@ -161,7 +161,11 @@ test "with the core at its limit, stones come to rest where a phone can see and 
     }
   }
 
-  settled = world.storm.fallen.filter(stone => stone.age > 2)
+  // A stone that's hidden behind another can't be pressed.
+  drawn = balls.on_the_ground(world.storm)
+  settled = world.storm.fallen.filter(
+    stone => stone.age > 2 and balls.in_front(drawn, stone.at()) == stone.id
+  )
   farthest =
     settled.max_by(stone => (stone.rest.x.abs() * 1000).to_int_clamped()) else panic("no hail")
   world.handle(:release(1))
