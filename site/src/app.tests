@@ -949,3 +949,18 @@ test "a paused click on a stone that's about to land follows it, and leaves the 
   expect text_of(tab, "#whereabouts") == "Still aloft" and tab.is_visible("Resume")
   expect tab.texts(css("#tray button")).first() == "2.6 cm"
 }
+
+test "after an arrow key and a pause, a ring points to its stretch of the path within a second" {
+  set_time_limit(10m)
+  tab = open_storm()
+  specimen = twin_after(0).bench.specimen() else panic("she has cut one already")
+  tab.press("left")
+  wait(1s)
+  tab.press("p")
+  for _ in 0..2 { tab.press("]") }
+  wait(frame * 9)
+  draw_frame(tab)
+  expect text_of(tab, "#ring h3") == "Ring 5 of 9: clear ice"
+  expect is_marked(tab, middle_of(specimen.stretch(4)))
+  expect_pointer_line(tab, specimen)
+}
