@@ -360,6 +360,48 @@ test "whatever a person does, all of the ice has a place and a ring stays open" 
   }
 }
 
+// A stone that has just been opened has to finish coming apart first.
+fn expect_reading_shows_its_path(edit world: World) {
+  run_until(edit world, 2, now => now.bench.parting() == 1)
+  world.handle(:hold_ring)
+  run_as_page(edit world, 1)
+  expect world.path_shown > 0.99 and is_on_stage(world.layout, place_being_read(world))
+}
+
+test "whatever came before a pause, reading shows the path once no pointer holds the core" (
+  deeds: [Deed; 4],
+) {
+  set_time_limit(3m)
+  var world = World(1)
+  for deed in deeds {
+    world.handle(input_for(deed, world))
+    world.step(beat_seconds)
+  }
+
+  if not world.is_paused { world.handle(:toggle_pause) }
+  world.handle(:release(1))
+  expect_reading_shows_its_path(edit world)
+}
+
+test "while paused, the view slides to a far path once the pointer lifts, and a key's hold waits" {
+  var world = World(1)
+  world.arrange(phone)
+  cut_far_stone(edit world, _ => vec2(5, 6))
+  path = world.bench.specimen()?.stone.path else panic("a stone is open")
+  far = path.find_where(point => point.place.east > 7000) else panic("it went that far")
+  press_at(edit world, vec2(0, 6))
+  for input in [Input.nudge(vec2(-1, 0)), :toggle_pause, :show_moment(far)] { world.handle(input) }
+  run_for(edit world, 3)
+  expect world.path_shown < 0.01 and not is_on_stage(world.layout, place_being_read(world))
+
+  world.handle(:release(1))
+  expect_reading_shows_its_path(edit world)
+
+  world.handle(:toggle_pause)
+  run_for(edit world, 2)
+  expect world.hand() is not none and world.path_shown < 0.01
+}
+
 // The core starts at (0, 6.9), and the stones' ids count from 1.
 fn world_with(places: [Vec2]) -> World {
   World { storm: storm_with(places.map(place => (place, 471))) }
