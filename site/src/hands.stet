@@ -31,6 +31,8 @@ pub fn Hands.place(self) -> Vec2? {
   if @nudge is some(nudge) { nudge.at } else { @grips.last()?.at }
 }
 
+pub fn Hands.has_a_pointer(self) -> Bool { not @grips.is_empty() }
+
 pub fn Hands.press(edit self, pointer: PointerId, at: Vec2) {
   claim @has(pointer) and identical(@place(), some(at))
 

@@ -320,10 +320,15 @@ fn World.step_storm(edit self, seconds: F32) {
   if stone != followed.stone { @bench.grow(Specimen(followed.id, stone)) }
 }
 
+// A key's hold on the core doesn't run out during a pause, but nobody is steering by it.
+fn World.is_being_steered(self) -> Bool {
+  if @is_paused { @hands.has_a_pointer() } else { @hand() is not none }
+}
+
 // The path shows while it's being replayed or read, but keeps out of the way of someone steering.
 fn World.fade_path(edit self, seconds: F32) {
-  is_wanted = @bench.is_replaying() or @bench.is_being_read()
-  @path_shown = mix(@path_shown, if is_wanted and @hand() is none { 1 } else { 0 }, seconds * 5)
+  is_wanted = (@bench.is_replaying() or @bench.is_being_read()) and not @is_being_steered()
+  @path_shown = mix(@path_shown, if is_wanted { 1 } else { 0 }, seconds * 5)
   if @bench.parting() < 1 { @path_shown = 0 }
   @dimming = mix(@dimming, if @bench.is_being_read() { 1 } else { 0 }, seconds * 5)
 }
@@ -331,7 +336,7 @@ fn World.fade_path(edit self, seconds: F32) {
 // A stone may have strayed off the stage, so the view slides over to its path while it's being
 // read.
 fn World.wanted_pan(self) -> F32 {
-  if not @bench.is_being_read() or @hand() is not none { return 0 }
+  if not @bench.is_being_read() or @is_being_steered() { return 0 }
   specimen = @bench.specimen() else return 0
   focus = hail.position_of(specimen.stone.path[@bench.moment()].place).x
   var west = focus, east = focus
