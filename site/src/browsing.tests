@@ -8,8 +8,9 @@ import ./world { World }
 pub const frame = 100ms
 
 // `remembered` is put in the browser's storage first, as the tray.
-pub fn open_storm(width: Int = 960, height: Int = 560, remembered: Str? = none) -> BrowserTab {
+pub fn open_storm(width: Int = 960, height: Int = 560, remembered: Str? = none, has_touch_screen: Bool = false) -> BrowserTab {
   tab = open_blank_tab()
+  if has_touch_screen { tab.add_touch_screen() }
   if remembered is not none { tab.store(:local, "tray", remembered) }
   tab.add_gpu()
   tab.resize(160, 100)
@@ -58,6 +59,14 @@ pub fn text_of(tab: BrowserTab, selector: Str) -> Text { tab.texts(css(selector)
 
 pub fn point_at(tab: BrowserTab, point: Vec2) {
   tab.point_at(css("main"), F64(point.x), F64(point.y))
+}
+
+pub fn put_finger(tab: BrowserTab, point: Vec2, finger: Int = 1) {
+  tab.finger_down(css("main"), F64(point.x), F64(point.y), finger: finger)
+}
+
+pub fn slide_finger(tab: BrowserTab, point: Vec2, finger: Int = 1) {
+  tab.finger_move(css("main"), F64(point.x), F64(point.y), finger: finger)
 }
 
 pub fn color_of(tab: BrowserTab, point: Vec2) -> TestColor {
