@@ -8,7 +8,12 @@ import ./world { World }
 pub const frame = 100ms
 
 // `remembered` is put in the browser's storage first, as the tray.
-pub fn open_storm(width: Int = 960, height: Int = 560, remembered: Str? = none, has_touch_screen: Bool = false) -> BrowserTab {
+pub fn open_storm(
+  width: Int = 960,
+  height: Int = 560,
+  remembered: Str? = none,
+  has_touch_screen: Bool = false,
+) -> BrowserTab {
   tab = open_blank_tab()
   if has_touch_screen { tab.add_touch_screen() }
   if remembered is not none { tab.store(:local, "tray", remembered) }

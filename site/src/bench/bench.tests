@@ -1,5 +1,5 @@
 import json
-import shading { direction, vec2 }
+import shading { clamp, direction, vec2 }
 import ../rules/air { Meters }
 import ../storm/storm { harvest_with }
 import ./words
@@ -316,6 +316,19 @@ test "a pointer that's held on a growing stone's chart names whichever ring is u
   expect ring_named(bench) == "Ring 2 of 3: white ice"
   bench.grow(pellet_after(7))
   expect ring_named(bench) == "Ring 3 of 4: clear ice"
+}
+
+// A pointer can be dragged past either end.
+test "wherever a pointer is held or dragged on the chart, the nearest moment is shown" (
+  percents: [i8; 4],
+) {
+  var bench = bench_with(four_rings())
+  for k, percent in percents {
+    share = F32(percent) / 100
+    if k == 0 { bench.hold_chart(share) } else { bench.drag_chart(share) }
+    run_for(edit bench, 20)
+    expect (bench.playhead() - clamp(share, 0, 1) * F32(four_rings().last_moment())).abs() <= 0.501
+  }
 }
 
 fn reloaded(bench: Bench) -> Bench {
