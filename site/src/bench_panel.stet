@@ -12,6 +12,14 @@ fn point_into_slice(event: PointerEvent) {
 
 fn share_of(event: PointerEvent) -> F32 { F32(event.x / event.width) }
 
+// The browser's slider gives up on a finger that doesn't set off sideways, so it's followed here. A
+// finger can't hover, so each of its moves takes hold again, in case something ended the reading.
+fn move_on_chart(event: PointerEvent) {
+  session.send(
+    if event.touch { :hold_chart(share_of(event)) } else { :drag_chart(share_of(event)) }
+  )
+}
+
 pub view BenchPanel(reading: Reading?, tray: List<Slot>) {
   <section id="bench" aria-label="The watcher’s bench">
     <hgroup>
@@ -36,8 +44,8 @@ pub view BenchPanel(reading: Reading?, tray: List<Slot>) {
         max={reading?.last_moment else 1}
         value={reading?.moment else 0}
         on.input={session.send(:show_moment(value))}
-        on.pointerdown={session.send(:hold_chart(share_of(event)))}
-        on.pointermove={session.send(:drag_chart(share_of(event)))}
+        on.pointerdown={if event.button == 0 { session.send(:hold_chart(share_of(event))) }}
+        on.pointermove={move_on_chart(event)}
         on.pointerup={session.send(:point_away)}
         on.pointerleave={session.send(:point_away)}
         on.keydown={if event.key.starts_with("Arrow") { event.stop_propagation() }}

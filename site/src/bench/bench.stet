@@ -225,11 +225,12 @@ pub fn Bench.grow(edit self, take specimen: Specimen) {
   claim if old @hold is :in_place { @open_id == old @open_id and @moment() == old @moment() }
 
   @followed = specimen
+
+  // A growing stone's face and chart shrink to fit, so they slide under a pointer that keeps still.
   if @shows_followed() { @look_under_pointer() }
   @return_to_followed()
 }
 
-// A growing stone's face and chart shrink to fit, so they slide under a pointer that keeps still.
 fn Bench.look_under_pointer(edit self) {
   last = (@specimen() else return).last_moment()
   match @hold {
@@ -293,11 +294,13 @@ pub fn Bench.hold_in_place(edit self) {
 }
 
 pub fn Bench.hold_chart(edit self, share: F32) {
-  if @open_id is not none { @hold = :chart(share) }
+  if @open_id is none { return }
+  @hold = :chart(share)
+  @look_under_pointer()
 }
 
 pub fn Bench.drag_chart(edit self, share: F32) {
-  if @hold is :chart(_) { @hold = :chart(share) }
+  if @hold is :chart(_) { @hold_chart(share) }
 }
 
 pub fn Bench.point_away(edit self) { @hold = :free }
