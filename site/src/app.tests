@@ -6,7 +6,7 @@ import ./bench/specimen { Specimen }
 import ./bench/words
 import ./browsing {
   brightness, color_near, color_of, draw_frame, follow, frame, is_amber, is_blue_sky, is_green,
-  is_ice_blue, is_white, layout_of, open_storm, point_at, rect_of, text_of, twin_after,
+  is_ice_blue, is_white, layout_of, open_storm, point_at, rect_of, text_of, twin_after, wind_speed,
 }
 import ./rules/stone { Stone, Waypoint }
 import ./storm/hail
@@ -358,10 +358,6 @@ test "the water that's shown adds up to the milligram, and the gauges follow the
   figures = tab.texts(css("#water dd")).map(milligrams_in)
   expect figures[..3].sum() == 30_000_000 and figures[1] != tally.ice
   expect text_of(tab, "#hint").starts_with("Updraft 46 m/s · largest stone aloft ")
-}
-
-fn wind_speed(tab: BrowserTab) -> Int {
-  text_of(tab, "#hint").words().list()[1].to_int() else panic("the gauge has a number")
 }
 
 test "the core is let go when the finger that holds it lifts, and not when an earlier one does" {

@@ -62,6 +62,10 @@ pub fn layout_of(tab: BrowserTab) -> Layout {
 
 pub fn text_of(tab: BrowserTab, selector: Str) -> Text { tab.texts(css(selector)).join("") }
 
+pub fn wind_speed(tab: BrowserTab) -> Int {
+  text_of(tab, "#hint").words().list()[1].to_int() else panic("the gauge has a number")
+}
+
 pub fn point_at(tab: BrowserTab, point: Vec2) {
   tab.point_at(css("main"), F64(point.x), F64(point.y))
 }
