@@ -1,5 +1,8 @@
-import test_tabs { BrowserTab, css, role, wait }
-import ./browsing { frame, open_storm, put_finger, rect_of, text_of, wind_speed }
+import shading { vec2 }
+import test_tabs { BrowserTab, becomes_true, css, role, wait }
+import ./browsing {
+  frame, open_storm, point_at, put_finger, rect_of, slide_finger, text_of, wind_speed,
+}
 
 with test_tabs
 
@@ -46,4 +49,86 @@ test "a second finger turns one ring, opens a stone from the tray, and opens the
   tap(tab, "[aria-label=Help]")
   expect tab.count(role(:dialog)) == 1
   expect_core_held(tab)
+}
+
+// The mouse holds the core for a lone finger, and a finger holds it for the others.
+type Presser = mouse | lone_finger | second_finger
+
+fn press_with(tab: BrowserTab, presser: Presser, target: Str, x: F64, y: F64) {
+  if presser == :mouse {
+    tab.point_at(target, x, y)
+    tab.pointer_down()
+    tab.pointer_up()
+  } else {
+    tab.finger_down(target, x, y, finger: 2)
+    tab.finger_move(target, x + 3.0, y + 2.0, finger: 2)
+    tab.finger_up(finger: 2)
+  }
+
+  wait(frame)
+}
+
+// Presses each button that the page has while a record's notice is up, and the help's own. Returns
+// all that the page showed after each, and then before and after the core was let go.
+fn screens_after_each_button(presser: Presser) -> List<Text> {
+  tab = open_storm(400, 700, remembered: "", has_touch_screen: true)
+  expect becomes_true(40s, () => tab.count(css(".toast")) == 1)
+  wait(frame * 5)
+  if presser == :lone_finger {
+    point_at(tab, vec2(200, 200))
+    tab.pointer_down()
+  } else {
+    put_finger(tab, vec2(200, 200))
+  }
+
+  var screens = List<Text>()
+  for box in tab.bounding_boxes(css("button")) {
+    press_with(tab, presser, css("main"), box.x + box.width / 2.0, box.y + box.height / 2.0)
+    screens.push(tab.screen())
+    if tab.count(role(:dialog)) == 0 { continue }
+    tab.focus("Back to the storm")
+    press_with(tab, presser, "Back to the storm", 20.0, 20.0)
+    screens.push(tab.screen())
+  }
+
+  tab.press("p")
+  wait(6s)
+  screens.push(tab.screen())
+  if presser == :lone_finger { tab.pointer_up() } else { tab.finger_up() }
+  wait(4s)
+  screens.push(tab.screen())
+  tab.close()
+  screens
+}
+
+test "each button does for a tap just what it does for a click, and leaves the core held" {
+  set_time_limit(10m)
+  clicked = screens_after_each_button(:mouse)
+  expect clicked.size == 14
+  expect clicked[12].contains("Updraft 46 m/s") and not clicked[13].contains("Updraft 4")
+  for presser in [Presser.lone_finger, :second_finger] {
+    for k, screen in screens_after_each_button(presser) { expect screen == clicked[k] }
+  }
+}
+
+test "a finger that slides off a button doesn't press it, and one that outstays the other does" {
+  set_time_limit(5m)
+  tab = open_storm(400, 700, has_touch_screen: true)
+  put_finger(tab, vec2(200, 200))
+  put_finger(tab, rect_of(tab, pause).center(), finger: 2)
+  slide_finger(tab, rect_of(tab, "[aria-label=Help]").center(), finger: 2)
+  tab.finger_up(finger: 2)
+  wait(frame)
+  expect tab.name_of(css(pause)) == "Pause" and tab.count(role(:dialog)) == 0
+
+  // The button's icon changes under the finger meanwhile.
+  put_finger(tab, rect_of(tab, pause).center(), finger: 2)
+  tab.press("p")
+  tab.finger_up()
+  wait(1s)
+  expect tab.name_of(css(pause)) == "Resume"
+
+  tab.finger_up(finger: 2)
+  wait(frame)
+  expect tab.name_of(css(pause)) == "Pause"
 }
