@@ -6,11 +6,12 @@ import ./bench_panel { BenchPanel }
 import ./controls { Controls }
 import ./overlay { Masthead, WaterCount }
 import ./session
+import ./taps
 
 fn point_of(event: PointerEvent) -> Vec2 { vec2(F32(event.x), F32(event.y)) }
 
 view Page() {
-  <main class="dark" on.keydown={controls.press_key(event)}>
+  <main class="dark" on.mount={taps.listen(element)} on.keydown={controls.press_key(event)}>
     <canvas
       role="img"
       aria-label="A thundercloud at sunset. Drag its rising core to keep hailstones in the air."

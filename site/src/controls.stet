@@ -39,7 +39,6 @@ const commands: List<Command<Action>> = [
 
 var listener = shortcuts.Listener()
 var shows_help = false
-var follow_tapped_at: F64? = none
 
 pub fn press_key(event: KeyEvent) {
   chosen = @listener.press(event, commands) else return
@@ -66,20 +65,6 @@ fn read_ring(turns: Int) {
   session.send(:hold_ring)
 }
 
-// A browser sends no click for a tap while another finger is down, as one may be on the core. So
-// the Follow button hears a finger lift, and ignores the click that may come just after.
-fn tap_follow(event: PointerEvent) {
-  is_on_button = 0.0 <= event.x <= event.width and 0.0 <= event.y <= event.height
-  if not event.touch or not is_on_button { return }
-  @follow_tapped_at = event.time_stamp
-  session.send(:toggle_follow)
-}
-
-fn click_follow(event: PointerEvent) {
-  if @follow_tapped_at is some(tapped) and event.time_stamp - tapped < 500.0 { return }
-  session.send(:toggle_follow)
-}
-
 pub view Controls(is_paused: Bool, is_following: Bool) {
   live pause_label = if is_paused { "Resume" } else { "Pause" }
 
@@ -90,8 +75,7 @@ pub view Controls(is_paused: Bool, is_following: Bool) {
       aria-pressed={is_following}
       data-tip={if is_following { "Stop following" } else { "Follow a stone" }}
       data-tip-keys="F"
-      on.pointerup={tap_follow(event)}
-      on.click={click_follow(event)}
+      on.click={session.send(:toggle_follow)}
     >
       <Icon name={icons.focus}/>
     </button>

@@ -49,6 +49,10 @@ test "a second finger turns one ring, opens a stone from the tray, and opens the
   tap(tab, "[aria-label=Help]")
   expect tab.count(role(:dialog)) == 1
   expect_core_held(tab)
+
+  tab.finger_up()
+  wait(4s)
+  expect tab.count(role(:dialog)) == 1 and wind_speed(tab) < 38
 }
 
 // The mouse holds the core for a lone finger, and a finger holds it for the others.
@@ -78,7 +82,8 @@ fn screens_after_each_button(presser: Presser) -> List<Text> {
     point_at(tab, vec2(200, 200))
     tab.pointer_down()
   } else {
-    put_finger(tab, vec2(200, 200))
+    put_finger(tab, vec2(150, 200))
+    slide_finger(tab, vec2(200, 200))
   }
 
   var screens = List<Text>()
@@ -131,4 +136,23 @@ test "a finger that slides off a button doesn't press it, and one that outstays 
   tab.finger_up(finger: 2)
   wait(frame)
   expect tab.name_of(css(pause)) == "Pause"
+}
+
+test "a lone finger's slow tap acts once, and one that scrolls the help doesn't close it" {
+  set_time_limit(5m)
+  tab = open_storm(400, 700, has_touch_screen: true)
+  put_finger(tab, rect_of(tab, pause).center())
+  wait(2s)
+  tab.finger_up()
+  wait(frame)
+  expect tab.name_of(css(pause)) == "Resume"
+
+  tab.tap("Help")
+  tab.focus("Back to the storm")
+  tab.finger_down("Back to the storm", 20.0, 5.0)
+  tab.finger_move("Back to the storm", 20.0, 35.0)
+  wait(1s)
+  tab.finger_up()
+  wait(frame)
+  expect tab.count(role(:dialog)) == 1
 }
