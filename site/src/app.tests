@@ -567,6 +567,32 @@ test "a record stone is announced" {
   expect tab.has_text(css(".toast"), "A record stone: {widest} across!")
 }
 
+test "on a small phone, the core can be seen and dragged while a record is announced" {
+  set_time_limit(5m)
+  (width, height, core) = each((360, 640, vec2(159, 117)), (667, 331, vec2(136, 119)))
+  tab = open_storm(width, height, has_touch_screen: true)
+  wait(22.1s)
+  expect tab.has_text(css(".toast"), "A record stone: 7.0 cm across!")
+
+  ring = layout_of(tab).pixels_per_km() * 0.5
+  expect not tab.bounding_box(css(".toasts"))
+    .overlaps(box_between(core - vec2(ring, ring), core + vec2(ring, ring)))
+
+  tab.finger_down(css("canvas"), F64(core.x), F64(core.y))
+  tab.finger_move(css("canvas"), F64(core.x) + 30.0, F64(core.y))
+  wait(frame)
+  expect text_of(tab, "#hint").starts_with("Updraft")
+}
+
+fn box_between(from: Vec2, to: Vec2) -> BoundingBox {
+  BoundingBox {
+    x: F64(from.x),
+    y: F64(from.y),
+    width: F64(to.x - from.x),
+    height: F64(to.y - from.y),
+  }
+}
+
 test "the storm outlasts a lost GPU, and is drawn again" {
   set_time_limit(5m)
   tab = open_storm(400, 300)
