@@ -593,6 +593,42 @@ fn box_between(from: Vec2, to: Vec2) -> BoundingBox {
   }
 }
 
+// The core goes 5 km to each side and from 3 to 9.5 km up, and its ring is 0.62 km at most.
+fn expect_notice_in_the_clear(tab: BrowserTab, width: Int, height: Int) {
+  layout = layout_of(tab)
+  reach = box_between(layout.to_window(vec2(-5.62, 10.12)), layout.to_window(vec2(5.62, 2.38)))
+  notice = tab.bounding_box(css(".toasts"))
+  buttons = tab.bounding_boxes(css("button:not(.toast button)"))
+  expect not notice.overlaps(reach) and buttons.all(button => not notice.overlaps(button))
+  expect 0.0 <= notice.x <= F64(width) - notice.width
+  expect 0.0 <= notice.y <= F64(height) - notice.height
+  expect not tab.overflows_horizontally(css(".toasts, .toast"))
+}
+
+// With so light a tray, two stones in a row are records. No time passes as the window is resized.
+test "in a window of any shape, notices cover no button and no place that the core can reach" {
+  set_time_limit(10m)
+  light = json.encode(tray_of([(1, 1)]))
+  tab = open_storm(400, 700, remembered: light, has_touch_screen: each(true, false))
+  for k, key in [".", "c"] {
+    tab.press(key)
+    expect becomes_true(4s, () => tab.count(css("#tray button")) == k + 2)
+  }
+
+  wait(frame * 5)
+  expect tab.has_text(css(".toasts[aria-live]"), "A record stone: 4.4 cm across!")
+  for shows_help in [false, true] {
+    if shows_help { tab.press("?") }
+    for width in [320, 360, 480, 568, 667, 768, 1280, 2560] {
+      for height in [240, 320, 331, 416, 417, 568, 600, 601, 640, 760, 1024, 1440] {
+        tab.resize(width, height)
+        if shows_help { tab.scroll_by(css("dialog"), 0.0, 9999.0) }
+        expect_notice_in_the_clear(tab, width, height)
+      }
+    }
+  }
+}
+
 test "the storm outlasts a lost GPU, and is drawn again" {
   set_time_limit(5m)
   tab = open_storm(400, 300)
