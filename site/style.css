@@ -8,7 +8,7 @@ h1, h2, h3, p { margin: 0; }
 h1, h2 { font-family: Georgia, "Times New Roman", serif; font-weight: normal; }
 
 /* The page measures the stage and the bench's parts, and the GPU draws behind them. */
-main { --followed: #a6ff6b; position: fixed; inset: 0; display: grid; grid-template-columns: 1fr min(22rem, 55%); color: #eef3fb; background: none; user-select: none; }
+main { --followed: #a6ff6b; --bench-width: min(22rem, 55%); --bench-height: 0px; position: fixed; inset: 0; display: grid; grid-template-columns: 1fr var(--bench-width); color: #eef3fb; background: none; user-select: none; }
 #stage { position: relative; min-width: 0; min-height: 0; pointer-events: none; }
 #stage > [role=alert] { position: absolute; inset: 45% 1rem auto; text-align: center; }
 
@@ -30,6 +30,8 @@ dialog h2 { outline: none; }
 dialog ul { margin: 0.75rem 0; padding-left: 1.1rem; }
 .toasts { --toasts-inset: 4.5rem auto auto 1.1rem; width: auto; }
 .toast { color: #ffd84d; background: #0d1729; }
+/* A stack of notices would reach the core, and a new record makes the last one stale. */
+.toast ~ .toast { display: none; }
 .isotherm { right: 0.25rem; translate: 0 calc(-100% - 3px); padding: 0 0.4rem; border-radius: 0.6rem; font-size: 0.72rem; background: #0b142866; }
 .isotherm.white { color: #fff3e6; }
 .isotherm.clear { color: #8fe6fa; }
@@ -97,5 +99,19 @@ dialog ul { margin: 0.75rem 0; padding-left: 1.1rem; }
   #tray button { line-height: 1; }
 }
 @media (max-aspect-ratio: 1/1) {
-  main { grid-template: minmax(0, 1fr) max(19.5rem, 33%) / minmax(0, 1fr); }
+  main { --bench-width: 0px; --bench-height: max(19.5rem, 33%); grid-template: minmax(0, 1fr) var(--bench-height) / minmax(0, 1fr); }
+}
+
+/* On a low stage there's no room above the core's reach, so a notice goes over the water's figures. */
+@media (max-aspect-ratio: 1/1), (max-height: 37.5rem) {
+  .toasts { --toasts-inset: auto auto calc(var(--bench-height) + 0.35rem) 0.85rem; width: min(25.5rem, 100% - var(--bench-width) - 1.7rem); container-type: inline-size; }
+  .toast { min-height: 3.1rem; margin: 0; padding: 0.2rem 0.2rem 0.2rem 0.6rem; gap: 0; font-size: 0.85rem; line-height: 1.2; }
+  /* The figures take two rows at this width. */
+  @container (width < 20.5rem) { .toast { min-height: 4.3rem; } }
+  /* This leaves room for the help's button. */
+  dialog .toasts { max-width: calc(100% - 13.5rem); }
+}
+/* Here the bench leaves hardly any stage, so a notice keeps to the left of the core and the buttons. */
+@media (max-aspect-ratio: 1/1) and (max-height: 28rem) {
+  .toasts { --toasts-inset: 0.4rem auto auto 0.4rem; width: calc(50% - 2rem); }
 }

@@ -610,17 +610,17 @@ test "in a window of any shape, notices cover no button and no place that the co
   set_time_limit(10m)
   light = json.encode(tray_of([(1, 1)]))
   tab = open_storm(400, 700, remembered: light, has_touch_screen: each(true, false))
-  for k, key in [".", "c"] {
-    tab.press(key)
-    expect becomes_true(4s, () => tab.count(css("#tray button")) == k + 2)
+  for (keys, width) in [("...", "4.0 cm"), ("c", "4.4 cm")] {
+    for key in keys.chars { tab.press("{key}") }
+    expect becomes_true(4s, () => tab.has_text(css("main"), "A record stone: {width} across!"))
   }
 
   wait(frame * 5)
-  expect tab.has_text(css(".toasts[aria-live]"), "A record stone: 4.4 cm across!")
+  expect tab.has_text(css(".toasts[aria-live]"), "4.4 cm")
   for shows_help in [false, true] {
     if shows_help { tab.press("?") }
     for width in [320, 360, 480, 568, 667, 768, 1280, 2560] {
-      for height in [240, 320, 331, 416, 417, 568, 600, 601, 640, 760, 1024, 1440] {
+      for height in [240, 320, 331, 448, 449, 568, 600, 601, 640, 760, 1024, 1440] {
         tab.resize(width, height)
         if shows_help { tab.scroll_by(css("dialog"), 0.0, 9999.0) }
         expect_notice_in_the_clear(tab, width, height)
