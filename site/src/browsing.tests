@@ -28,6 +28,9 @@ pub fn open_storm(
   tab
 }
 
+// A first visit on a desktop, 0.4 seconds after it opened.
+pub fn open_desktop() -> BrowserTab { open_storm(1280, 760) }
+
 // A copy of the page's world, as it is this many frames after the four of open_storm.
 pub fn twin_after(frames: u8) -> World {
   var twin = World(1)
@@ -62,12 +65,28 @@ pub fn layout_of(tab: BrowserTab) -> Layout {
 
 pub fn text_of(tab: BrowserTab, selector: Str) -> Text { tab.texts(css(selector)).join("") }
 
+pub fn summary(tab: BrowserTab) -> Text { text_of(tab, "#bench hgroup p") }
+
+pub fn ring_name(tab: BrowserTab) -> Text { text_of(tab, "#ring h3") }
+
+pub fn tray_widths(tab: BrowserTab) -> List<Text> { tab.texts(css("#tray button")) }
+
+pub fn moment_shown(tab: BrowserTab) -> Int {
+  tab.value("Moment of the journey").to_int() else panic("a slider holds a number")
+}
+
 pub fn wind_speed(tab: BrowserTab) -> Int {
   text_of(tab, "#hint").words().list()[1].to_int() else panic("the gauge has a number")
 }
 
 pub fn point_at(tab: BrowserTab, point: Vec2) {
   tab.point_at(css("main"), F64(point.x), F64(point.y))
+}
+
+pub fn click_at(tab: BrowserTab, point: Vec2) {
+  point_at(tab, point)
+  tab.pointer_down()
+  tab.pointer_up()
 }
 
 pub fn put_finger(tab: BrowserTab, point: Vec2, finger: Int = 1) {
