@@ -7,20 +7,15 @@ import ./bench/saved_tray { SavedTray }
 import ./bench/specimen { Specimen }
 import ./hands { Hands, PointerId }
 import ./layout { Layout }
+import ./presses { ground_height }
 import ./rules/water { StoneId }
-import ./storm/hail { Flier }
+import ./storm/hail
 import ./storm/storm { Storm, beat_seconds }
 import ./storm/updraft
 import ./watcher { Watcher }
 
 // The storm has been going this long when the page opens, so that there's already hail to see.
 const head_start_beats = 770
-
-// A press below this height is meant for a stone, and never takes hold of the core.
-const ground_height: F32 = 0.8
-
-// While paused, a press this near to a flying stone follows it.
-const choosing_pixels: F32 = 24
 
 // An arrow key moves the core this far.
 const nudge_km: F32 = 0.35
@@ -195,42 +190,15 @@ pub fn World.handle(edit self, input: Input) {
 fn World.press(edit self, pointer: PointerId, place: Vec2) {
   // A mouse may have been let go where the page couldn't hear it.
   @hands.lift(pointer)
-  lying = balls.in_front(balls.on_the_ground(@storm), place)
-
-  // A huge stone's bounce can take the top of it into the sky.
-  if place.y > ground_height and lying is none {
-    if @is_paused and @flier_pressed_at(place) is some(id) { return @follow(id) }
-    @hands.press(pointer, place)
-    @start_steering()
-  } else if @is_paused and @low_flier_pressed_at(place) is some(id) {
-    @follow(id)
-  } else if (lying else @storm.fallen_nearest(place)?.id) is some(id) {
-    @ask_for(id)
+  match presses.meaning_of(place, @storm, @layout, @is_paused) {
+    :steer => {
+      @hands.press(pointer, place)
+      @start_steering()
+    }
+    :follow(id) => @follow(id)
+    :fetch(id) => @ask_for(id)
+    :nothing => {}
   }
-}
-
-// A press on the amber ring, or inside it, is meant for the core.
-fn World.flier_pressed_at(self, place: Vec2) -> StoneId? {
-  ring = @storm.updraft.ring_radius(F32(@storm.time)) + updraft.ring_stroke
-  if (place - @storm.updraft.core).length() <= ring { return none }
-  @flier_near(place)?.id
-}
-
-// Near the ground, a press is for the stone that's drawn under it, or else for the nearest middle.
-fn World.low_flier_pressed_at(self, place: Vec2) -> StoneId? {
-  claim if result is some(id) { hail.count_of(id, @storm.hail.aloft) > 0 }
-
-  if balls.in_front(balls.aloft(@storm), place) is some(id) { return id }
-  if balls.in_front(balls.on_the_ground(@storm), place) is not none { return none }
-  flier = try @flier_near(place)
-  lying = @storm.fallen_nearest(place) else return flier.id
-  if (flier.at - place).length() <= (lying.at() - place).length() { flier.id } else { none }
-}
-
-fn World.flier_near(self, place: Vec2) -> Flier? {
-  nearest = try @storm.hail.nearest(place)
-  pixels = (nearest.at - place).length() * @layout.pixels_per_km()
-  if pixels <= choosing_pixels { nearest } else { none }
 }
 
 fn World.toggle_follow(edit self) {

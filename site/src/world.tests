@@ -798,6 +798,14 @@ test "near the ground, a paused press that's on no stone goes to the nearest mid
   expect world.is_paused == (fetched is none) and world.hand() is none
 }
 
+test "a press on bare ground reaches a lying stone that's within 1.5 km, and no farther" {
+  (x, fetched): (F32, StoneId?) = each((1.49, 1), (1.51, none))
+  var world = world_with([])
+  lay_stone(edit world.storm, vec2(0, 0), 60_000)
+  press_at(edit world, vec2(x, 0))
+  expect world.watcher.errand == fetched and world.hand() is none
+}
+
 // One of 182.883 g has nearly melted, and lies hidden behind it.
 test "a press on the rightmost stone on the ground fetches it, on its middle or off it" {
   set_time_limit(2m)

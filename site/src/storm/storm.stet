@@ -179,10 +179,9 @@ pub fn Storm.position_of(self, id: StoneId) -> Vec2? {
   (try @fallen.first_where(stone => stone.id == id)).at()
 }
 
-// The stone on the ground that's nearest to a place, if any is near enough to have been meant.
+// The stone on the ground that's nearest to a place, however far off that is.
 pub fn Storm.fallen_nearest(self, place: Vec2) -> Fallen? {
-  nearest = try @fallen.min_by(stone => ((stone.at() - place).length() * 1000).to_int_clamped())
-  if (nearest.at() - place).length() < 1.5 { nearest } else { none }
+  @fallen.min_by(stone => ((stone.at() - place).length() * 1000).to_int_clamped())
 }
 
 // The stones on the ground, from west to east.
