@@ -1,6 +1,6 @@
 // The storm, the watcher and her bench, and what a person is doing to them. Nothing here needs a
 // GPU.
-import shading { Vec2, mix }
+import shading { Vec2 }
 import ./balls
 import ./bench/bench { Bench }
 import ./bench/saved_tray { SavedTray }
@@ -12,6 +12,7 @@ import ./rules/water { StoneId }
 import ./storm/hail
 import ./storm/storm { Storm, beat_seconds }
 import ./storm/updraft
+import ./viewing { Fades }
 import ./watcher { Watcher }
 
 // The storm has been going this long when the page opens, so that there's already hail to see.
@@ -30,9 +31,7 @@ pub type World {
   hands: Hands = Hands(),
   // This is the stone that a person last sent the watcher to fetch.
   pub readonly asked_for: StoneId? = none,
-  // These run from 0.0 to 1.0, as the open stone's path fades in and the storm dims behind it.
-  pub readonly path_shown: F32 = 0,
-  pub readonly dimming: F32 = 0,
+  pub readonly fades: Fades = Fades {},
 }
   // The stones on the tray are just those that are counted as ice and aren't in the air or on the
   // ground.
@@ -270,8 +269,9 @@ pub fn World.step(edit self, seconds: F32) {
     == (identical(@bench.tray, old @bench.tray) and @bench.marked == old @bench.marked)
 
   @bench.step(seconds)
-  @fade_path(seconds)
-  @layout.pan = mix(@layout.pan, @wanted_pan(), seconds * 5)
+  is_being_steered = @is_being_steered()
+  @fades.step(@bench, is_being_steered, seconds)
+  viewing.slide(edit @layout, @bench, is_being_steered, seconds)
   if @is_paused { return }
 
   @hands.step(seconds)
@@ -291,29 +291,6 @@ fn World.step_storm(edit self, seconds: F32) {
 // A key's hold on the core doesn't run out during a pause, but nobody is steering by it.
 fn World.is_being_steered(self) -> Bool {
   if @is_paused { @hands.has_a_pointer() } else { @hand() is not none }
-}
-
-// The path shows while it's being replayed or read, but keeps out of the way of someone steering.
-fn World.fade_path(edit self, seconds: F32) {
-  is_wanted = (@bench.is_replaying() or @bench.is_being_read()) and not @is_being_steered()
-  @path_shown = mix(@path_shown, if is_wanted { 1 } else { 0 }, seconds * 5)
-  if @bench.parting() < 1 { @path_shown = 0 }
-  @dimming = mix(@dimming, if @bench.is_being_read() { 1 } else { 0 }, seconds * 5)
-}
-
-// A stone may have strayed off the stage, so the view slides over to its path while it's being
-// read.
-fn World.wanted_pan(self) -> F32 {
-  if not @bench.is_being_read() or @is_being_steered() { return 0 }
-  specimen = @bench.specimen() else return 0
-  focus = hail.position_of(specimen.stone.path[@bench.moment()].place).x
-  var west = focus, east = focus
-  for point in specimen.stone.path {
-    x = hail.position_of(point.place).x
-    (west, east) = (min(west, x), max(east, x))
-  }
-
-  @layout.pan_to_show(west, east, focus)
 }
 
 // A stone on the tray is still part of the storm's ice, until it's put out to melt.

@@ -365,7 +365,7 @@ fn expect_reading_shows_its_path(edit world: World) {
   run_until(edit world, 2, now => now.bench.parting() == 1)
   world.handle(:hold_ring)
   run_as_page(edit world, 1)
-  expect world.path_shown > 0.99 and is_on_stage(world.layout, place_being_read(world))
+  expect world.fades.path_shown > 0.99 and is_on_stage(world.layout, place_being_read(world))
 }
 
 test "whatever came before a pause, reading shows the path once no pointer holds the core" (
@@ -392,14 +392,14 @@ test "while paused, the view slides to a far path once the pointer lifts, and a 
   press_at(edit world, vec2(0, 6))
   for input in [Input.nudge(vec2(-1, 0)), :toggle_pause, :show_moment(far)] { world.handle(input) }
   run_for(edit world, 3)
-  expect world.path_shown < 0.01 and not is_on_stage(world.layout, place_being_read(world))
+  expect world.fades.path_shown < 0.01 and not is_on_stage(world.layout, place_being_read(world))
 
   world.handle(:release(1))
   expect_reading_shows_its_path(edit world)
 
   world.handle(:toggle_pause)
   run_for(edit world, 2)
-  expect world.hand() is not none and world.path_shown < 0.01
+  expect world.hand() is not none and world.fades.path_shown < 0.01
 }
 
 // The core starts at (0, 6.9), and the stones' ids count from 1.

@@ -17,7 +17,7 @@ const piece_pixels: F32 = 4
 pub fn draw(edit pass: g.RenderPass, world: World) {
   specimen = world.bench.specimen() else return
   ring = world.bench.ring() else return
-  (layout, playhead, shown) = (world.layout, world.bench.playhead(), world.path_shown)
+  (layout, playhead, shown) = (world.layout, world.bench.playhead(), world.fades.path_shown)
   in_storm = specimen.stone.path.map(point => layout.to_window(hail.position_of(point.place)))
   chart = Chart.of(specimen.stone, layout.chart)
   in_chart = chart.points(specimen.stone)
@@ -30,7 +30,7 @@ pub fn draw(edit pass: g.RenderPass, world: World) {
 
   lines = guides(chart)
     + path(specimen, ring, in_chart, 0.9, 1)
-    + path(specimen, ring, in_storm, 1 + world.dimming * 0.6, shown)
+    + path(specimen, ring, in_storm, 1 + world.fades.dimming * 0.6, shown)
     + pointer_line(on_ring, place, layout.words, shown * 0.8)
   ribbons.draw(edit pass, lines, 0.7)
   draw_dots(edit pass, [

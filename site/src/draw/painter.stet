@@ -47,8 +47,8 @@ pub fn Painter.draw(edit self, world: World, canvas: HTMLCanvasElement, shows_li
   )
   scene = @render_scene(edit frame, world, light)
   glow = film.render_glow(edit frame, scene)
-  (pane, exposure) = (world.layout.bench, 1 - world.dimming * 0.7)
-  any_path_shown = if world.followed() is none { world.path_shown } else { 1 }
+  (pane, exposure) = (world.layout.bench, 1 - world.fades.dimming * 0.7)
+  any_path_shown = if world.followed() is none { world.fades.path_shown } else { 1 }
   frame.render_to_screen(black, (edit pass) => {
     pass.camera = world.layout.window_camera()
     pass.fill(
