@@ -5,13 +5,13 @@ import ./bench/saved_tray { tray_of }
 import ./bench/specimen { Specimen }
 import ./bench/words
 import ./browsing {
-  brightness, color_near, color_of, draw_frame, follow, frame, is_amber, is_blue_sky, is_green,
-  is_ice_blue, is_white, layout_of, open_storm, point_at, rect_of, text_of, twin_after, wind_speed,
+  brightness, color_near, color_of, draw_frame, frame, is_amber, is_blue_sky, is_green, is_ice_blue,
+  is_white, layout_of, open_storm, point_at, rect_of, text_of, twin_after, wind_speed,
 }
 import ./rules/stone { Stone, Waypoint }
 import ./storm/hail
 import ./storm/storm { Fallen, Storm }
-import ./world { World }
+import ./world { World, run_as_page }
 
 with test_tabs
 
@@ -210,7 +210,7 @@ fn grow_and_cut(tab: BrowserTab, hand: Vec2, find: fn(Storm) -> Fallen?) -> Spec
   press_both(tab, edit twin, hand)
   var frames = 0
   while find(twin.storm) is none and frames < 600 {
-    follow(edit twin, 1)
+    run_as_page(edit twin, frame)
     frames += 1
   }
 
@@ -466,7 +466,7 @@ test "each arrow key moves the core its own way, and the gauge shows the largest
   press_arrow(tab, edit twin, "down", vec2(0, -1), 4)
   wait(frame * 14)
   draw_frame(tab)
-  follow(edit twin, 15)
+  run_as_page(edit twin, frame * 15)
   expect has_core_at(tab, start + vec2(-2.1, -1.4)) and not has_core_at(tab, start)
 
   widths = twin.storm.hail.aloft
@@ -693,7 +693,7 @@ test "lightning strikes, except for someone who has asked for less motion" {
 fn first_strike() -> (Int, World) {
   var twin = twin_after(0), frames = 0
   while twin.storm.lightning.flash() < 0.5 {
-    follow(edit twin, 1)
+    run_as_page(edit twin, frame)
     frames += 1
   }
 
@@ -745,7 +745,7 @@ test "the Follow button and the F key put a flying stone on the bench, and take 
   twin.handle(:toggle_follow)
   wait(frame * 19)
   draw_frame(tab)
-  follow(edit twin, 20)
+  run_as_page(edit twin, frame * 20)
   specimen = followed_by(twin)
   expect tab.attribute("Follow", "aria-pressed") == "true"
   expect text_of(tab, "#whereabouts") == "Still aloft"
@@ -798,7 +798,7 @@ test "a pointer that's held on a followed stone's chart keeps to its place as th
   tab.pointer_down()
   point_at(tab, chart.at + chart.size * vec2(0.75, 0.5))
   wait(frame * 30)
-  follow(edit twin, 31)
+  run_as_page(edit twin, frame * 31)
 
   // The page leaves a slider's own value alone while it's pressed, so it's read just afterward.
   tab.pointer_up()
@@ -815,7 +815,7 @@ fn place_of_followed(twin: World) -> Vec2 {
 fn draw_when(tab: BrowserTab, edit twin: World, is_wanted: fn(Vec2) -> Bool) -> Vec2 {
   var frames = 0
   while frames == 0 or not is_wanted(place_of_followed(twin)) {
-    follow(edit twin, 1)
+    run_as_page(edit twin, frame)
     frames += 1
   }
 
@@ -838,7 +838,7 @@ test "on a phone, an arrow points to a followed stone that's off the stage, unti
   twin.arrange(layout_of(tab))
   press_both(tab, edit twin, vec2(6, 6))
   wait(frame * 200)
-  follow(edit twin, 200)
+  run_as_page(edit twin, frame * 200)
   tab.press("f")
   twin.handle(:toggle_follow)
 
@@ -869,11 +869,11 @@ test "the core's ring shows all the way round, in front of a followed path or on
   twin.arrange(layout_of(tab))
   press_both(tab, edit twin, vec2(0, 6))
   wait(frame * 10)
-  follow(edit twin, 10)
+  run_as_page(edit twin, frame * 10)
   tab.press("f")
   twin.handle(:toggle_follow)
   wait(frame * 200)
-  follow(edit twin, 200)
+  run_as_page(edit twin, frame * 200)
   tab.press("p")
   draw_frame(tab)
   expect_whole_ring(tab, twin)

@@ -2,7 +2,7 @@
 import shading { Vec2, vec2 }
 import test_tabs { BrowserTab, TestColor, css, open_blank_tab, wait }
 import ./layout { Layout, Rect }
-import ./world { World }
+import ./world { World, run_as_page }
 
 // The GPU is drawn in software, so the window is small and frames are few.
 pub const frame = 100ms
@@ -34,13 +34,8 @@ pub fn open_desktop() -> BrowserTab { open_storm(1280, 760) }
 // A copy of the page's world, as it is this many frames after the four of open_storm.
 pub fn twin_after(frames: u8) -> World {
   var twin = World(1)
-  follow(edit twin, Int(frames) + 4)
+  run_as_page(edit twin, frame * (Int(frames) + 4))
   twin
-}
-
-// Keeps a twin in step with a page that has waited this many frames.
-pub fn follow(edit twin: World, frames: Int) {
-  for _ in 0..frames * 6 { twin.step(1.0 / 60.0) }
 }
 
 // Draws one frame, for the test to look at.

@@ -6,8 +6,23 @@ import ./bench/words
 import ./layout { Rect }
 import ./storm/storm { add_stone, lay_stone, storm_with }
 
-fn run_for(edit world: World, seconds: u8) {
-  for _ in 0..Int(seconds) * 10 { world.step(beat_seconds) }
+// A step of a whole beat is the longest that a storm can take, and so the quickest to test with.
+fn run_for(edit world: World, time: Duration) {
+  for _ in 0..time.ms() / 100 { world.step(beat_seconds) }
+}
+
+fn run_until(edit world: World, limit: Duration, is_done: fn(World) -> Bool) {
+  for _ in 0..limit.ms() / 100 {
+    if is_done(world) { return }
+    world.step(beat_seconds)
+  }
+
+  panic("it didn't happen in {limit}")
+}
+
+// The page's steps are shorter than a beat, which makes for a slightly different storm.
+pub fn run_as_page(edit world: World, time: Duration) {
+  for _ in 0..time.ms() * 60 / 1000 { world.step(1.0 / 60.0) }
 }
 
 fn press_at(edit world: World, place: Vec2) {
@@ -33,7 +48,7 @@ test "left alone, the watcher fills her tray, and keeps her heaviest stone" {
   var world = World(1), record = 0
   expect world.bench.specimen() is not none
   for _ in 0..25 {
-    run_for(edit world, 10)
+    run_for(edit world, 10s)
     expect world.bench.heaviest() >= record
     record = world.bench.heaviest()
     expect_all_ice_has_a_place(world)
@@ -49,7 +64,7 @@ test "a press on a fallen stone has it fetched and cut, even if it was about to 
   press_at(edit world, stone.at())
   expect world.hand() is none
 
-  run_for(edit world, 4)
+  run_for(edit world, 4s)
   expect world.bench.specimen()?.id == stone.id
 }
 
@@ -61,12 +76,12 @@ test "a stone that was asked for is opened, even for someone who reads a ring me
   world.handle(:point_into_slice(world.layout.from_slice(vec2(0.5, 0))))
   expect world.bench.is_being_read() and world.bench.specimen()?.id == reading
 
-  run_for(edit world, 4)
+  run_for(edit world, 4s)
   expect asked_for != reading and world.bench.specimen()?.id == asked_for
 
   // One that she chooses for herself waits on the tray.
   tray = world.bench.tray.map(specimen => specimen.id)
-  run_for(edit world, 40)
+  run_for(edit world, 40s)
   expect world.bench.tray.any(specimen => not tray.has(specimen.id))
   expect world.bench.specimen()?.id == asked_for
 }
@@ -74,7 +89,7 @@ test "a stone that was asked for is opened, even for someone who reads a ring me
 test "the keys can send for each stone on the ground, wherever she is and whatever she's doing" {
   set_time_limit(2m)
   var world = World(1)
-  run_for(edit world, u8(each(0..6) * 9))
+  run_for(edit world, 9s * each(0..6))
   var sent_for = Set<StoneId?>()
   for side in [each(Side.west, Side.east), :west, :east] {
     for _ in 0..world.storm.fallen.size {
@@ -92,10 +107,10 @@ fn lightest_kept(world: World) -> StoneId {
 
 test "a stone that's opened from the tray isn't put out to melt by the next that she brings" {
   var world = World(1)
-  run_for(edit world, 45)
+  run_for(edit world, 45s)
   chosen = lightest_kept(world)
   world.handle(:cut(chosen))
-  run_for(edit world, 2)
+  run_for(edit world, 2s)
   expect world.bench.specimen()?.id == chosen
 }
 
@@ -103,7 +118,7 @@ test "a stone that's opened from the tray isn't put out to melt by the next that
 test "whenever and however a person opens a stone, it stays for its whole journey, and no longer" {
   set_time_limit(2m)
   var world = World(1)
-  run_for(edit world, u8(each(0..8) * 7))
+  run_for(edit world, 7s * each(0..8))
   chosen = if each(true, false) {
     world.handle(:cut(lightest_kept(world)))
     lightest_kept(world)
@@ -124,7 +139,7 @@ test "whenever and however a person opens a stone, it stays for its whole journe
   }
 
   expect not world.bench.is_replaying()
-  run_for(edit world, 30)
+  run_for(edit world, 30s)
   expect world.bench.specimen()?.id != chosen
 }
 
@@ -155,7 +170,7 @@ test "with the core at its limit, stones come to rest where a phone can see and 
       press_at(edit world, vec2(if second == 0 { side * 7 } else { side * -7 }, height))
     }
 
-    run_for(edit world, 1)
+    run_for(edit world, 1s)
     for stone in world.storm.fallen {
       expect is_on_stage(phone, stone.rest) and (stone.age < 2 or is_on_stage(phone, stone.at()))
     }
@@ -170,7 +185,7 @@ test "with the core at its limit, stones come to rest where a phone can see and 
     settled.max_by(stone => (stone.rest.x.abs() * 1000).to_int_clamped()) else panic("no hail")
   world.handle(:release(1))
   press_at(edit world, farthest.at())
-  run_for(edit world, 6)
+  run_for(edit world, 6s)
   expect farthest.rest.x.abs() > 5.5 and world.bench.specimen()?.id == farthest.id
 }
 
@@ -189,7 +204,7 @@ fn cut_far_stone(edit world: World, hand: fn(F32) -> Vec2) {
 
     world.handle(:release(1))
     world.ask_for(far.id)
-    run_for(edit world, 6)
+    run_for(edit world, 6s)
     expect world.bench.specimen()?.id == far.id
     return
   }
@@ -208,7 +223,7 @@ test "a ring that formed far to the east points to a place that a phone shows" {
   cut_far_stone(edit world, _ => vec2(5, 6))
   world.handle(:turn_rings(-99))
   for _ in 0..20 {
-    run_for(edit world, 2)
+    run_for(edit world, 2s)
     expect is_on_stage(world.layout, place_being_read(world))
     world.handle(:turn_rings(1))
   }
@@ -224,13 +239,13 @@ test "wherever a stone has been, the moment that's being read is on the stage" {
   world.handle(:toggle_pause)
   for moment in 0..(world.bench.specimen()?.stone.path.size else 0) {
     world.handle(:show_moment(moment))
-    run_for(edit world, 1)
+    run_for(edit world, 1s)
     expect is_on_stage(world.layout, place_being_read(world))
   }
 
   // Once the reader goes back to the storm, all of the field is there to be pressed again.
   press_at(edit world, vec2(0, 6))
-  run_for(edit world, 2)
+  run_for(edit world, 2s)
   expect [F32(-6.5), 6.5].all(x => is_on_stage(world.layout, vec2(x, 0)))
 }
 
@@ -241,7 +256,7 @@ test "the core is held from a press in the sky until it's released" {
 
   press_at(edit world, vec2(0, 6))
   world.handle(:move(1, world.layout.to_window(vec2(3, 8))))
-  run_for(edit world, 3)
+  run_for(edit world, 3s)
   expect (world.storm.updraft.core - vec2(3, 8)).length() < 0.01
 
   world.handle(:release(1))
@@ -253,10 +268,10 @@ test "an arrow key moves the core and holds it for a moment, whatever the pointe
   before = world.storm.updraft.core
   for _ in 0..4 { world.handle(:nudge(vec2(1, 0))) }
   world.handle(:move(1, vec2(0, 0)))
-  run_for(edit world, 2)
+  run_for(edit world, 2s)
   expect (world.storm.updraft.core - before - vec2(1.4, 0)).length() < 0.01
 
-  run_for(edit world, 1)
+  run_for(edit world, 1s)
   expect world.hand() is none
 }
 
@@ -292,7 +307,7 @@ test "the core is held for as long as any finger is down on it, and by the lates
       }
       :arrow => {
         world.handle(:nudge(vec2(1, 0)))
-        run_for(edit world, 3)
+        run_for(edit world, 3s)
       }
     }
 
@@ -304,11 +319,11 @@ test "a pause stops the storm but not the replay, and steering ends it" {
   var world = World(1)
   (time, moment) = (world.storm.time, world.bench.moment())
   world.handle(:toggle_pause)
-  run_for(edit world, 1)
+  run_for(edit world, 1s)
   expect world.storm.time == time and world.bench.moment() > moment
 
   press_at(edit world, world.storm.updraft.core)
-  run_for(edit world, 1)
+  run_for(edit world, 1s)
   expect world.storm.time > time
 }
 
@@ -354,7 +369,7 @@ test "whatever a person does, all of the ice has a place and a ring stays open" 
   var world = World(1)
   for deed in deeds {
     world.handle(input_for(deed, world))
-    run_for(edit world, 1)
+    run_for(edit world, 1s)
     expect_all_ice_has_a_place(world)
     expect world.bench.ring() is not none
   }
@@ -362,9 +377,9 @@ test "whatever a person does, all of the ice has a place and a ring stays open" 
 
 // A stone that has just been opened has to finish coming apart first.
 fn expect_reading_shows_its_path(edit world: World) {
-  run_until(edit world, 2, now => now.bench.parting() == 1)
+  run_until(edit world, 2s, now => now.bench.parting() == 1)
   world.handle(:hold_ring)
-  run_as_page(edit world, 1)
+  run_as_page(edit world, 1s)
   expect world.fades.path_shown > 0.99 and is_on_stage(world.layout, place_being_read(world))
 }
 
@@ -391,14 +406,14 @@ test "while paused, the view slides to a far path once the pointer lifts, and a 
   far = path.find_where(point => point.place.east > 7000) else panic("it went that far")
   press_at(edit world, vec2(0, 6))
   for input in [Input.nudge(vec2(-1, 0)), :toggle_pause, :show_moment(far)] { world.handle(input) }
-  run_for(edit world, 3)
+  run_for(edit world, 3s)
   expect world.fades.path_shown < 0.01 and not is_on_stage(world.layout, place_being_read(world))
 
   world.handle(:release(1))
   expect_reading_shows_its_path(edit world)
 
   world.handle(:toggle_pause)
-  run_for(edit world, 2)
+  run_for(edit world, 2s)
   expect world.hand() is not none and world.fades.path_shown < 0.01
 }
 
@@ -417,7 +432,7 @@ test "F follows the stone that's nearest the core, and keeps to it, with the cor
   world.handle(:toggle_follow)
   expect world.followed() == 3 and world.bench.specimen()?.id == 3 and world.hand() is not none
 
-  run_for(edit world, 2)
+  run_for(edit world, 2s)
   expect world.storm.hail.nearest(world.storm.updraft.core)?.id != 3
   expect world.followed() == 3 and world.bench.specimen()?.stone == world.storm.water.stone(3)
   expect world.bench.moment() == 20
@@ -460,7 +475,7 @@ test "while paused, a press near a flying stone follows it, and any other press 
   world.handle(:toggle_pause)
   press_beside(edit world, vec2(3, 5), vec2(10, 0))
   world.handle(:move(1, vec2(0, 0)))
-  run_for(edit world, 1)
+  run_for(edit world, 1s)
   expect world.followed() == 2 and world.is_paused and world.hand() is none
   expect world.storm.updraft.core == vec2(0, 6.9)
 
@@ -487,25 +502,16 @@ test "a finger that chooses a stone just outside the ring leaves the core with t
   expect world.followed() == 1 and world.is_paused and world.hand().map(at => at.y.round()) == 6
 }
 
-fn run_until(edit world: World, seconds: u8, is_done: fn(World) -> Bool) {
-  for _ in 0..Int(seconds) * 10 {
-    if is_done(world) { return }
-    world.step(beat_seconds)
-  }
-
-  panic("it didn't happen in {seconds} seconds")
-}
-
 // Stone 1 is on the tray, and stone 2 is followed and has just landed, with stone 3 beside it. Each
 // is 1 cm wide, since they fall far outside the cloud. `meanwhile` happens while 2 is still aloft.
 fn after_landing(meanwhile: [Input]) -> World {
   var world = world_with([vec2(-20, 3), vec2(20, 9), vec2(22, 8.5)])
-  run_until(edit world, 10, now => now.storm.has_landed(1))
+  run_until(edit world, 10s, now => now.storm.has_landed(1))
   world.ask_for(1)
-  run_until(edit world, 4, now => now.bench.has(1))
+  run_until(edit world, 4s, now => now.bench.has(1))
   world.follow(2)
   for input in meanwhile { world.handle(input) }
-  run_until(edit world, 20, now => now.storm.has_landed(2))
+  run_until(edit world, 20s, now => now.storm.has_landed(2))
   expect world.storm.water.stone(2).mass == 471 and world.storm.has_landed(3)
   world
 }
@@ -519,16 +525,16 @@ fn expect_brought_in(world: World, id: StoneId) {
 
 test "a followed stone waits on the ground, unmelted, for as long as another is in use" {
   var world = after_landing(reading_another)
-  run_for(edit world, 60)
+  run_for(edit world, 60s)
   expect world.storm.has_landed(2) and not world.storm.water.stones.has(3)
   expect world.bench.specimen()?.id == 1 and world.bench.moment() == 0
   expect_all_ice_has_a_place(world)
 
   world.handle(:point_away)
-  run_until(edit world, 20, now => not now.bench.is_in_use())
+  run_until(edit world, 20s, now => not now.bench.is_in_use())
   expect world.storm.has_landed(2) and world.bench.specimen()?.id == 2
 
-  run_for(edit world, 1)
+  run_for(edit world, 1s)
   expect_brought_in(world, 2)
 }
 
@@ -540,38 +546,38 @@ test "she doesn't wait if the followed stone is asked for, or is itself the one 
     for input in reading_another { world.handle(input) }
   }
 
-  run_until(edit world, 6, now => now.bench.has(2))
+  run_until(edit world, 6s, now => now.bench.has(2))
   expect_brought_in(world, 2)
 }
 
 test "a stone that she's sent for is opened and replayed before the followed one, and gets no mark" {
   var world = after_landing([])
   world.ask_for(3)
-  run_until(edit world, 6, now => now.bench.has(3))
+  run_until(edit world, 6s, now => now.bench.has(3))
   while world.bench.is_in_use() {
     expect world.bench.specimen()?.id == 3 and world.storm.has_landed(2)
     expect world.bench.marked is none
     world.step(beat_seconds)
   }
 
-  run_until(edit world, 3, now => now.bench.has(2))
+  run_until(edit world, 3s, now => now.bench.has(2))
   expect_brought_in(world, 2)
 }
 
 test "a stone that's no longer followed is left to melt like any other" {
   var world = after_landing(reading_another)
-  run_for(edit world, 1)
+  run_for(edit world, 1s)
   world.handle(:toggle_follow)
   world.handle(:point_away)
-  run_for(edit world, 11)
+  run_for(edit world, 11s)
   expect not world.storm.water.stones.has(2) and world.bench.marked is none
 }
 
 test "she gives up a find of her own for the followed stone" {
   var world = world_with([vec2(20, 3), vec2(-20, 3.8)])
   world.follow(2)
-  run_until(edit world, 10, now => now.watcher.errand == 1)
-  run_until(edit world, 10, now => not now.bench.tray.is_empty())
+  run_until(edit world, 10s, now => now.watcher.errand == 1)
+  run_until(edit world, 10s, now => not now.bench.tray.is_empty())
   expect_brought_in(world, 2)
 }
 
@@ -579,7 +585,7 @@ test "she gives up a find of her own for the followed stone" {
 test "in a real storm, a followed stone has the bench all the way, and its buried rings never change" {
   set_time_limit(2m)
   var world = World(1)
-  run_for(edit world, u8(each(0..4) * 5))
+  run_for(edit world, 5s * each(0..4))
   if each(true, false) { press_at(edit world, vec2(0, 6)) }
   world.handle(:toggle_follow)
   var seen = copy (world.bench.followed else panic("some hail is aloft"))
@@ -597,7 +603,7 @@ test "in a real storm, a followed stone has the bench all the way, and its burie
   }
 
   expect_brought_in(world, seen.id)
-  run_for(edit world, 150)
+  run_for(edit world, 150s)
   expect world.bench.marked == seen.id and world.bench.has(seen.id)
 }
 
@@ -611,11 +617,6 @@ fn marked_slot(world: World) -> Size? {
   world.bench.tray.find_where(kept => kept.id == world.bench.marked)
 }
 
-// The page's steps are shorter than a beat, which makes for a slightly different storm.
-fn run_as_page(edit world: World, seconds: u8) {
-  for _ in 0..Int(seconds) * 60 { world.step(1.0 / 60.0) }
-}
-
 test "a first visit has the usual five stones, with none marked and the last open" {
   world = World(1)
   expect masses_of(world) == [8107, 18_667, 97_462, 127_305, 142_749]
@@ -624,7 +625,7 @@ test "a first visit has the usual five stones, with none marked and the last ope
 
 test "the tray that she has gathered after 67 seconds comes back, and comes back again" {
   var world = World(1)
-  run_as_page(edit world, 67)
+  run_as_page(edit world, 67s)
   before = copy world.bench.tray[4]
   for _ in 0..3 {
     expect masses_of(world) == [127_305, 142_749, 160_979, 157_276, 249_805]
@@ -648,8 +649,8 @@ test "a saved tray leaves the storm as it opens on a first visit, apart from its
   for _ in 0..3 {
     expect later.storm.cloud == first.storm.cloud and later.storm.hail == first.storm.hail
     expect later.storm.water.droplets == first.storm.water.droplets
-    run_for(edit first, 30)
-    run_for(edit later, 30)
+    run_for(edit first, 30s)
+    run_for(edit later, 30s)
   }
 }
 
@@ -666,14 +667,14 @@ test "a reload forgets the followed stone, the pause and the reader, but not the
   expect world.followed() is none and not world.is_paused and not world.bench.is_in_use()
   expect world.bench.open_slot() == 4 and world.bench.parting() == 1 and world.bench.moment() == 0
 
-  run_for(edit world, 1)
+  run_for(edit world, 1s)
   expect world.bench.moment() > 20 and world.bench.is_replaying()
 }
 
 // The stone falls far outside the cloud, so it doesn't grow, and she fetches it unasked.
 fn let_her_find(edit world: World, mass: Size) {
   add_stone(edit world.storm, vec2(20, 3), mass)
-  run_until(edit world, 30, now => masses_of(now).has(mass))
+  run_until(edit world, 30s, now => masses_of(now).has(mass))
 }
 
 test "a tray that came back still keeps its heaviest stone and its marked one" {
@@ -694,12 +695,12 @@ test "the twin of a kept stone is a stone of its own, and doesn't share its mark
   var world = World(1)
   twin = world.storm.hail.nearest(world.storm.updraft.core)?.id else panic("some hail is aloft")
   world.handle(:toggle_follow)
-  run_until(edit world, 120, now => now.bench.has(twin))
+  run_until(edit world, 120s, now => now.bench.has(twin))
 
   world = reloaded(world)
-  run_until(edit world, 120, now => now.storm.has_landed(twin))
+  run_until(edit world, 120s, now => now.storm.has_landed(twin))
   world.ask_for(twin)
-  run_until(edit world, 10, now => now.bench.has(twin))
+  run_until(edit world, 10s, now => now.bench.has(twin))
   for _ in 0..2 {
     pair = world.bench.tray.filter(kept => kept.number == twin)
     expect pair.map(kept => kept.id == world.bench.marked) == [true, false]
@@ -714,7 +715,7 @@ test "a tray that outweighs the fallen rain still comes back, and the storm stil
   var world = World(1, saved: tray_of([1, 2, 3, 4, 5].map(id => (id, 3600))))
   expect masses_of(world) == [3_600_000; 5] and world.storm.water.rain == 0
 
-  run_for(edit world, 120)
+  run_for(edit world, 120s)
   expect world.storm.hail.aloft.any(flier => world.storm.water.stone(flier.id).mass > 10_000)
   expect_all_ice_has_a_place(world)
 }
@@ -726,11 +727,11 @@ test "a tray that's empty, or outweighs the rain and the cloud together, is igno
   expect world.bench == first.bench and world.storm.water == first.storm.water
 }
 
-// A first visit in a window of 1280 by 760, after this many tenths of a second.
-fn desktop_after(tenths: Int) -> World {
+// A first visit in a window of 1280 by 760, this long after it opened.
+fn desktop_after(time: Duration) -> World {
   var world = World(1)
   world.arrange(Layout { stage: Rect { size: vec2(928, 760) } })
-  for _ in 0..tenths * 6 { world.step(1.0 / 60.0) }
+  run_as_page(edit world, time)
   world
 }
 
@@ -738,12 +739,12 @@ fn desktop_after(tenths: Int) -> World {
 fn summary_after_click(edit world: World, point: Vec2) -> Text {
   world.handle(:press(1, point))
   world.handle(:release(1))
-  run_as_page(edit world, 4)
+  run_as_page(edit world, 4s)
   words.summary(world.bench.specimen() else panic("a stone is open"))
 }
 
 test "while paused, a press on a stone that's just above the hills follows it" {
-  var world = desktop_after(18)
+  var world = desktop_after(1.8s)
   world.handle(:toggle_pause)
   expect summary_after_click(edit world, vec2(517, each(F32(621), 630)))
     .starts_with("6.4 cm · 125.235 g")
@@ -751,7 +752,7 @@ test "while paused, a press on a stone that's just above the hills follows it" {
 }
 
 test "a paused press on a lying stone fetches it, and an unpaused one ignores a flying stone" {
-  var paused = desktop_after(18), running = desktop_after(18)
+  var paused = desktop_after(1.8s), running = desktop_after(1.8s)
   paused.handle(:toggle_pause)
   expect summary_after_click(edit paused, vec2(542, 661)).starts_with("4.2 cm · 34.276 g")
   expect summary_after_click(edit running, vec2(517, 630)).starts_with("2.3 cm · 5.828 g")
@@ -809,7 +810,7 @@ test "a press on bare ground reaches a lying stone that's within 1.5 km, and no 
 // One of 182.883 g has nearly melted, and lies hidden behind it.
 test "a press on the rightmost stone on the ground fetches it, on its middle or off it" {
   set_time_limit(2m)
-  var world = desktop_after(1030)
+  var world = desktop_after(103s)
   world.handle(:toggle_pause)
   expect summary_after_click(edit world, vec2(588, each(F32(666), 669)))
     .starts_with("5.0 cm · 59.562 g")

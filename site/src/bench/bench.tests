@@ -13,28 +13,28 @@ fn bench_with(take first: Specimen) -> Bench {
   bench
 }
 
-fn run_for(edit bench: Bench, tenths: u8) {
-  for _ in 0..tenths { bench.step(0.1) }
+fn run_for(edit bench: Bench, time: Duration) {
+  for _ in 0..time.ms() / 100 { bench.step(0.1) }
 }
 
 test "a new stone is cut, and then its journey is replayed to the end" {
   var bench = bench_with(four_rings())
-  run_for(edit bench, 10)
+  run_for(edit bench, 1s)
   expect bench.ring() == 0 and bench.is_replaying() and 0 < bench.parting() < 1
 
-  run_for(edit bench, 10)
+  run_for(edit bench, 1s)
   expect bench.ring() == 3 and bench.moment() == 6 and not bench.is_replaying()
 }
 
 test "the ring under the pointer stays put, and a new stone doesn't interrupt its reader" {
   var bench = bench_with(four_rings())
   bench.point_at(four_rings().outline().point_at(0.6, vec2(0, 1)))
-  run_for(edit bench, 200)
+  run_for(edit bench, 20s)
   _ = bench.receive(weighing(2, 900))
   expect bench.specimen()?.id == 1 and bench.ring() == 2
 
   bench.point_away()
-  run_for(edit bench, 60)
+  run_for(edit bench, 6s)
   _ = bench.receive(weighing(3, 900))
   expect bench.specimen()?.id == 3
 }
@@ -44,7 +44,7 @@ test "a stone that's opened under a resting pointer shows the ring that the poin
   bench.point_at(four_rings().outline().point_at(0.6, vec2(0, 1)))
   _ = bench.receive(four_rings())
   bench.cut(1)
-  run_for(edit bench, 30)
+  run_for(edit bench, 3s)
   expect bench.specimen()?.id == 1 and bench.ring() == 2
 }
 
@@ -55,7 +55,7 @@ test "opening another stone lets go of a ring that a key was holding" {
   expect bench.specimen()?.id == 1
 
   bench.cut(2)
-  run_for(edit bench, 20)
+  run_for(edit bench, 2s)
   expect bench.specimen()?.id == 2 and not bench.is_replaying()
 }
 
@@ -78,7 +78,7 @@ test "while the pointer is on the face, the ring under it is the one that's name
         bench.point_away()
       }
       :open(is_first) => bench.cut(if is_first { 1 } else { 2 })
-      :wait(tenths) => run_for(edit bench, tenths)
+      :wait(tenths) => run_for(edit bench, 100ms * Int(tenths))
     }
 
     if pointer is some(offset) and bench.specimen() is some(open) {
@@ -196,12 +196,12 @@ test "a followed stone's newest ring is named, and one that a key holds stays as
 
   bench.turn_rings(-1)
   bench.hold_in_place()
-  run_for(edit bench, 200)
+  run_for(edit bench, 20s)
   bench.grow(pellet_after(6))
   expect ring_named(bench) == "Ring 2 of 4: white ice"
 
   bench.point_away()
-  run_for(edit bench, 52)
+  run_for(edit bench, 5.2s)
   expect ring_named(bench) == "Ring 4 of 4: white ice" and not bench.is_in_use()
 
   // The rings that were buried aloft read the same on the tray.
@@ -233,11 +233,11 @@ test "a stone that's opened has the bench while it's in use, but one that she fi
   expect bench.specimen()?.id == 9 and bench.open_slot() is none and not bench.is_in_use()
 
   bench.cut(1)
-  run_for(edit bench, 60)
+  run_for(edit bench, 6s)
   bench.grow(pellet_after(3))
   expect bench.specimen()?.id == 1
 
-  run_for(edit bench, 10)
+  run_for(edit bench, 1s)
   expect bench.specimen()?.id == 9 and ring_named(bench) == "Ring 2 of 2: white ice"
 }
 
@@ -326,7 +326,7 @@ test "wherever a pointer is held or dragged on the chart, the nearest moment is 
   for k, percent in percents {
     share = F32(percent) / 100
     if k == 0 { bench.hold_chart(share) } else { bench.drag_chart(share) }
-    run_for(edit bench, 20)
+    run_for(edit bench, 2s)
     expect (bench.playhead() - clamp(share, 0, 1) * F32(four_rings().last_moment())).abs() <= 0.501
   }
 }
