@@ -5,8 +5,10 @@ import ./bench/saved_tray { tray_of }
 import ./bench/specimen { Specimen }
 import ./bench/words
 import ./browsing {
-  brightness, color_near, color_of, draw_frame, frame, is_amber, is_blue_sky, is_green, is_ice_blue,
-  is_white, layout_of, open_storm, point_at, rect_of, text_of, twin_after, wind_speed,
+  brightness, click_at, color_near, color_of, draw_frame, frame, is_amber, is_blue_sky, is_green,
+  is_ice_blue, is_white, layout_of, moment_shown, open_storm, point_at, put_finger, rect_of,
+  ring_name, slide_finger, summary, text_of, tray_widths, turn_to_moment, twin_after, water_figures,
+  wind_speed,
 }
 import ./rules/stone { Stone, Waypoint }
 import ./storm/hail
@@ -123,7 +125,7 @@ test "the cut stone shows each ring as its kind of ice, and names the one that's
   draw_frame(tab)
   specimen = twin_after(1).bench.specimen() else panic("she has cut one already")
   expect text_of(tab, "#bench h2") == words.title(specimen.stone.mass)
-  expect text_of(tab, "#bench hgroup p") == words.summary(specimen)
+  expect summary(tab) == words.summary(specimen)
 
   expect specimen.stone.layers.size > 2
   expect_rings(tab, specimen)
@@ -154,7 +156,7 @@ fn expect_rings(tab: BrowserTab, specimen: Specimen) {
 
     point_at(tab, point)
     wait(frame)
-    expect text_of(tab, "#ring h3") == words.ring_name(specimen, ring)
+    expect ring_name(tab) == words.ring_name(specimen, ring)
     expect text_of(tab, "#ring p") == words.ring_story(specimen, ring)
   }
 }
@@ -167,7 +169,7 @@ test "a stone from the highest core fits the chart, and even its hairline ring c
   // The top of the path is at the top of the chart, and is marked in the sky too.
   peak = highest_moment(specimen.stone)
   wait(1.5s)
-  tab.type("Moment of the journey", "{peak}")
+  turn_to_moment(tab, peak)
   wait(1s)
   draw_frame(tab)
   chart = rect_of(tab, "#chart")
@@ -177,7 +179,7 @@ test "a stone from the highest core fits the chart, and even its hairline ring c
   expect_chart_labels(tab, F32(specimen.stone.path[peak].place.height) / 1000)
 
   // The outermost ring's outline is clear of the thin one.
-  tab.type("Moment of the journey", "{specimen.last_moment()}")
+  turn_to_moment(tab, specimen.last_moment())
   draw_frame(tab)
   expect_rings(tab, specimen)
 }
@@ -191,7 +193,7 @@ test "the picture slides over to show a path that lies past the edge of a phone'
   path = specimen.stone.path
   moment = path.find_where(point => path.all(other => other.place.east <= point.place.east))
     else panic("a path is never empty")
-  tab.type("Moment of the journey", "{moment}")
+  turn_to_moment(tab, moment)
   wait(3s)
   draw_frame(tab)
   expect is_white(color_near(tab, vec2(6.4, hail.position_of(path[moment].place).y)))
@@ -220,7 +222,7 @@ fn grow_and_cut(tab: BrowserTab, hand: Vec2, find: fn(Storm) -> Fallen?) -> Spec
   tab.pointer_up()
   press_both(tab, edit twin, fallen.at())
   tab.pointer_up()
-  expect becomes_true(6s, () => text_of(tab, "#bench hgroup p") == words.summary(specimen))
+  expect becomes_true(6s, () => summary(tab) == words.summary(specimen))
   specimen
 }
 
@@ -264,11 +266,11 @@ test "a stone on the tray can be opened, and read with buttons" {
   tab.click("Outer ring")
   wait(frame)
   expect tab.texts(css("#tray [aria-pressed=true]")) == [words.width(first.stone.mass)]
-  expect text_of(tab, "#ring h3") == words.ring_name(first, 1)
+  expect ring_name(tab) == words.ring_name(first, 1)
 
   tab.click("Inner ring")
   wait(frame)
-  expect text_of(tab, "#ring h3") == words.ring_name(first, 0)
+  expect ring_name(tab) == words.ring_name(first, 0)
 }
 
 test "a browser with no GPU is told so" {
@@ -294,18 +296,18 @@ test "a ring points to its own stretch of the path, and the storm dims behind it
   expect not is_outlined(tab, specimen, specimen.edges(other_ring).1)
 
   // The slider goes the other way, from a moment of the path to its ring.
-  tab.type("Moment of the journey", "{specimen.stone.layers[other_ring].from}")
+  turn_to_moment(tab, specimen.stone.layers[other_ring].from)
   point_at(tab, vec2(5, 5))
   wait(frame)
   draw_frame(tab)
-  expect text_of(tab, "#ring h3") == words.ring_name(specimen, other_ring)
+  expect ring_name(tab) == words.ring_name(specimen, other_ring)
   expect is_marked(tab, middle_of(specimen.stretch(other_ring)))
 }
 
 // The slider says which moment is being read. A line joins its ice to its place in the storm, and
 // the chart has a dot at its time and its height.
 fn expect_pointer_line(tab: BrowserTab, specimen: Specimen) {
-  moment = tab.value("Moment of the journey").to_int() else panic("a slider holds a number")
+  moment = moment_shown(tab)
   (layout, chart, place) =
     (layout_of(tab), rect_of(tab, "#chart"), specimen.stone.path[moment].place)
   in_storm = layout.to_window(hail.position_of(place))
@@ -344,7 +346,7 @@ test "the water that's shown adds up to the milligram, and the gauges follow the
   tab = open_storm()
   tally = twin_after(0).storm.water.tally()
   expect tab.texts(css("#water dt")) == ["Droplets", "+ Ice", "+ Fallen rain", "= Always"]
-  expect tab.texts(css("#water dd")).map(milligrams_in)
+  expect water_figures(tab).map(milligrams_in)
     == [tally.droplets, tally.ice, tally.rain, 30_000_000]
   expect text_of(tab, "#hint").starts_with("Hold and drag the amber core")
   for (label, height) in [(".isotherm.white", 6), (".isotherm.clear", 3)] {
@@ -355,7 +357,7 @@ test "the water that's shown adds up to the milligram, and the gauges follow the
   point_at(tab, layout_of(tab).to_window(vec2(0, 7)))
   tab.pointer_down()
   wait(6s)
-  figures = tab.texts(css("#water dd")).map(milligrams_in)
+  figures = water_figures(tab).map(milligrams_in)
   expect figures[..3].sum() == 30_000_000 and figures[1] != tally.ice
   expect text_of(tab, "#hint").starts_with("Updraft 46 m/s · largest stone aloft ")
 }
@@ -363,8 +365,8 @@ test "the water that's shown adds up to the milligram, and the gauges follow the
 test "the core is let go when the finger that holds it lifts, and not when an earlier one does" {
   set_time_limit(5m)
   tab = open_storm(400, 700)
-  tab.finger_down(css("main"), 150.0, 200.0, finger: 1)
-  tab.finger_down(css("main"), 200.0, 200.0, finger: 2)
+  put_finger(tab, vec2(150, 200), finger: 1)
+  put_finger(tab, vec2(200, 200), finger: 2)
   tab.finger_up(finger: 1)
   wait(4s)
   expect wind_speed(tab) >= 45
@@ -378,8 +380,8 @@ test "a second finger that presses a fallen stone doesn't make the first let go 
   set_time_limit(5m)
   tab = open_storm(400, 700)
   ground = layout_of(tab).to_window(vec2(0, -0.2))
-  tab.finger_down(css("main"), 200.0, 200.0, finger: 1)
-  tab.finger_down(css("main"), F64(ground.x), F64(ground.y), finger: 2)
+  put_finger(tab, vec2(200, 200), finger: 1)
+  put_finger(tab, ground, finger: 2)
   tab.finger_up(finger: 2)
   wait(4s)
   expect wind_speed(tab) >= 45
@@ -390,12 +392,11 @@ test "a ring is held while it's pointed at, and the replay goes on once the poin
   tab = open_storm(400, 700)
   point_at(tab, rect_of(tab, "#slice").center())
   wait(6s)
-  expect text_of(tab, "#ring h3").starts_with("Ring 1 of")
-    and tab.value("Moment of the journey") == "0"
+  expect ring_name(tab).starts_with("Ring 1 of") and moment_shown(tab) == 0
 
   point_at(tab, vec2(5, 5))
   wait(6s)
-  expect tab.value("Moment of the journey") != "0"
+  expect moment_shown(tab) != 0
 }
 
 test "the storm can be paused, and the help lists the keys" {
@@ -403,13 +404,13 @@ test "the storm can be paused, and the help lists the keys" {
   tab = open_storm()
   tab.click("Pause")
   wait(frame)
-  figures = tab.texts(css("#water dd"))
+  figures = water_figures(tab)
   wait(1s)
-  expect tab.texts(css("#water dd")) == figures
+  expect water_figures(tab) == figures
 
   tab.press("p")
   wait(1s)
-  expect tab.texts(css("#water dd")) != figures and tab.is_visible("Pause")
+  expect water_figures(tab) != figures and tab.is_visible("Pause")
 
   tab.press("?")
   expect tab.has_text(role(:dialog), "Cut the largest stone on the ground")
@@ -436,7 +437,7 @@ test "the keys steer the core and send for a stone" {
   tab.press("c")
   tab.press("up")
   wait(4s)
-  expect text_of(tab, "#bench hgroup p").contains(words.grams(largest.mass))
+  expect summary(tab).contains(words.grams(largest.mass))
   expect text_of(tab, "#hint").starts_with("Updraft")
 }
 
@@ -454,7 +455,7 @@ test "the keys can send for a stone that isn't the largest" {
   expect is_amber(color_near(tab, row[row.size - 3].rest + vec2(0.09, 0.41)))
 
   wait(4s)
-  expect text_of(tab, "#bench hgroup p").contains(words.grams(storm.water.stone(wanted).mass))
+  expect summary(tab).contains(words.grams(storm.water.stone(wanted).mass))
 }
 
 test "each arrow key moves the core its own way, and the gauge shows the largest stone aloft" {
@@ -501,12 +502,12 @@ fn has_core_at(tab: BrowserTab, place: Vec2) -> Bool {
 test "the bracket keys read the rings outward and inward" {
   set_time_limit(5m)
   tab = open_storm(400, 300)
-  tab.type("Moment of the journey", "0")
+  turn_to_moment(tab, 0)
   var seen = List<Text>()
   for key in ["]", "]", "[", "[", "["] {
     tab.press(key)
     wait(frame)
-    seen.push(text_of(tab, "#ring h3").cut_text(" of ").0)
+    seen.push(ring_name(tab).cut_text(" of ").0)
   }
 
   expect seen == ["Ring 2", "Ring 3", "Ring 2", "Ring 1", "Ring 1"]
@@ -530,10 +531,7 @@ test "each way of reading a ring holds it until it's let go, and then the replay
   tab = open_storm(400, 700)
   reader = each(Reader.finger_on_face, Reader.pointer_on_chart, Reader.keys)
   match reader {
-    :finger_on_face => {
-      center = rect_of(tab, "#slice").center()
-      tab.finger_down(css("main"), F64(center.x), F64(center.y))
-    }
+    :finger_on_face => put_finger(tab, rect_of(tab, "#slice").center())
     :pointer_on_chart => {
       point_at(tab, rect_of(tab, "#chart").at + vec2(20, 10))
       tab.pointer_down()
@@ -542,9 +540,9 @@ test "each way of reading a ring holds it until it's let go, and then the replay
   }
 
   wait(frame)
-  name = text_of(tab, "#ring h3")
+  name = ring_name(tab)
   wait(8s)
-  expect text_of(tab, "#ring h3") == name
+  expect ring_name(tab) == name
 
   match reader {
     :finger_on_face => tab.finger_up()
@@ -552,7 +550,7 @@ test "each way of reading a ring holds it until it's let go, and then the replay
     :keys => tab.press("escape")
   }
 
-  expect becomes_true(9s, () => text_of(tab, "#ring h3") != name)
+  expect becomes_true(9s, () => ring_name(tab) != name)
 }
 
 test "a record stone is announced" {
@@ -562,8 +560,7 @@ test "a record stone is announced" {
   expect becomes_true(40s, () => tab.has_text(css("main"), "A record stone: "))
 
   wait(frame)
-  widest = tab.texts(css("#tray button")).max_by(label => (label.size, label))
-    else panic("the tray is full")
+  widest = tray_widths(tab).max_by(label => (label.size, label)) else panic("the tray is full")
   expect tab.has_text(css(".toast"), "A record stone: {widest} across!")
 }
 
@@ -578,8 +575,8 @@ test "on a small phone, the core can be seen and dragged while a record is annou
   expect not tab.bounding_box(css(".toasts"))
     .overlaps(box_between(core - vec2(ring, ring), core + vec2(ring, ring)))
 
-  tab.finger_down(css("canvas"), F64(core.x), F64(core.y))
-  tab.finger_move(css("canvas"), F64(core.x) + 30.0, F64(core.y))
+  put_finger(tab, core)
+  slide_finger(tab, core + vec2(30, 0))
   wait(frame)
   expect text_of(tab, "#hint").starts_with("Updraft")
 }
@@ -632,11 +629,11 @@ test "in a window of any shape, notices cover no button and no place that the co
 test "the storm outlasts a lost GPU, and is drawn again" {
   set_time_limit(5m)
   tab = open_storm(400, 300)
-  summary = text_of(tab, "#bench hgroup p")
+  before = summary(tab)
   tab.lose_gpu(missing_for: 1s)
   tab.set_gpu_drawing(true)
   wait(2.5s)
-  expect text_of(tab, "#bench hgroup p") == summary
+  expect summary(tab) == before
   expect color_near(tab, vec2(-3.2, 8.5)).r > 150
 }
 
@@ -656,7 +653,7 @@ test "the storm goes on after a GPU that was lost and found again while the tab 
 test "whether or not any frame comes while the GPU is missing, the storm goes on" {
   set_time_limit(10m)
   tab = open_storm(400, 300)
-  kept = tab.texts(css("#tray button"))
+  kept = tray_widths(tab)
   for (hidden_for, losses) in [(0s, 1), (1s, 1), (3s, 1), (3s, 2)] {
     tab.hide()
     for _ in 0..losses {
@@ -666,9 +663,9 @@ test "whether or not any frame comes while the GPU is missing, the storm goes on
 
     tab.show()
     wait(2.5s)
-    figures = tab.texts(css("#water dd"))
+    figures = water_figures(tab)
     wait(frame * 2)
-    expect tab.texts(css("#water dd")) != figures and tab.texts(css("#tray button")) == kept
+    expect water_figures(tab) != figures and tray_widths(tab) == kept
   }
 }
 
@@ -749,8 +746,8 @@ test "the Follow button and the F key put a flying stone on the bench, and take 
   specimen = followed_by(twin)
   expect tab.attribute("Follow", "aria-pressed") == "true"
   expect text_of(tab, "#whereabouts") == "Still aloft"
-  expect text_of(tab, "#bench hgroup p") == words.summary(specimen)
-  expect text_of(tab, "#ring h3") == words.ring_name(specimen, specimen.stone.layers.size - 1)
+  expect summary(tab) == words.summary(specimen)
+  expect ring_name(tab) == words.ring_name(specimen, specimen.stone.layers.size - 1)
   expect tab.count(css("#tray [aria-pressed=true]")) == 0
 
   tab.press("p")
@@ -771,15 +768,13 @@ test "a stone that's pressed while paused is followed to the ground, and marked 
       .min_by(flier => hail.place_of(flier.at).height)
     else panic("some hail is aloft")
   tab.press("p")
-  point_at(tab, layout_of(tab).to_window(lowest.at))
-  tab.pointer_down()
-  tab.pointer_up()
+  click_at(tab, layout_of(tab).to_window(lowest.at))
   wait(frame)
   expect text_of(tab, "#whereabouts") == "Still aloft" and tab.count(css("#tray svg")) == 0
 
   tab.click("Resume")
   expect becomes_true(20s, () => text_of(tab, "#whereabouts") == "Has landed")
-  width = text_of(tab, "#bench hgroup p").cut_text(" · ").0
+  width = summary(tab).cut_text(" · ").0
   expect becomes_true(6s, () => tab.count(css("#tray svg")) == 1)
   expect tab.attribute("Read stone {lowest.id}, {width}, which you followed", "aria-pressed")
     == "true"
@@ -803,7 +798,7 @@ test "a pointer that's held on a followed stone's chart keeps to its place as th
   // The page leaves a slider's own value alone while it's pressed, so it's read just afterward.
   tab.pointer_up()
   wait(frame)
-  moment = tab.value("Moment of the journey").to_int() else panic("a slider holds a number")
+  moment = moment_shown(tab)
   expect (F32(moment) - F32(followed_by(twin).last_moment()) * 0.75).abs() < 1.5
 }
 
@@ -844,7 +839,7 @@ test "on a phone, an arrow points to a followed stone that's off the stage, unti
 
   away = draw_when(tab, edit twin, place => place.x > 7.5)
   expect [362, 372, 382].all(x => is_green(color_of(tab, vec2(F32(x), away.y))))
-  expect text_of(tab, "#bench hgroup p") == words.summary(followed_by(twin))
+  expect summary(tab) == words.summary(followed_by(twin))
   expect twin.layout.pan == 0 and has_core_at(tab, vec2(5, 6))
 
   back = draw_when(tab, edit twin, place => place.x < 5.5)
@@ -972,8 +967,8 @@ test "a finger can tap Follow, by itself or while another goes on holding the co
     expect tab.attribute("Follow", "aria-pressed") == is_following
   }
 
-  tab.finger_down(css("main"), 200.0, 200.0, finger: 1)
-  tab.finger_down(css("main"), F64(button.x), F64(button.y), finger: 2)
+  put_finger(tab, vec2(200, 200), finger: 1)
+  put_finger(tab, button, finger: 2)
   tab.finger_up(finger: 2)
   wait(4s)
   expect tab.attribute("Follow", "aria-pressed") == "true" and wind_speed(tab) >= 45
@@ -999,13 +994,11 @@ test "a paused click on a stone that's about to land follows it, and leaves the 
   tab = open_storm(1280, 760)
   wait(frame * 14)
   tab.press("p")
-  point_at(tab, vec2(517, 630))
-  tab.pointer_down()
-  tab.pointer_up()
+  click_at(tab, vec2(517, 630))
   wait(4s)
-  expect text_of(tab, "#bench hgroup p").starts_with("6.4 cm · 125.235 g")
+  expect summary(tab).starts_with("6.4 cm · 125.235 g")
   expect text_of(tab, "#whereabouts") == "Still aloft" and tab.is_visible("Resume")
-  expect tab.texts(css("#tray button")).first() == "2.6 cm"
+  expect tray_widths(tab).first() == "2.6 cm"
 }
 
 test "after an arrow key and a pause, a ring points to its stretch of the path within a second" {
@@ -1018,7 +1011,7 @@ test "after an arrow key and a pause, a ring points to its stretch of the path w
   for _ in 0..2 { tab.press("]") }
   wait(frame * 9)
   draw_frame(tab)
-  expect text_of(tab, "#ring h3") == "Ring 5 of 9: clear ice"
+  expect ring_name(tab) == "Ring 5 of 9: clear ice"
   expect is_marked(tab, middle_of(specimen.stretch(4)))
   expect_pointer_line(tab, specimen)
 }

@@ -1,6 +1,6 @@
 import shading { Vec2, direction }
 import test_tabs { BrowserTab, wait }
-import ./browsing { frame, open_storm, put_finger, rect_of, slide_finger, text_of }
+import ./browsing { frame, moment_shown, open_storm, put_finger, rect_of, ring_name, slide_finger }
 
 with test_tabs
 
@@ -15,16 +15,16 @@ test "a finger that sets off up or down the chart is followed to the ring where 
   for start in [vec2(10, -14), vec2(10, 14), vec2(0, -16)] {
     put_finger(tab, along_chart(tab, 0.1))
     wait(frame)
-    expect text_of(tab, "#ring h3") == "Ring 2 of 9: white ice"
+    expect ring_name(tab) == "Ring 2 of 9: white ice"
 
     slide_finger(tab, along_chart(tab, 0.1) + start)
     slide_finger(tab, along_chart(tab, 0.9) + vec2(0, start.y))
     wait(frame)
-    expect text_of(tab, "#ring h3") == "Ring 9 of 9: clear ice"
+    expect ring_name(tab) == "Ring 9 of 9: clear ice"
 
     tab.finger_up()
     wait(frame)
-    expect text_of(tab, "#ring h3") == "Ring 9 of 9: clear ice"
+    expect ring_name(tab) == "Ring 9 of 9: clear ice"
   }
 }
 
@@ -32,7 +32,7 @@ test "a finger that sets off up or down the chart is followed to the ring where 
 fn expect_ring_at(tab: BrowserTab, share: F32, ring: Str) {
   slide_finger(tab, along_chart(tab, share))
   wait(frame)
-  expect text_of(tab, "#ring h3").starts_with(ring)
+  expect ring_name(tab).starts_with(ring)
 }
 
 test "whichever way a finger sets off, the chart follows it until it lifts, even past a second finger" {
@@ -50,6 +50,6 @@ test "whichever way a finger sets off, the chart follows it until it lifts, even
 
     tab.finger_up()
     wait(frame)
-    expect tab.value("Moment of the journey") == "584"
+    expect moment_shown(tab) == 584
   }
 }

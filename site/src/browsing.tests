@@ -70,6 +70,12 @@ pub fn moment_shown(tab: BrowserTab) -> Int {
   tab.value("Moment of the journey").to_int() else panic("a slider holds a number")
 }
 
+pub fn turn_to_moment(tab: BrowserTab, moment: Int) {
+  tab.type("Moment of the journey", "{moment}")
+}
+
+pub fn water_figures(tab: BrowserTab) -> List<Text> { tab.texts(css("#water dd")) }
+
 pub fn wind_speed(tab: BrowserTab) -> Int {
   text_of(tab, "#hint").words().list()[1].to_int() else panic("the gauge has a number")
 }

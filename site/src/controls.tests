@@ -1,7 +1,7 @@
 import shading { vec2 }
 import test_tabs { BrowserTab, becomes_true, css, role, wait }
 import ./browsing {
-  frame, open_storm, point_at, put_finger, rect_of, slide_finger, text_of, wind_speed,
+  frame, open_storm, point_at, put_finger, rect_of, ring_name, slide_finger, summary, wind_speed,
 }
 
 with test_tabs
@@ -38,13 +38,13 @@ test "a second finger turns one ring, opens a stone from the tray, and opens the
   tab = open_storm(400, 700, has_touch_screen: true)
   put_finger(tab, vec2(200, 200))
   wait(frame)
-  expect text_of(tab, "#ring h3") == "Ring 3 of 9: clear ice"
+  expect ring_name(tab) == "Ring 3 of 9: clear ice"
 
   tap(tab, "[aria-label='Outer ring']")
-  expect text_of(tab, "#ring h3") == "Ring 4 of 9: white ice"
+  expect ring_name(tab) == "Ring 4 of 9: white ice"
 
   tap(tab, "#tray button:first-of-type")
-  expect text_of(tab, "#bench hgroup p").starts_with("2.6 cm · 8.107 g")
+  expect summary(tab).starts_with("2.6 cm · 8.107 g")
 
   tap(tab, "[aria-label=Help]")
   expect tab.count(role(:dialog)) == 1

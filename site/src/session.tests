@@ -1,6 +1,9 @@
 import test_tabs { BrowserTab, TestColor, becomes_true, css, role, wait }
 import ./bench/saved_tray { tray_of, tray_with_light_mark }
-import ./browsing { color_of, draw_frame, frame, open_storm, rect_of, text_of }
+import ./browsing {
+  color_of, draw_frame, frame, moment_shown, open_storm, rect_of, ring_name, summary, tray_widths,
+  turn_to_moment, water_figures,
+}
 
 with test_tabs
 
@@ -12,14 +15,10 @@ fn reload(tab: BrowserTab) {
   wait(frame * 4)
 }
 
-fn widths(tab: BrowserTab) -> List<Text> { tab.texts(css("#tray button")) }
-
 // Each has its stone's number and its width, and says if it's the marked one.
 fn labels(tab: BrowserTab) -> List<Text> {
   List.filled_by(5, k => tab.name_of(css("#tray button:nth-of-type({k + 1})")))
 }
-
-fn summary(tab: BrowserTab) -> Text { text_of(tab, "#bench hgroup p") }
 
 fn remembered_masses(tab: BrowserTab) -> List<Size> {
   text = tab.stored(:local, "tray") else return []
@@ -34,7 +33,7 @@ fn wait_for_a_find(tab: BrowserTab) {
 test "the tray that she has gathered after 67 seconds is there after a reload, and after another" {
   set_time_limit(10m)
   tab = open_storm(400, 300)
-  expect widths(tab) == usual_five and tab.count(css("#tray svg")) == 0
+  expect tray_widths(tab) == usual_five and tab.count(css("#tray svg")) == 0
   expect summary(tab).contains("142.749 g") and tab.stored_keys(:local).is_empty()
 
   wait(67s)
@@ -43,14 +42,14 @@ test "the tray that she has gathered after 67 seconds is there after a reload, a
     reload(tab)
     expect remembered_masses(tab) == [127_305, 142_749, 160_979, 157_276, 249_805]
     expect labels(tab) == before and summary(tab) == "8.1 cm · 249.805 g · 4 trips up · 79 min"
-    expect text_of(tab, "#ring h3").starts_with("Ring 1 of 5") and tab.count(css(".toast")) == 0
+    expect ring_name(tab).starts_with("Ring 1 of 5") and tab.count(css(".toast")) == 0
   }
 }
 
 // A grid of colors from each of the cut face, the chart and the tray, with one moment being read.
 fn picture_of_bench(tab: BrowserTab) -> List<TestColor> {
   tab.press("p")
-  tab.type("Moment of the journey", "300")
+  turn_to_moment(tab, 300)
   wait(3s)
   draw_frame(tab)
   ["#slice", "#chart", "#tray"].flat_map(selector => {
@@ -65,7 +64,7 @@ test "stones that come back are drawn just as they were" {
   before = picture_of_bench(tab)
   tab.store(:local, "tray", json.encode(SavedTray.of(World(1).bench)))
   reload(tab)
-  expect (tab.value("Moment of the journey").to_int() else panic("a slider holds a number")) < 20
+  expect moment_shown(tab) < 20
   expect before.any(color => color.r > 190) and picture_of_bench(tab) == before
 }
 
@@ -90,9 +89,9 @@ test "a reload keeps the mark, but not the followed stone, the held ring or the 
   ]
   expect summary(tab).contains("150.000 g") and tab.attribute("Follow", "aria-pressed") == "false"
 
-  (moment, figures) = (tab.value("Moment of the journey"), tab.texts(css("#water dd")))
+  (moment, figures) = (moment_shown(tab), water_figures(tab))
   wait(1s)
-  expect tab.value("Moment of the journey") != moment and tab.texts(css("#water dd")) != figures
+  expect moment_shown(tab) != moment and water_figures(tab) != figures
 }
 
 // Her finds in the first 40 seconds include one of 160.979 g, and none that's heavier.
@@ -117,7 +116,7 @@ test "if what's remembered can't be read, the page opens as on a first visit, an
     json.encode(tray_of([(1, 9_000_000_000_000), (2, 9_000_000_000_000)])),
   )
   tab = open_storm(400, 300, remembered: text)
-  expect widths(tab) == usual_five and summary(tab).contains("142.749 g")
+  expect tray_widths(tab) == usual_five and summary(tab).contains("142.749 g")
   expect tab.stored(:local, "tray") == text
 }
 
@@ -128,13 +127,13 @@ test "while storage is full her finds can still be read, and a later change is r
   wait_for_a_find(tab)
   tab.press("]")
   wait(frame)
-  expect summary(tab).starts_with(widths(tab)[4]) and not summary(tab).contains("142.749 g")
-  expect text_of(tab, "#ring h3").starts_with("Ring 2 of")
+  expect summary(tab).starts_with(tray_widths(tab)[4]) and not summary(tab).contains("142.749 g")
+  expect ring_name(tab).starts_with("Ring 2 of")
   expect remembered_masses(tab).is_empty() and tab.texts(role(:alert)).all(text => text == "")
 
   tab.set_storage_full(false)
   wait_for_a_find(tab)
-  expect remembered_masses(tab).map(words.width) == widths(tab)
+  expect remembered_masses(tab).map(words.width) == tray_widths(tab)
 }
 
 test "two tabs each go on with their own tray, and the one that changed last is remembered" {
@@ -144,7 +143,7 @@ test "two tabs each go on with their own tray, and the one that changed last is 
   second = open_storm(400, 300)
   wait_for_a_find(second)
   second.press("p")
-  expect widths(first) == usual_five
+  expect tray_widths(first) == usual_five
 
   third = open_storm(400, 300)
   expect labels(third) == labels(second)
