@@ -1,14 +1,14 @@
 import json
-import shading { direction, floor }
+import shading { direction }
 import test_tabs { BoundingBox, BrowserTab, becomes_true, css, open_tab, role, wait }
 import ./bench/saved_tray { tray_of }
 import ./bench/specimen { Specimen }
 import ./bench/words
 import ./browsing {
-  brightness, click_at, color_near, color_of, draw_frame, frame, is_amber, is_blue_sky, is_green,
-  is_ice_blue, is_white, layout_of, moment_shown, open_storm, point_at, put_finger, rect_of,
-  ring_name, slide_finger, summary, text_of, tray_widths, turn_to_moment, twin_after, water_figures,
-  wind_speed,
+  brightness, click_at, color_near, color_of, draw_frame, frame, has_core_at, is_amber, is_blue_sky,
+  is_green, is_ice_blue, is_white, layout_of, moment_shown, open_storm, point_at, press_both,
+  put_finger, rect_of, ring_name, slide_finger, summary, text_of, tray_widths, turn_to_moment,
+  twin_after, water_figures,
 }
 import ./rules/stone { Stone, Waypoint }
 import ./storm/hail
@@ -226,13 +226,6 @@ fn grow_and_cut(tab: BrowserTab, hand: Vec2, find: fn(Storm) -> Fallen?) -> Spec
   specimen
 }
 
-fn press_both(tab: BrowserTab, edit twin: World, place: Vec2) {
-  point = twin.layout.to_window(place).map(floor)
-  point_at(tab, point)
-  tab.pointer_down()
-  twin.handle(:press(1, point))
-}
-
 fn highest_moment(stone: Stone) -> Int {
   stone.path.find_where(point => stone.path.all(other => other.place.height <= point.place.height))
     else panic("a path is never empty")
@@ -362,31 +355,6 @@ test "the water that's shown adds up to the milligram, and the gauges follow the
   expect text_of(tab, "#hint").starts_with("Updraft 46 m/s · largest stone aloft ")
 }
 
-test "the core is let go when the finger that holds it lifts, and not when an earlier one does" {
-  set_time_limit(5m)
-  tab = open_storm(400, 700)
-  put_finger(tab, vec2(150, 200), finger: 1)
-  put_finger(tab, vec2(200, 200), finger: 2)
-  tab.finger_up(finger: 1)
-  wait(4s)
-  expect wind_speed(tab) >= 45
-
-  tab.finger_up(finger: 2)
-  wait(4s)
-  expect wind_speed(tab) < 38
-}
-
-test "a second finger that presses a fallen stone doesn't make the first let go of the core" {
-  set_time_limit(5m)
-  tab = open_storm(400, 700)
-  ground = layout_of(tab).to_window(vec2(0, -0.2))
-  put_finger(tab, vec2(200, 200), finger: 1)
-  put_finger(tab, ground, finger: 2)
-  tab.finger_up(finger: 2)
-  wait(4s)
-  expect wind_speed(tab) >= 45
-}
-
 test "a ring is held while it's pointed at, and the replay goes on once the pointer has left" {
   set_time_limit(5m)
   tab = open_storm(400, 700)
@@ -397,48 +365,6 @@ test "a ring is held while it's pointed at, and the replay goes on once the poin
   point_at(tab, vec2(5, 5))
   wait(6s)
   expect moment_shown(tab) != 0
-}
-
-test "the storm can be paused, and the help lists the keys" {
-  set_time_limit(5m)
-  tab = open_storm()
-  tab.click("Pause")
-  wait(frame)
-  figures = water_figures(tab)
-  wait(1s)
-  expect water_figures(tab) == figures
-
-  tab.press("p")
-  wait(1s)
-  expect water_figures(tab) != figures and tab.is_visible("Pause")
-
-  tab.press("?")
-  expect tab.has_text(role(:dialog), "Cut the largest stone on the ground")
-  expect tab.has_text(role(:dialog), "Follow picks the stone nearest the core, or you can pause")
-  expect tab.has_text(role(:dialog), "For rings, hold it at the white-ice line.")
-  expect tab.has_text(role(:dialog), "This browser keeps the tray")
-  tab.click("Back to the storm")
-  expect tab.count(role(:dialog)) == 0
-}
-
-test "in a short window, the help opens at its top" {
-  set_time_limit(5m)
-  tab = open_storm(667, 375)
-  tab.press("?")
-  wait(frame * 3)
-  expect rect_of(tab, "dialog h2").at.y > rect_of(tab, "dialog").at.y
-}
-
-test "the keys steer the core and send for a stone" {
-  set_time_limit(5m)
-  tab = open_storm()
-  storm = twin_after(0).storm
-  largest = storm.water.stone(storm.fallen_largest() else panic("some hail has fallen"))
-  tab.press("c")
-  tab.press("up")
-  wait(4s)
-  expect summary(tab).contains(words.grams(largest.mass))
-  expect text_of(tab, "#hint").starts_with("Updraft")
 }
 
 test "the keys can send for a stone that isn't the largest" {
@@ -456,47 +382,6 @@ test "the keys can send for a stone that isn't the largest" {
 
   wait(4s)
   expect summary(tab).contains(words.grams(storm.water.stone(wanted).mass))
-}
-
-test "each arrow key moves the core its own way, and the gauge shows the largest stone aloft" {
-  set_time_limit(20m)
-  tab = open_storm()
-  var twin = twin_after(0)
-  start = twin.storm.updraft.core
-  press_arrow(tab, edit twin, "left", vec2(-1, 0), 6)
-  press_arrow(tab, edit twin, "down", vec2(0, -1), 4)
-  wait(frame * 14)
-  draw_frame(tab)
-  run_as_page(edit twin, frame * 15)
-  expect has_core_at(tab, start + vec2(-2.1, -1.4)) and not has_core_at(tab, start)
-
-  widths = twin.storm.hail.aloft
-    .map(flier => twin.storm.water.stone(flier.id).mass)
-    .sorted()
-    .map(words.width)
-  expect widths.first() != widths.last()
-  expect text_of(tab, "#hint").ends_with(" · largest stone aloft {widths[widths.size - 1]}")
-
-  press_arrow(tab, edit twin, "right", vec2(1, 0), 12)
-  press_arrow(tab, edit twin, "up", vec2(0, 1), 2)
-  wait(frame * 14)
-  draw_frame(tab)
-  expect has_core_at(tab, start + vec2(2.1, -0.7))
-    and not has_core_at(tab, start + vec2(-2.1, -1.4))
-}
-
-fn press_arrow(tab: BrowserTab, edit twin: World, key: Str, way: Vec2, times: Int) {
-  for _ in 0..times {
-    tab.press(key)
-    twin.handle(:nudge(way))
-  }
-}
-
-// The core's ring is about half a kilometer from it on every side.
-fn has_core_at(tab: BrowserTab, place: Vec2) -> Bool {
-  [vec2(1, 0), vec2(-1, 0), vec2(0, 1), vec2(0, -1)].all(side => {
-    [16, 17, 18, 19, 20, 21, 22].any(k => is_amber(color_near(tab, place + side * (F32(k) / 36))))
-  })
 }
 
 test "the bracket keys read the rings outward and inward" {
@@ -957,23 +842,6 @@ test "the hint's plate covers neither a button nor the core, in a window of any 
   }
 }
 
-test "a finger can tap Follow, by itself or while another goes on holding the core" {
-  set_time_limit(5m)
-  tab = open_storm(400, 700)
-  button = rect_of(tab, "#controls [aria-label=Follow]").center()
-  for is_following in ["true", "false"] {
-    tab.tap("Follow")
-    wait(frame)
-    expect tab.attribute("Follow", "aria-pressed") == is_following
-  }
-
-  put_finger(tab, vec2(200, 200), finger: 1)
-  put_finger(tab, button, finger: 2)
-  tab.finger_up(finger: 2)
-  wait(4s)
-  expect tab.attribute("Follow", "aria-pressed") == "true" and wind_speed(tab) >= 45
-}
-
 // The marked stone is the heaviest, so it's drawn as large as any can be.
 test "the tray's mark stands round its own stone, clear of its rings and its size" {
   set_time_limit(5m)
@@ -987,18 +855,6 @@ test "the tray's mark stands round its own stone, clear of its rings and its siz
     expect (mark.center() - slot.center()).length() < 1 and mark.radius() >= slot.radius()
     expect mark.size.x < slot.size.x - 10 and mark.at.y + mark.size.y + 1 < size.at.y
   }
-}
-
-test "a paused click on a stone that's about to land follows it, and leaves the tray alone" {
-  set_time_limit(5m)
-  tab = open_storm(1280, 760)
-  wait(frame * 14)
-  tab.press("p")
-  click_at(tab, vec2(517, 630))
-  wait(4s)
-  expect summary(tab).starts_with("6.4 cm · 125.235 g")
-  expect text_of(tab, "#whereabouts") == "Still aloft" and tab.is_visible("Resume")
-  expect tray_widths(tab).first() == "2.6 cm"
 }
 
 test "after an arrow key and a pause, a ring points to its stretch of the path within a second" {

@@ -1,5 +1,5 @@
 // Helpers for the tests that open the page with a GPU.
-import shading { Vec2, vec2 }
+import shading { Vec2, floor, vec2 }
 import test_tabs { BrowserTab, TestColor, css, open_blank_tab, wait }
 import ./layout { Layout, Rect }
 import ./world { World, run_as_page }
@@ -118,3 +118,17 @@ pub fn is_white(color: TestColor) -> Bool { min(color.r, min(color.g, color.b)) 
 pub fn is_amber(color: TestColor) -> Bool { color.r > 190 and color.r > color.b + 50 }
 
 pub fn is_green(color: TestColor) -> Bool { color.g > 220 and color.r < 200 and color.b < 150 }
+
+pub fn press_both(tab: BrowserTab, edit twin: World, place: Vec2) {
+  point = twin.layout.to_window(place).map(floor)
+  point_at(tab, point)
+  tab.pointer_down()
+  twin.handle(:press(1, point))
+}
+
+// The core's ring is about half a kilometer from it on every side.
+pub fn has_core_at(tab: BrowserTab, place: Vec2) -> Bool {
+  [vec2(1, 0), vec2(-1, 0), vec2(0, 1), vec2(0, -1)].all(side => {
+    [16, 17, 18, 19, 20, 21, 22].any(k => is_amber(color_near(tab, place + side * (F32(k) / 36))))
+  })
+}

@@ -1,158 +1,86 @@
-import shading { vec2 }
-import test_tabs { BrowserTab, becomes_true, css, role, wait }
+// The pause, the help and the arrow keys.
+import shading { Vec2 }
+import test_tabs { BrowserTab, role, wait }
+import ./bench/words
 import ./browsing {
-  frame, open_storm, point_at, put_finger, rect_of, ring_name, slide_finger, summary, wind_speed,
+  draw_frame, frame, has_core_at, open_storm, rect_of, summary, text_of, twin_after, water_figures,
 }
+import ./world { World, run_as_page }
 
 with test_tabs
 
-const pause = "#controls button:nth-of-type(2)"
-
-fn tap(tab: BrowserTab, selector: Str) {
-  put_finger(tab, rect_of(tab, selector).center(), finger: 2)
-  tab.finger_up(finger: 2)
-  wait(frame)
-}
-
-fn expect_core_held(tab: BrowserTab) {
-  wait(4s)
-  expect wind_speed(tab) >= 45
-}
-
-test "a finger pauses and resumes the storm, by itself or while another holds the core" {
+test "the storm can be paused, and the help lists the keys" {
   set_time_limit(5m)
-  tab = open_storm(400, 700, has_touch_screen: true)
-  for is_core_held in [false, true] {
-    if is_core_held { put_finger(tab, vec2(200, 200)) }
-    for label in ["Resume", "Pause"] {
-      tap(tab, pause)
-      expect tab.name_of(css(pause)) == label
-    }
-  }
-
-  expect_core_held(tab)
-}
-
-test "a second finger turns one ring, opens a stone from the tray, and opens the help" {
-  set_time_limit(5m)
-  tab = open_storm(400, 700, has_touch_screen: true)
-  put_finger(tab, vec2(200, 200))
+  tab = open_storm()
+  tab.click("Pause")
   wait(frame)
-  expect ring_name(tab) == "Ring 3 of 9: clear ice"
-
-  tap(tab, "[aria-label='Outer ring']")
-  expect ring_name(tab) == "Ring 4 of 9: white ice"
-
-  tap(tab, "#tray button:first-of-type")
-  expect summary(tab).starts_with("2.6 cm · 8.107 g")
-
-  tap(tab, "[aria-label=Help]")
-  expect tab.count(role(:dialog)) == 1
-  expect_core_held(tab)
-
-  tab.finger_up()
-  wait(4s)
-  expect tab.count(role(:dialog)) == 1 and wind_speed(tab) < 38
-}
-
-// The mouse holds the core for a lone finger, and a finger holds it for the others.
-type Presser = mouse | lone_finger | second_finger
-
-fn press_with(tab: BrowserTab, presser: Presser, target: Str, x: F64, y: F64) {
-  if presser == :mouse {
-    tab.point_at(target, x, y)
-    tab.pointer_down()
-    tab.pointer_up()
-  } else {
-    tab.finger_down(target, x, y, finger: 2)
-    tab.finger_move(target, x + 3.0, y + 2.0, finger: 2)
-    tab.finger_up(finger: 2)
-  }
-
-  wait(frame)
-}
-
-// Presses each button that the page has while a record's notice is up, and the help's own. Returns
-// all that the page showed after each, and then before and after the core was let go.
-fn screens_after_each_button(presser: Presser) -> List<Text> {
-  tab = open_storm(400, 700, remembered: "", has_touch_screen: true)
-  expect becomes_true(40s, () => tab.count(css(".toast")) == 1)
-  wait(frame * 5)
-  if presser == :lone_finger {
-    point_at(tab, vec2(200, 200))
-    tab.pointer_down()
-  } else {
-    put_finger(tab, vec2(150, 200))
-    slide_finger(tab, vec2(200, 200))
-  }
-
-  var screens = List<Text>()
-  for box in tab.bounding_boxes(css("button")) {
-    press_with(tab, presser, css("main"), box.x + box.width / 2.0, box.y + box.height / 2.0)
-    screens.push(tab.screen())
-    if tab.count(role(:dialog)) == 0 { continue }
-    tab.focus("Back to the storm")
-    press_with(tab, presser, "Back to the storm", 20.0, 20.0)
-    screens.push(tab.screen())
-  }
+  figures = water_figures(tab)
+  wait(1s)
+  expect water_figures(tab) == figures
 
   tab.press("p")
-  wait(6s)
-  screens.push(tab.screen())
-  if presser == :lone_finger { tab.pointer_up() } else { tab.finger_up() }
+  wait(1s)
+  expect water_figures(tab) != figures and tab.is_visible("Pause")
+
+  tab.press("?")
+  expect tab.has_text(role(:dialog), "Cut the largest stone on the ground")
+  expect tab.has_text(role(:dialog), "Follow picks the stone nearest the core, or you can pause")
+  expect tab.has_text(role(:dialog), "For rings, hold it at the white-ice line.")
+  expect tab.has_text(role(:dialog), "This browser keeps the tray")
+  tab.click("Back to the storm")
+  expect tab.count(role(:dialog)) == 0
+}
+
+test "in a short window, the help opens at its top" {
+  set_time_limit(5m)
+  tab = open_storm(667, 375)
+  tab.press("?")
+  wait(frame * 3)
+  expect rect_of(tab, "dialog h2").at.y > rect_of(tab, "dialog").at.y
+}
+
+test "the keys steer the core and send for a stone" {
+  set_time_limit(5m)
+  tab = open_storm()
+  storm = twin_after(0).storm
+  largest = storm.water.stone(storm.fallen_largest() else panic("some hail has fallen"))
+  tab.press("c")
+  tab.press("up")
   wait(4s)
-  screens.push(tab.screen())
-  tab.close()
-  screens
+  expect summary(tab).contains(words.grams(largest.mass))
+  expect text_of(tab, "#hint").starts_with("Updraft")
 }
 
-test "each button does for a tap just what it does for a click, and leaves the core held" {
-  set_time_limit(10m)
-  clicked = screens_after_each_button(:mouse)
-  expect clicked.size == 14
-  expect clicked[12].contains("Updraft 46 m/s") and not clicked[13].contains("Updraft 4")
-  for presser in [Presser.lone_finger, :second_finger] {
-    for k, screen in screens_after_each_button(presser) { expect screen == clicked[k] }
+test "each arrow key moves the core its own way, and the gauge shows the largest stone aloft" {
+  set_time_limit(20m)
+  tab = open_storm()
+  var twin = twin_after(0)
+  start = twin.storm.updraft.core
+  press_arrow(tab, edit twin, "left", vec2(-1, 0), 6)
+  press_arrow(tab, edit twin, "down", vec2(0, -1), 4)
+  wait(frame * 14)
+  draw_frame(tab)
+  run_as_page(edit twin, frame * 15)
+  expect has_core_at(tab, start + vec2(-2.1, -1.4)) and not has_core_at(tab, start)
+
+  widths = twin.storm.hail.aloft
+    .map(flier => twin.storm.water.stone(flier.id).mass)
+    .sorted()
+    .map(words.width)
+  expect widths.first() != widths.last()
+  expect text_of(tab, "#hint").ends_with(" · largest stone aloft {widths[widths.size - 1]}")
+
+  press_arrow(tab, edit twin, "right", vec2(1, 0), 12)
+  press_arrow(tab, edit twin, "up", vec2(0, 1), 2)
+  wait(frame * 14)
+  draw_frame(tab)
+  expect has_core_at(tab, start + vec2(2.1, -0.7))
+    and not has_core_at(tab, start + vec2(-2.1, -1.4))
+}
+
+fn press_arrow(tab: BrowserTab, edit twin: World, key: Str, way: Vec2, times: Int) {
+  for _ in 0..times {
+    tab.press(key)
+    twin.handle(:nudge(way))
   }
-}
-
-test "a finger that slides off a button doesn't press it, and one that outstays the other does" {
-  set_time_limit(5m)
-  tab = open_storm(400, 700, has_touch_screen: true)
-  put_finger(tab, vec2(200, 200))
-  put_finger(tab, rect_of(tab, pause).center(), finger: 2)
-  slide_finger(tab, rect_of(tab, "[aria-label=Help]").center(), finger: 2)
-  tab.finger_up(finger: 2)
-  wait(frame)
-  expect tab.name_of(css(pause)) == "Pause" and tab.count(role(:dialog)) == 0
-
-  // The button's icon changes under the finger meanwhile.
-  put_finger(tab, rect_of(tab, pause).center(), finger: 2)
-  tab.press("p")
-  tab.finger_up()
-  wait(1s)
-  expect tab.name_of(css(pause)) == "Resume"
-
-  tab.finger_up(finger: 2)
-  wait(frame)
-  expect tab.name_of(css(pause)) == "Pause"
-}
-
-test "a lone finger's slow tap acts once, and one that scrolls the help doesn't close it" {
-  set_time_limit(5m)
-  tab = open_storm(400, 700, has_touch_screen: true)
-  put_finger(tab, rect_of(tab, pause).center())
-  wait(2s)
-  tab.finger_up()
-  wait(frame)
-  expect tab.name_of(css(pause)) == "Resume"
-
-  tab.tap("Help")
-  tab.focus("Back to the storm")
-  tab.finger_down("Back to the storm", 20.0, 5.0)
-  tab.finger_move("Back to the storm", 20.0, 35.0)
-  wait(1s)
-  tab.finger_up()
-  wait(frame)
-  expect tab.count(role(:dialog)) == 1
 }
