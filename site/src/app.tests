@@ -7,10 +7,10 @@ import ./bench/words
 import ./browsing {
   brightness, click_at, color_near, color_of, draw_frame, frame, has_core_at, is_amber, is_blue_sky,
   is_green, is_ice_blue, is_white, layout_of, moment_shown, open_storm, point_at, press_both,
-  put_finger, rect_of, ring_name, slide_finger, summary, text_of, tray_widths, turn_to_moment,
-  twin_after, water_figures,
+  put_finger, rect_of, ring_name, slide_finger, summary, text_of, tray_widths, twin_after,
+  water_figures,
 }
-import ./rules/stone { Stone, Waypoint }
+import ./reading { expect_rings }
 import ./storm/hail
 import ./storm/storm { Fallen, Storm }
 import ./world { World, run_as_page }
@@ -113,221 +113,10 @@ test "the cloud's tower follows a drag" {
   expect is_blue_sky(color_near(tab, vec2(-3, 7.5)))
 }
 
-// The point of the cut face that's in the middle of a ring, straight below the center.
-fn middle_of_ring(tab: BrowserTab, specimen: Specimen, ring: Int) -> Vec2 {
-  (inner, outer) = specimen.edges(ring)
-  layout_of(tab).from_slice(specimen.outline().point_at((inner + outer) / 2, vec2(0, 1)))
-}
-
-test "the cut stone shows each ring as its kind of ice, and names the one that's pointed at" {
-  set_time_limit(5m)
-  tab = open_storm()
-  draw_frame(tab)
-  specimen = twin_after(1).bench.specimen() else panic("she has cut one already")
-  expect text_of(tab, "#bench h2") == words.title(specimen.stone.mass)
-  expect summary(tab) == words.summary(specimen)
-
-  expect specimen.stone.layers.size > 2
-  expect_rings(tab, specimen)
-  expect_tray(tab)
-}
-
-fn width_of(specimen: Specimen, ring: Int) -> F32 {
-  specimen.edges(ring).1 - specimen.edges(ring).0
-}
-
-fn expect_rings(tab: BrowserTab, specimen: Specimen) {
-  layout = layout_of(tab)
-  for ring, layer in specimen.stone.layers {
-    point = middle_of_ring(tab, specimen, ring)
-    if width_of(specimen, ring) >= 0.07 {
-      color = color_of(tab, point)
-      expect if layer.ice == :white { color.r > 170 } else { color.r < 140 and color.b > 70 }
-    }
-
-    // A thin ring is frayed into its neighbors here and there, so it's judged all the way round.
-    (inner, outer) = specimen.edges(ring)
-    around = List.filled_by(
-      12,
-      k => specimen.outline().point_at((inner + outer) / 2, direction(F32(k) * 0.52)),
-    )
-    red = around.sum(offset => color_of(tab, layout.from_slice(offset)).r) / 12
-    expect (red > 155) == (layer.ice == :white)
-
-    point_at(tab, point)
-    wait(frame)
-    expect ring_name(tab) == words.ring_name(specimen, ring)
-    expect text_of(tab, "#ring p") == words.ring_story(specimen, ring)
-  }
-}
-
-test "a stone from the highest core fits the chart, and even its hairline ring can be read" {
-  set_time_limit(20m)
-  tab = open_storm(960, 730)
-  specimen = grow_and_cut(tab, vec2(0, 12), high_stone)
-
-  // The top of the path is at the top of the chart, and is marked in the sky too.
-  peak = highest_moment(specimen.stone)
-  wait(1.5s)
-  turn_to_moment(tab, peak)
-  wait(1s)
-  draw_frame(tab)
-  chart = rect_of(tab, "#chart")
-  top = chart.at + vec2(chart.size.x * F32(peak) / F32(specimen.last_moment()), 0)
-  expect is_white(color_of(tab, top)) and brightness(color_of(tab, top - vec2(0, 8))) < 60
-  expect is_white(color_near(tab, hail.position_of(specimen.stone.path[peak].place)))
-  expect_chart_labels(tab, F32(specimen.stone.path[peak].place.height) / 1000)
-
-  // The outermost ring's outline is clear of the thin one.
-  turn_to_moment(tab, specimen.last_moment())
-  draw_frame(tab)
-  expect_rings(tab, specimen)
-}
-
-test "the picture slides over to show a path that lies past the edge of a phone's stage" {
-  set_time_limit(15m)
-  tab = open_storm(390, 800)
-  specimen = grow_and_cut(tab, vec2(6.5, 6), far_stone)
-
-  // The path's easternmost point ends up 0.6 km inside the stage, which is 14 km across.
-  path = specimen.stone.path
-  moment = path.find_where(point => path.all(other => other.place.east <= point.place.east))
-    else panic("a path is never empty")
-  turn_to_moment(tab, moment)
-  wait(3s)
-  draw_frame(tab)
-  expect is_white(color_near(tab, vec2(6.4, hail.position_of(path[moment].place).y)))
-}
-
-fn far_stone(storm: Storm) -> Fallen? {
-  storm.fallen.first_where(fallen => {
-    fallen.age > 1 and storm.water.stone(fallen.id).path.any(point => point.place.east > 8000)
-  })
-}
-
-// Holds the core at `hand` until `find` sees a stone on the ground, and then has that one cut.
-fn grow_and_cut(tab: BrowserTab, hand: Vec2, find: fn(Storm) -> Fallen?) -> Specimen {
-  var twin = twin_after(0)
-  twin.arrange(layout_of(tab))
-  press_both(tab, edit twin, hand)
-  var frames = 0
-  while find(twin.storm) is none and frames < 600 {
-    run_as_page(edit twin, frame)
-    frames += 1
-  }
-
-  fallen = find(twin.storm) else panic("no such stone fell in a minute")
-  specimen = Specimen(fallen.id, twin.storm.water.stone(fallen.id))
-  wait(frame * frames)
-  tab.pointer_up()
-  press_both(tab, edit twin, fallen.at())
-  tab.pointer_up()
-  expect becomes_true(6s, () => summary(tab) == words.summary(specimen))
-  specimen
-}
-
-fn highest_moment(stone: Stone) -> Int {
-  stone.path.find_where(point => stone.path.all(other => other.place.height <= point.place.height))
-    else panic("a path is never empty")
-}
-
-// A stone on the ground that has been above 11 km, and has an inner ring of two or three pixels.
-fn high_stone(storm: Storm) -> Fallen? {
-  storm.fallen.first_where(fallen => {
-    specimen = Specimen(fallen.id, storm.water.stone(fallen.id))
-    widths =
-      List.filled_by(max(specimen.stone.layers.size - 2, 0), ring => width_of(specimen, ring))
-    fallen.age > 1
-      and specimen.stone.path.any(point => point.place.height > 11_000)
-      and widths.any(width => 0.01 < width < 0.02)
-  })
-}
-
-// A stone is drawn in each slot, with the bench showing between them.
-fn expect_tray(tab: BrowserTab) {
-  for slot in 0..5 {
-    place = layout_of(tab).tray_slot(slot)
-    expect color_of(tab, place.center()).b > 70 and color_of(tab, place.at + vec2(1, 2)).b < 60
-  }
-}
-
-test "a stone on the tray can be opened, and read with buttons" {
-  set_time_limit(5m)
-  tab = open_storm()
-  first = twin_after(0).bench.tray[0]
-  tab.click("Read stone {first.id}, {words.width(first.stone.mass)}")
-  tab.click("Outer ring")
-  wait(frame)
-  expect tab.texts(css("#tray [aria-pressed=true]")) == [words.width(first.stone.mass)]
-  expect ring_name(tab) == words.ring_name(first, 1)
-
-  tab.click("Inner ring")
-  wait(frame)
-  expect ring_name(tab) == words.ring_name(first, 0)
-}
-
 test "a browser with no GPU is told so" {
   tab = open_tab("/")
   wait(1s)
   expect tab.texts(role(:alert)) == ["This page needs a browser with WebGPU."]
-}
-
-test "a ring points to its own stretch of the path, and the storm dims behind it" {
-  set_time_limit(20m)
-  tab = open_storm()
-  specimen = twin_after(0).bench.specimen() else panic("she has cut one already")
-  (ring, other_ring) = (specimen.stone.layers.size - 1, 1)
-  point_at(tab, middle_of_ring(tab, specimen, ring))
-  wait(1s)
-  draw_frame(tab)
-  expect is_marked(tab, middle_of(specimen.stretch(ring)))
-  expect not is_marked(tab, middle_of(specimen.stretch(other_ring)))
-  expect brightness(color_near(tab, middle_of(specimen.stretch(other_ring)))) > 130
-  expect color_near(tab, vec2(7, 7.5)).b < 100
-  expect_pointer_line(tab, specimen)
-  expect is_outlined(tab, specimen, specimen.edges(ring).0)
-  expect not is_outlined(tab, specimen, specimen.edges(other_ring).1)
-
-  // The slider goes the other way, from a moment of the path to its ring.
-  turn_to_moment(tab, specimen.stone.layers[other_ring].from)
-  point_at(tab, vec2(5, 5))
-  wait(frame)
-  draw_frame(tab)
-  expect ring_name(tab) == words.ring_name(specimen, other_ring)
-  expect is_marked(tab, middle_of(specimen.stretch(other_ring)))
-}
-
-// The slider says which moment is being read. A line joins its ice to its place in the storm, and
-// the chart has a dot at its time and its height.
-fn expect_pointer_line(tab: BrowserTab, specimen: Specimen) {
-  moment = moment_shown(tab)
-  (layout, chart, place) =
-    (layout_of(tab), rect_of(tab, "#chart"), specimen.stone.path[moment].place)
-  in_storm = layout.to_window(hail.position_of(place))
-  toward = layout.to_slice(in_storm).normalize_or_zero()
-  in_ice = layout.from_slice(specimen.outline().point_at(specimen.depths[moment], toward))
-  midway = in_storm.mix(in_ice, 0.6)
-  expect is_white(color_of(tab, in_storm))
-  expect [-1, 0, 1].any(k => is_amber(color_of(tab, midway + vec2(0, F32(k)))))
-
-  in_chart = vec2(F32(moment) / F32(specimen.last_moment()), 1 - F32(place.height) / 10_500)
-  expect is_white(color_of(tab, chart.at + chart.size * in_chart))
-}
-
-// Whether the cut face has an amber line at this depth, on the side away from the pointer line.
-fn is_outlined(tab: BrowserTab, specimen: Specimen, depth: F32) -> Bool {
-  point = layout_of(tab).from_slice(specimen.outline().point_at(depth, vec2(1, 0)))
-  [-1, 0, 1].any(k => is_amber(color_of(tab, point + vec2(F32(k), 0))))
-}
-
-fn middle_of(stretch: [Waypoint]) -> Vec2 { hail.position_of(stretch[stretch.size / 2].place) }
-
-// Whether the marker's amber outline passes within a few pixels of a place.
-fn is_marked(tab: BrowserTab, place: Vec2) -> Bool {
-  center = layout_of(tab).to_window(place)
-  [vec2(1, 0), vec2(-1, 0), vec2(0, 1), vec2(0, -1)].any(side => {
-    is_amber(color_of(tab, center + side * 4)) or is_amber(color_of(tab, center + side * 5))
-  })
 }
 
 fn milligrams_in(figure: Str) -> Int {
@@ -355,18 +144,6 @@ test "the water that's shown adds up to the milligram, and the gauges follow the
   expect text_of(tab, "#hint").starts_with("Updraft 46 m/s · largest stone aloft ")
 }
 
-test "a ring is held while it's pointed at, and the replay goes on once the pointer has left" {
-  set_time_limit(5m)
-  tab = open_storm(400, 700)
-  point_at(tab, rect_of(tab, "#slice").center())
-  wait(6s)
-  expect ring_name(tab).starts_with("Ring 1 of") and moment_shown(tab) == 0
-
-  point_at(tab, vec2(5, 5))
-  wait(6s)
-  expect moment_shown(tab) != 0
-}
-
 test "the keys can send for a stone that isn't the largest" {
   set_time_limit(5m)
   tab = open_storm(400, 700)
@@ -382,60 +159,6 @@ test "the keys can send for a stone that isn't the largest" {
 
   wait(4s)
   expect summary(tab).contains(words.grams(storm.water.stone(wanted).mass))
-}
-
-test "the bracket keys read the rings outward and inward" {
-  set_time_limit(5m)
-  tab = open_storm(400, 300)
-  turn_to_moment(tab, 0)
-  var seen = List<Text>()
-  for key in ["]", "]", "[", "[", "["] {
-    tab.press(key)
-    wait(frame)
-    seen.push(ring_name(tab).cut_text(" of ").0)
-  }
-
-  expect seen == ["Ring 2", "Ring 3", "Ring 2", "Ring 1", "Ring 1"]
-}
-
-test "a ring that's turned to with a key stays for as long as it takes to read" {
-  set_time_limit(5m)
-  tab = open_storm(400, 300)
-  tab.press("[")
-  wait(frame)
-  story = text_of(tab, "#ring p")
-  wait(8s)
-  expect text_of(tab, "#ring p") == story
-}
-
-type Reader = finger_on_face | pointer_on_chart | keys
-
-// The replay would start again after five seconds, and leave the ring within three more.
-test "each way of reading a ring holds it until it's let go, and then the replay goes on" {
-  set_time_limit(5m)
-  tab = open_storm(400, 700)
-  reader = each(Reader.finger_on_face, Reader.pointer_on_chart, Reader.keys)
-  match reader {
-    :finger_on_face => put_finger(tab, rect_of(tab, "#slice").center())
-    :pointer_on_chart => {
-      point_at(tab, rect_of(tab, "#chart").at + vec2(20, 10))
-      tab.pointer_down()
-    }
-    :keys => tab.press("[")
-  }
-
-  wait(frame)
-  name = ring_name(tab)
-  wait(8s)
-  expect ring_name(tab) == name
-
-  match reader {
-    :finger_on_face => tab.finger_up()
-    :pointer_on_chart => tab.pointer_up()
-    :keys => tab.press("escape")
-  }
-
-  expect becomes_true(9s, () => ring_name(tab) != name)
 }
 
 test "a record stone is announced" {
@@ -778,53 +501,6 @@ fn expect_whole_ring(tab: BrowserTab, twin: World) {
   }
 }
 
-// Each label is level with its line, and stands clear of the chart, the face and its neighbors.
-fn expect_chart_labels(tab: BrowserTab, ceiling_km: F32) {
-  expect tab.texts(css("#plot .guide")) == ["ground", "3 km", "6 km"]
-  chart = rect_of(tab, "#chart")
-  labels = tab.bounding_boxes(css("#plot span"))
-  for k in 0..3 {
-    line = chart.at.y + chart.size.y * (1 - F32(k * 3) / ceiling_km)
-    expect F32(labels[k].y + labels[k].height / 2.0).is_near(line, 1)
-  }
-
-  others = tab.bounding_boxes(css("#chart, #slice, #ring p, #ring h3, #tray"))
-  for k, label in labels {
-    expect (others + labels[k + 1..]).all(other => not other.overlaps(label))
-  }
-}
-
-test "the chart's lines and its length are labeled, in a window of any usual size" {
-  set_time_limit(5m)
-  tab = open_storm(400, 700)
-  tab.press("p")
-  for (width, height) in [(320, 560), (390, 800), (568, 320), (667, 375), (1280, 720)] {
-    tab.resize(width, height)
-    wait(frame)
-    expect_chart_labels(tab, 10.5)
-  }
-
-  // Each waypoint stands for 6.7 seconds, and this stone has 585.
-  expect twin_after(0).bench.specimen()?.stone.path.size == 585
-  expect text_of(tab, "#duration") == "65 min"
-}
-
-test "on a phone, the pointer line stops short of the water's figures and the stone's title" {
-  set_time_limit(10m)
-  tab = open_storm(390, 800)
-  tab.press("[")
-  wait(1s)
-  draw_frame(tab)
-  (water, title) = (rect_of(tab, "#water"), rect_of(tab, "#bench hgroup"))
-  expect has_line_at(tab, water.at.y - 12) and has_line_at(tab, title.at.y - 8)
-  expect not has_line_at(tab, water.center().y) and not has_line_at(tab, title.center().y)
-}
-
-// The line comes up from the cut face, on the left, to a path that's near the middle.
-fn has_line_at(tab: BrowserTab, y: F32) -> Bool {
-  List.filled_by(100, k => vec2(F32(95 + k), y)).any(point => is_amber(color_of(tab, point)))
-}
-
 // A test can only read the canvas's own colors, so the plates themselves were checked by eye.
 test "the hint's plate covers neither a button nor the core, in a window of any usual size" {
   set_time_limit(5m)
@@ -855,19 +531,4 @@ test "the tray's mark stands round its own stone, clear of its rings and its siz
     expect (mark.center() - slot.center()).length() < 1 and mark.radius() >= slot.radius()
     expect mark.size.x < slot.size.x - 10 and mark.at.y + mark.size.y + 1 < size.at.y
   }
-}
-
-test "after an arrow key and a pause, a ring points to its stretch of the path within a second" {
-  set_time_limit(10m)
-  tab = open_storm()
-  specimen = twin_after(0).bench.specimen() else panic("she has cut one already")
-  tab.press("left")
-  wait(1s)
-  tab.press("p")
-  for _ in 0..2 { tab.press("]") }
-  wait(frame * 9)
-  draw_frame(tab)
-  expect ring_name(tab) == "Ring 5 of 9: clear ice"
-  expect is_marked(tab, middle_of(specimen.stretch(4)))
-  expect_pointer_line(tab, specimen)
 }

@@ -1,7 +1,10 @@
 // Helpers for the tests that open the page with a GPU.
 import shading { Vec2, floor, vec2 }
-import test_tabs { BrowserTab, TestColor, css, open_blank_tab, wait }
+import test_tabs { BrowserTab, TestColor, becomes_true, css, open_blank_tab, wait }
+import ./bench/specimen { Specimen }
+import ./bench/words
 import ./layout { Layout, Rect }
+import ./storm/storm { Fallen, Storm }
 import ./world { World, run_as_page }
 
 // The GPU is drawn in software, so the window is small and frames are few.
@@ -131,4 +134,25 @@ pub fn has_core_at(tab: BrowserTab, place: Vec2) -> Bool {
   [vec2(1, 0), vec2(-1, 0), vec2(0, 1), vec2(0, -1)].all(side => {
     [16, 17, 18, 19, 20, 21, 22].any(k => is_amber(color_near(tab, place + side * (F32(k) / 36))))
   })
+}
+
+// Holds the core at `hand` until `find` sees a stone on the ground, and then has that one cut.
+pub fn grow_and_cut(tab: BrowserTab, hand: Vec2, find: fn(Storm) -> Fallen?) -> Specimen {
+  var twin = twin_after(0)
+  twin.arrange(layout_of(tab))
+  press_both(tab, edit twin, hand)
+  var frames = 0
+  while find(twin.storm) is none and frames < 600 {
+    run_as_page(edit twin, frame)
+    frames += 1
+  }
+
+  fallen = find(twin.storm) else panic("no such stone fell in a minute")
+  specimen = Specimen(fallen.id, twin.storm.water.stone(fallen.id))
+  wait(frame * frames)
+  tab.pointer_up()
+  press_both(tab, edit twin, fallen.at())
+  tab.pointer_up()
+  expect becomes_true(6s, () => summary(tab) == words.summary(specimen))
+  specimen
 }

@@ -11,7 +11,7 @@ pub fn run_for(edit world: World, time: Duration) {
   for _ in 0..time.ms() / 100 { world.step(beat_seconds) }
 }
 
-fn run_until(edit world: World, limit: Duration, is_done: fn(World) -> Bool) {
+pub fn run_until(edit world: World, limit: Duration, is_done: fn(World) -> Bool) {
   for _ in 0..limit.ms() / 100 {
     if is_done(world) { return }
     world.step(beat_seconds)
@@ -90,55 +90,6 @@ test "the keys can send for each stone on the ground, wherever she is and whatev
   expect world.storm.fallen.size > 3 and world.storm.fallen.all(stone => sent_for.has(stone.id))
 }
 
-fn lightest_kept(world: World) -> StoneId {
-  world.bench.tray.min_by(kept => kept.stone.mass)?.id else panic("the tray is full")
-}
-
-test "a stone that's opened from the tray isn't put out to melt by the next that she brings" {
-  var world = World(1)
-  run_for(edit world, 45s)
-  chosen = lightest_kept(world)
-  world.handle(:cut(chosen))
-  run_for(edit world, 2s)
-  expect world.bench.specimen()?.id == chosen
-}
-
-// She brings a stone every 22 seconds or so, and a record one sooner.
-test "whenever and however a person opens a stone, it stays for its whole journey, and no longer" {
-  set_time_limit(2m)
-  var world = World(1)
-  run_for(edit world, 7s * each(0..8))
-  chosen = if each(true, false) {
-    world.handle(:cut(lightest_kept(world)))
-    lightest_kept(world)
-  } else {
-    stone = world.storm.fallen.last() else panic("some hail has fallen")
-    press_at(edit world, stone.at())
-    for _ in 0..60 {
-      if not world.bench.has(stone.id) { world.step(beat_seconds) }
-    }
-
-    stone.id
-  }
-
-  // The cut takes 1.3 seconds, the replay shows 26 waypoints a second, and then the reader lingers.
-  for _ in 0..13 + world.storm.water.stone(chosen).path.size * 10 / 26 + 40 {
-    expect world.bench.specimen()?.id == chosen
-    world.step(beat_seconds)
-  }
-
-  expect not world.bench.is_replaying()
-  run_for(edit world, 30s)
-  expect world.bench.specimen()?.id != chosen
-}
-
-test "someone who goes back to steering has done with the stone that they opened" {
-  var world = World(1)
-  world.handle(:cut(lightest_kept(world)))
-  press_at(edit world, vec2(0, 6))
-  expect not world.bench.is_in_use()
-}
-
 pub const phone = Layout { stage: Rect { size: vec2(390, 488) } }
 
 // With room to spare for a large stone, and for the watcher beside it.
@@ -148,67 +99,7 @@ pub fn is_on_stage(layout: Layout, place: Vec2) -> Bool {
     and offset.y <= layout.stage.size.y / 2
 }
 
-// Steers until the ground has a stone with a ring that formed wholly past the edge of a phone's
-// stage, and then has that stone cut.
-fn cut_far_stone(edit world: World, hand: fn(F32) -> Vec2) {
-  for beat in 0..3000 {
-    press_at(edit world, hand(F32(beat) * beat_seconds))
-    world.step(beat_seconds)
-    far = world.storm.fallen.first_where(fallen => {
-      stone = world.storm.water.stone(fallen.id)
-      stone.layers.any(layer => {
-        stone.path[layer.from..layer.to].all(point => point.place.east.abs() > 7000)
-      })
-    }) else continue
-
-    world.handle(:release(1))
-    world.ask_for(far.id)
-    run_for(edit world, 6s)
-    expect world.bench.specimen()?.id == far.id
-    return
-  }
-
-  panic("no such stone fell in five minutes")
-}
-
-fn place_being_read(world: World) -> Vec2 {
-  specimen = world.bench.specimen() else panic("a stone is open")
-  hail.position_of(specimen.stone.path[world.bench.moment()].place)
-}
-
-test "a ring that formed far to the east points to a place that a phone shows" {
-  var world = World(1)
-  world.arrange(phone)
-  cut_far_stone(edit world, _ => vec2(5, 6))
-  world.handle(:turn_rings(-99))
-  for _ in 0..20 {
-    run_for(edit world, 2s)
-    expect is_on_stage(world.layout, place_being_read(world))
-    world.handle(:turn_rings(1))
-  }
-}
-
-// A core that's swung from side to side can give a path that's wider than the stage.
-test "wherever a stone has been, the moment that's being read is on the stage" {
-  set_time_limit(5m)
-  var world = World(1)
-  world.arrange(Layout { stage: Rect { size: each(vec2(390, 488), vec2(748, 680)) } })
-  (middle, swing, height) = each((F32(-5), F32(0), F32(6)), (5, 0, 6), (0, 7, 7.5))
-  cut_far_stone(edit world, time => vec2(middle + swing * (time * 0.06).sin(), height))
-  world.handle(:toggle_pause)
-  for moment in 0..(world.bench.specimen()?.stone.path.size else 0) {
-    world.handle(:show_moment(moment))
-    run_for(edit world, 1s)
-    expect is_on_stage(world.layout, place_being_read(world))
-  }
-
-  // Once the reader goes back to the storm, all of the field is there to be pressed again.
-  press_at(edit world, vec2(0, 6))
-  run_for(edit world, 2s)
-  expect [F32(-6.5), 6.5].all(x => is_on_stage(world.layout, vec2(x, 0)))
-}
-
-type Deed =
+pub type Deed =
   | press(i8, i8)
   | release
   | nudge(i8)
@@ -224,7 +115,7 @@ type Deed =
   | pause
   | follow
 
-fn input_for(deed: Deed, world: World) -> Input {
+pub fn input_for(deed: Deed, world: World) -> Input {
   match deed {
     :press(x, y) => :press(1, world.layout.to_window(vec2(F32(x), F32(y)) / 8))
     :release => :release(1)
@@ -254,48 +145,6 @@ test "whatever a person does, all of the ice has a place and a ring stays open" 
     expect_all_ice_has_a_place(world)
     expect world.bench.ring() is not none
   }
-}
-
-// A stone that has just been opened has to finish coming apart first.
-fn expect_reading_shows_its_path(edit world: World) {
-  run_until(edit world, 2s, now => now.bench.parting() == 1)
-  world.handle(:hold_ring)
-  run_as_page(edit world, 1s)
-  expect world.fades.path_shown > 0.99 and is_on_stage(world.layout, place_being_read(world))
-}
-
-test "whatever came before a pause, reading shows the path once no pointer holds the core" (
-  deeds: [Deed; 4],
-) {
-  set_time_limit(3m)
-  var world = World(1)
-  for deed in deeds {
-    world.handle(input_for(deed, world))
-    world.step(beat_seconds)
-  }
-
-  if not world.is_paused { world.handle(:toggle_pause) }
-  world.handle(:release(1))
-  expect_reading_shows_its_path(edit world)
-}
-
-test "while paused, the view slides to a far path once the pointer lifts, and a key's hold waits" {
-  var world = World(1)
-  world.arrange(phone)
-  cut_far_stone(edit world, _ => vec2(5, 6))
-  path = world.bench.specimen()?.stone.path else panic("a stone is open")
-  far = path.find_where(point => point.place.east > 7000) else panic("it went that far")
-  press_at(edit world, vec2(0, 6))
-  for input in [Input.nudge(vec2(-1, 0)), :toggle_pause, :show_moment(far)] { world.handle(input) }
-  run_for(edit world, 3s)
-  expect world.fades.path_shown < 0.01 and not is_on_stage(world.layout, place_being_read(world))
-
-  world.handle(:release(1))
-  expect_reading_shows_its_path(edit world)
-
-  world.handle(:toggle_pause)
-  run_for(edit world, 2s)
-  expect world.hand() is not none and world.fades.path_shown < 0.01
 }
 
 // The core starts at (0, 6.9), and the stones' ids count from 1.
@@ -567,3 +416,6 @@ test "a tray that's empty, or outweighs the rain and the cloud together, is igno
   (world, first) = (World(1, saved: tray_of(stones)), World(1))
   expect world.bench == first.bench and world.storm.water == first.storm.water
 }
+
+// These stand in for a press or a key that chooses a given stone.
+pub fn send_her_for(edit world: World, id: StoneId) { world.ask_for(id) }
