@@ -1,16 +1,11 @@
 import json
-import shading { direction }
 import test_tabs { BoundingBox, BrowserTab, becomes_true, css, open_tab, role, wait }
 import ./bench/saved_tray { tray_of }
-import ./bench/specimen { Specimen }
-import ./bench/words
 import ./browsing {
-  brightness, click_at, color_near, color_of, draw_frame, frame, has_core_at, is_amber, is_blue_sky,
-  is_green, is_ice_blue, is_white, layout_of, moment_shown, open_storm, point_at, press_both,
-  put_finger, rect_of, ring_name, slide_finger, summary, text_of, tray_widths, twin_after,
-  water_figures,
+  brightness, color_near, color_of, draw_frame, frame, is_amber, is_blue_sky, is_ice_blue, is_white,
+  layout_of, open_storm, point_at, put_finger, rect_of, slide_finger, summary, text_of, tray_widths,
+  twin_after, water_figures,
 }
-import ./reading { expect_rings }
 import ./storm/hail
 import ./storm/storm { Fallen, Storm }
 import ./world { World, run_as_page }
@@ -142,23 +137,6 @@ test "the water that's shown adds up to the milligram, and the gauges follow the
   figures = water_figures(tab).map(milligrams_in)
   expect figures[..3].sum() == 30_000_000 and figures[1] != tally.ice
   expect text_of(tab, "#hint").starts_with("Updraft 46 m/s · largest stone aloft ")
-}
-
-test "the keys can send for a stone that isn't the largest" {
-  set_time_limit(5m)
-  tab = open_storm(400, 700)
-  storm = twin_after(0).storm
-  row = storm.fallen.sorted_by(stone => (stone.rest.x * 1000).to_int_clamped())
-  wanted = row[row.size - 3].id
-  expect wanted != storm.fallen_largest()
-
-  for _ in row { tab.press(".") }
-  for _ in 0..2 { tab.press(",") }
-  draw_frame(tab)
-  expect is_amber(color_near(tab, row[row.size - 3].rest + vec2(0.09, 0.41)))
-
-  wait(4s)
-  expect summary(tab).contains(words.grams(storm.water.stone(wanted).mass))
 }
 
 test "a record stone is announced" {
@@ -337,167 +315,6 @@ test "in a window of any usual size, the figures stand apart on the stage, below
       padded = BoundingBox { ..figure, width: figure.width + 4.0 }
       expect figures[k + 1..].all(later => not later.overlaps(padded))
     }
-  }
-}
-
-fn followed_by(twin: World) -> Specimen { twin.bench.followed else panic("a stone is followed") }
-
-test "the Follow button and the F key put a flying stone on the bench, and take it off again" {
-  set_time_limit(5m)
-  tab = open_storm()
-  var twin = twin_after(0)
-  tab.click("Follow")
-  twin.handle(:toggle_follow)
-  wait(frame * 19)
-  draw_frame(tab)
-  run_as_page(edit twin, frame * 20)
-  specimen = followed_by(twin)
-  expect tab.attribute("Follow", "aria-pressed") == "true"
-  expect text_of(tab, "#whereabouts") == "Still aloft"
-  expect summary(tab) == words.summary(specimen)
-  expect ring_name(tab) == words.ring_name(specimen, specimen.stone.layers.size - 1)
-  expect tab.count(css("#tray [aria-pressed=true]")) == 0
-
-  tab.press("p")
-  expect specimen.stone.layers.size > 2
-  expect_rings(tab, specimen)
-
-  tab.press("f")
-  wait(frame)
-  expect tab.attribute("Follow", "aria-pressed") == "false" and text_of(tab, "#whereabouts") == ""
-  expect tab.count(css("#tray [aria-pressed=true]")) == 1
-}
-
-test "a stone that's pressed while paused is followed to the ground, and marked on the tray" {
-  set_time_limit(5m)
-  tab = open_storm(400, 700)
-  lowest = twin_after(0).storm.hail.aloft
-      .filter(flier => flier.at.y > 1.5)
-      .min_by(flier => hail.place_of(flier.at).height)
-    else panic("some hail is aloft")
-  tab.press("p")
-  click_at(tab, layout_of(tab).to_window(lowest.at))
-  wait(frame)
-  expect text_of(tab, "#whereabouts") == "Still aloft" and tab.count(css("#tray svg")) == 0
-
-  tab.click("Resume")
-  expect becomes_true(20s, () => text_of(tab, "#whereabouts") == "Has landed")
-  width = summary(tab).cut_text(" · ").0
-  expect becomes_true(6s, () => tab.count(css("#tray svg")) == 1)
-  expect tab.attribute("Read stone {lowest.id}, {width}, which you followed", "aria-pressed")
-    == "true"
-  expect tab.attribute("Follow", "aria-pressed") == "false" and text_of(tab, "#whereabouts") == ""
-}
-
-test "a pointer that's held on a followed stone's chart keeps to its place as the chart grows" {
-  set_time_limit(5m)
-  tab = open_storm(400, 700)
-  var twin = twin_after(0)
-  tab.press("f")
-  twin.handle(:toggle_follow)
-  wait(frame)
-  chart = rect_of(tab, "#chart")
-  point_at(tab, chart.at + chart.size * vec2(0.2, 0.5))
-  tab.pointer_down()
-  point_at(tab, chart.at + chart.size * vec2(0.75, 0.5))
-  wait(frame * 30)
-  run_as_page(edit twin, frame * 31)
-
-  // The page leaves a slider's own value alone while it's pressed, so it's read just afterward.
-  tab.pointer_up()
-  wait(frame)
-  moment = moment_shown(tab)
-  expect (F32(moment) - F32(followed_by(twin).last_moment()) * 0.75).abs() < 1.5
-}
-
-fn place_of_followed(twin: World) -> Vec2 {
-  twin.storm.position_of(followed_by(twin).id) else panic("a followed stone has a place")
-}
-
-// Runs the twin until the followed stone's place is as wanted, and then draws the page there.
-fn draw_when(tab: BrowserTab, edit twin: World, is_wanted: fn(Vec2) -> Bool) -> Vec2 {
-  var frames = 0
-  while frames == 0 or not is_wanted(place_of_followed(twin)) {
-    run_as_page(edit twin, frame)
-    frames += 1
-  }
-
-  wait(frame * (frames - 1))
-  draw_frame(tab)
-  twin.layout.to_window(place_of_followed(twin))
-}
-
-// The mark has a corner on each diagonal.
-fn has_mark_at(tab: BrowserTab, point: Vec2) -> Bool {
-  [vec2(1, 1), vec2(1, -1), vec2(-1, 1), vec2(-1, -1)].all(way => {
-    [8, 9, 10, 11].any(k => is_green(color_of(tab, point + way * F32(k))))
-  })
-}
-
-test "on a phone, an arrow points to a followed stone that's off the stage, until it comes back" {
-  set_time_limit(15m)
-  tab = open_storm(390, 800)
-  var twin = twin_after(0)
-  twin.arrange(layout_of(tab))
-  press_both(tab, edit twin, vec2(6, 6))
-  wait(frame * 200)
-  run_as_page(edit twin, frame * 200)
-  tab.press("f")
-  twin.handle(:toggle_follow)
-
-  away = draw_when(tab, edit twin, place => place.x > 7.5)
-  expect [362, 372, 382].all(x => is_green(color_of(tab, vec2(F32(x), away.y))))
-  expect summary(tab) == words.summary(followed_by(twin))
-  expect twin.layout.pan == 0 and has_core_at(tab, vec2(5, 6))
-
-  back = draw_when(tab, edit twin, place => place.x < 5.5)
-  expect has_mark_at(tab, back)
-  expect List.filled_by(120, k => vec2(382, F32(k * 4))).all(at => not is_green(color_of(tab, at)))
-
-  // A trail is 48 waypoints long, so any part of the path that's older is drawn only for following.
-  path = followed_by(twin).stone.path
-  older = path[..path.size - 48]
-    .filter(point => point.frozen > 0 and point.place.east < 6800)
-    .map(point => hail.position_of(point.place))
-    .filter(
-      place => (place - vec2(5, 6)).length() > 1 and (place - place_of_followed(twin)).length() > 1
-    )
-  expect older.size > 50 and older.all(place => color_near(tab, place).g > 150)
-}
-
-test "the core's ring shows all the way round, in front of a followed path or one that's read" {
-  set_time_limit(15m)
-  tab = open_storm()
-  var twin = twin_after(0)
-  twin.arrange(layout_of(tab))
-  press_both(tab, edit twin, vec2(0, 6))
-  wait(frame * 10)
-  run_as_page(edit twin, frame * 10)
-  tab.press("f")
-  twin.handle(:toggle_follow)
-  wait(frame * 200)
-  run_as_page(edit twin, frame * 200)
-  tab.press("p")
-  draw_frame(tab)
-  expect_whole_ring(tab, twin)
-
-  tab.pointer_up()
-  tab.press("[")
-  wait(1s)
-  draw_frame(tab)
-  expect_whole_ring(tab, twin)
-}
-
-// A path's amber outline might pass for the ring, but it's yellower.
-fn expect_whole_ring(tab: BrowserTab, twin: World) {
-  (core, layout) = (twin.storm.updraft.core, layout_of(tab))
-  radius = twin.storm.updraft.ring_radius(F32(twin.storm.time))
-  expect followed_by(twin).stone.path
-      .count(point => (hail.position_of(point.place) - core).length() < radius)
-    > 10
-  for k in 0..72 {
-    color = color_of(tab, layout.to_window(core + direction(F32(k) * 0.0873) * radius))
-    expect color.r > 190 and color.r > color.g + 35 and color.g > color.b + 35
   }
 }
 

@@ -30,7 +30,7 @@ pub fn press_at(edit world: World, place: Vec2) {
 }
 
 // Every stone that's counted as ice is in the air, on the ground or on the tray.
-fn expect_all_ice_has_a_place(world: World) {
+pub fn expect_all_ice_has_a_place(world: World) {
   placed = world.storm.hail.aloft.map(flier => flier.id)
     + world.storm.fallen.map(stone => stone.id)
     + world.bench.tray.map(specimen => specimen.id)
@@ -42,52 +42,6 @@ fn expect_all_ice_has_a_place(world: World) {
   if world.bench.followed is some(followed) {
     expect followed.stone == world.storm.water.stone(followed.id)
   }
-}
-
-test "left alone, the watcher fills her tray, and keeps her heaviest stone" {
-  var world = World(1), record = 0
-  expect world.bench.specimen() is not none
-  for _ in 0..25 {
-    run_for(edit world, 10s)
-    expect world.bench.heaviest() >= record
-    record = world.bench.heaviest()
-    expect_all_ice_has_a_place(world)
-  }
-
-  expect world.bench.tray.size == tray_size
-}
-
-test "a stone that was asked for is opened, even for someone who reads a ring meanwhile" {
-  var world = World(1)
-  reading = world.bench.specimen()?.id
-  asked_for = world.storm.fallen_largest()
-  world.handle(:fetch_largest)
-  world.handle(:point_into_slice(world.layout.from_slice(vec2(0.5, 0))))
-  expect world.bench.is_being_read() and world.bench.specimen()?.id == reading
-
-  run_for(edit world, 4s)
-  expect asked_for != reading and world.bench.specimen()?.id == asked_for
-
-  // One that she chooses for herself waits on the tray.
-  tray = world.bench.tray.map(specimen => specimen.id)
-  run_for(edit world, 40s)
-  expect world.bench.tray.any(specimen => not tray.has(specimen.id))
-  expect world.bench.specimen()?.id == asked_for
-}
-
-test "the keys can send for each stone on the ground, wherever she is and whatever she's doing" {
-  set_time_limit(2m)
-  var world = World(1)
-  run_for(edit world, 9s * each(0..6))
-  var sent_for = Set<StoneId?>()
-  for side in [each(Side.west, Side.east), :west, :east] {
-    for _ in 0..world.storm.fallen.size {
-      world.handle(:fetch_next(side))
-      sent_for.add(world.watcher.errand)
-    }
-  }
-
-  expect world.storm.fallen.size > 3 and world.storm.fallen.all(stone => sent_for.has(stone.id))
 }
 
 pub const phone = Layout { stage: Rect { size: vec2(390, 488) } }
@@ -157,144 +111,6 @@ pub fn world_of(take storm: Storm) -> World { World { storm } }
 
 pub fn is_aloft(world: World, id: StoneId?) -> Bool {
   world.storm.hail.aloft.any(flier => flier.id == id)
-}
-
-test "F follows the stone that's nearest the core, and keeps to it, with the core still held" {
-  var world = world_with([vec2(-2, 6.9), vec2(0, 6), vec2(0.4, 6.9)])
-  press_at(edit world, vec2(0, 6.9))
-  world.handle(:toggle_follow)
-  expect world.followed() == 3 and world.bench.specimen()?.id == 3 and world.hand() is not none
-
-  run_for(edit world, 2s)
-  expect world.storm.hail.nearest(world.storm.updraft.core)?.id != 3
-  expect world.followed() == 3 and world.bench.specimen()?.stone == world.storm.water.stone(3)
-  expect world.bench.moment() == 20
-}
-
-test "F again stops following, and the bench shows a stone from the tray" {
-  var world = World(1)
-  press_at(edit world, vec2(0, 6))
-  world.handle(:toggle_follow)
-  expect is_aloft(world, world.bench.specimen()?.id)
-
-  world.handle(:toggle_follow)
-  expect world.followed() is none and world.bench.open_slot() is not none
-  expect world.hand() is not none
-}
-
-test "F does nothing with no stone aloft, and doesn't resume a paused storm" {
-  var empty = world_with([]), paused = world_with([vec2(1, 6)])
-  empty.handle(:toggle_follow)
-  expect empty.followed() is none and empty.bench.specimen() is none
-
-  paused.handle(:toggle_pause)
-  paused.handle(:toggle_follow)
-  expect paused.followed() == 1 and paused.is_paused and not paused.has_been_steered
-}
-
-// Stone 1 is on the tray, and stone 2 is followed and has just landed, with stone 3 beside it. Each
-// is 1 cm wide, since they fall far outside the cloud. `meanwhile` happens while 2 is still aloft.
-fn after_landing(meanwhile: [Input]) -> World {
-  var world = world_with([vec2(-20, 3), vec2(20, 9), vec2(22, 8.5)])
-  run_until(edit world, 10s, now => now.storm.has_landed(1))
-  world.ask_for(1)
-  run_until(edit world, 4s, now => now.bench.has(1))
-  world.follow(2)
-  for input in meanwhile { world.handle(input) }
-  run_until(edit world, 20s, now => now.storm.has_landed(2))
-  expect world.storm.water.stone(2).mass == 471 and world.storm.has_landed(3)
-  world
-}
-
-const reading_another: List<Input> = [:cut(1), :turn_rings(0), :hold_ring]
-
-fn expect_brought_in(world: World, id: StoneId) {
-  expect world.bench.has(id) and world.bench.specimen()?.id == id and world.bench.marked == id
-  expect world.bench.is_replaying() and world.bench.is_in_use() and world.followed() is none
-}
-
-test "a followed stone waits on the ground, unmelted, for as long as another is in use" {
-  var world = after_landing(reading_another)
-  run_for(edit world, 60s)
-  expect world.storm.has_landed(2) and not world.storm.water.stones.has(3)
-  expect world.bench.specimen()?.id == 1 and world.bench.moment() == 0
-  expect_all_ice_has_a_place(world)
-
-  world.handle(:point_away)
-  run_until(edit world, 20s, now => not now.bench.is_in_use())
-  expect world.storm.has_landed(2) and world.bench.specimen()?.id == 2
-
-  run_for(edit world, 1s)
-  expect_brought_in(world, 2)
-}
-
-test "she doesn't wait if the followed stone is asked for, or is itself the one being read" {
-  is_asked_for = each(true, false)
-  var world = after_landing(if is_asked_for { [] } else { [:hold_ring] })
-  if is_asked_for {
-    world.ask_for(2)
-    for input in reading_another { world.handle(input) }
-  }
-
-  run_until(edit world, 6s, now => now.bench.has(2))
-  expect_brought_in(world, 2)
-}
-
-test "a stone that she's sent for is opened and replayed before the followed one, and gets no mark" {
-  var world = after_landing([])
-  world.ask_for(3)
-  run_until(edit world, 6s, now => now.bench.has(3))
-  while world.bench.is_in_use() {
-    expect world.bench.specimen()?.id == 3 and world.storm.has_landed(2)
-    expect world.bench.marked is none
-    world.step(beat_seconds)
-  }
-
-  run_until(edit world, 3s, now => now.bench.has(2))
-  expect_brought_in(world, 2)
-}
-
-test "a stone that's no longer followed is left to melt like any other" {
-  var world = after_landing(reading_another)
-  run_for(edit world, 1s)
-  world.handle(:toggle_follow)
-  world.handle(:point_away)
-  run_for(edit world, 11s)
-  expect not world.storm.water.stones.has(2) and world.bench.marked is none
-}
-
-test "she gives up a find of her own for the followed stone" {
-  var world = world_with([vec2(20, 3), vec2(-20, 3.8)])
-  world.follow(2)
-  run_until(edit world, 10s, now => now.watcher.errand == 1)
-  run_until(edit world, 10s, now => not now.bench.tray.is_empty())
-  expect_brought_in(world, 2)
-}
-
-// Her own finds keep coming meanwhile.
-test "in a real storm, a followed stone has the bench all the way, and its buried rings never change" {
-  set_time_limit(2m)
-  var world = World(1)
-  run_for(edit world, 5s * each(0..4))
-  if each(true, false) { press_at(edit world, vec2(0, 6)) }
-  world.handle(:toggle_follow)
-  var seen = copy (world.bench.followed else panic("some hail is aloft"))
-  while world.followed() is not none {
-    world.step(beat_seconds)
-    shown = world.bench.specimen() else panic("a stone is open")
-    expect shown.id == seen.id and shown.stone == world.storm.water.stone(seen.id)
-    expect world.followed() is none or world.bench.ring() == shown.stone.layers.size - 1
-    for ring in 0..seen.stone.layers.size - 1 {
-      expect shown.stone.layers[ring] == seen.stone.layers[ring]
-      expect shown.stretch(ring) == seen.stretch(ring)
-    }
-
-    seen = shown
-  }
-
-  expect_brought_in(world, seen.id)
-  run_for(edit world, 150s)
-  expect world.bench.marked == seen.id and world.bench.has(seen.id)
 }
 
 fn reloaded(world: World) -> World {
@@ -419,3 +235,5 @@ test "a tray that's empty, or outweighs the rain and the cloud together, is igno
 
 // These stand in for a press or a key that chooses a given stone.
 pub fn send_her_for(edit world: World, id: StoneId) { world.ask_for(id) }
+
+pub fn start_following(edit world: World, id: StoneId) { world.follow(id) }
