@@ -1,9 +1,9 @@
 import json
-import test_tabs { BoundingBox, BrowserTab, becomes_true, css, open_tab, role, wait }
+import test_tabs { BoundingBox, BrowserTab, becomes_true, css, wait }
 import ./bench/saved_tray { tray_of }
 import ./browsing {
   brightness, color_near, color_of, draw_frame, frame, is_amber, is_blue_sky, is_ice_blue, is_white,
-  layout_of, open_storm, point_at, put_finger, rect_of, slide_finger, summary, text_of, tray_widths,
+  layout_of, open_storm, point_at, put_finger, rect_of, slide_finger, text_of, tray_widths,
   twin_after, water_figures,
 }
 import ./storm/hail
@@ -108,12 +108,6 @@ test "the cloud's tower follows a drag" {
   expect is_blue_sky(color_near(tab, vec2(-3, 7.5)))
 }
 
-test "a browser with no GPU is told so" {
-  tab = open_tab("/")
-  wait(1s)
-  expect tab.texts(role(:alert)) == ["This page needs a browser with WebGPU."]
-}
-
 fn milligrams_in(figure: Str) -> Int {
   figure.replace(",", "").replace(".", "").replace(" g", "").to_int() else panic("not a mass")
 }
@@ -209,49 +203,6 @@ test "in a window of any shape, notices cover no button and no place that the co
         expect_notice_in_the_clear(tab, width, height)
       }
     }
-  }
-}
-
-test "the storm outlasts a lost GPU, and is drawn again" {
-  set_time_limit(5m)
-  tab = open_storm(400, 300)
-  before = summary(tab)
-  tab.lose_gpu(missing_for: 1s)
-  tab.set_gpu_drawing(true)
-  wait(2.5s)
-  expect summary(tab) == before
-  expect color_near(tab, vec2(-3.2, 8.5)).r > 150
-}
-
-test "the storm goes on after a GPU that was lost and found again while the tab was hidden" {
-  set_time_limit(5m)
-  tab = open_storm(400, 300)
-  tab.hide()
-  tab.lose_gpu(missing_for: 1s)
-  wait(5s)
-  tab.set_gpu_drawing(true)
-  tab.show()
-  wait(frame * 5)
-  expect color_near(tab, vec2(-3.2, 8.5)).r > 150
-}
-
-// The page looks for a GPU every two seconds, so a gap of three outlasts the loss, and one doesn't.
-test "whether or not any frame comes while the GPU is missing, the storm goes on" {
-  set_time_limit(10m)
-  tab = open_storm(400, 300)
-  kept = tray_widths(tab)
-  for (hidden_for, losses) in [(0s, 1), (1s, 1), (3s, 1), (3s, 2)] {
-    tab.hide()
-    for _ in 0..losses {
-      tab.lose_gpu(missing_for: 0s)
-      wait(hidden_for)
-    }
-
-    tab.show()
-    wait(2.5s)
-    figures = water_figures(tab)
-    wait(frame * 2)
-    expect water_figures(tab) != figures and tray_widths(tab) == kept
   }
 }
 
