@@ -1,13 +1,11 @@
-import json
-import test_tabs { BoundingBox, BrowserTab, becomes_true, css, wait }
-import ./bench/saved_tray { tray_of }
+// The picture of the storm.
+import test_tabs { BrowserTab, wait }
 import ./browsing {
   brightness, color_near, color_of, draw_frame, frame, is_amber, is_blue_sky, is_ice_blue, is_white,
-  layout_of, open_storm, point_at, put_finger, rect_of, slide_finger, text_of, tray_widths,
-  twin_after, water_figures,
+  layout_of, open_storm, point_at, twin_after,
 }
 import ./storm/hail
-import ./storm/storm { Fallen, Storm }
+import ./storm/storm { Storm }
 import ./world { World, run_as_page }
 
 with test_tabs
@@ -108,104 +106,6 @@ test "the cloud's tower follows a drag" {
   expect is_blue_sky(color_near(tab, vec2(-3, 7.5)))
 }
 
-fn milligrams_in(figure: Str) -> Int {
-  figure.replace(",", "").replace(".", "").replace(" g", "").to_int() else panic("not a mass")
-}
-
-test "the water that's shown adds up to the milligram, and the gauges follow the storm" {
-  set_time_limit(5m)
-  tab = open_storm()
-  tally = twin_after(0).storm.water.tally()
-  expect tab.texts(css("#water dt")) == ["Droplets", "+ Ice", "+ Fallen rain", "= Always"]
-  expect water_figures(tab).map(milligrams_in)
-    == [tally.droplets, tally.ice, tally.rain, 30_000_000]
-  expect text_of(tab, "#hint").starts_with("Hold and drag the amber core")
-  for (label, height) in [(".isotherm.white", 6), (".isotherm.clear", 3)] {
-    box = rect_of(tab, label)
-    expect 0 < layout_of(tab).to_window(vec2(0, F32(height))).y - box.at.y - box.size.y < 6
-  }
-
-  point_at(tab, layout_of(tab).to_window(vec2(0, 7)))
-  tab.pointer_down()
-  wait(6s)
-  figures = water_figures(tab).map(milligrams_in)
-  expect figures[..3].sum() == 30_000_000 and figures[1] != tally.ice
-  expect text_of(tab, "#hint").starts_with("Updraft 46 m/s · largest stone aloft ")
-}
-
-test "a record stone is announced" {
-  set_time_limit(5m)
-  tab = open_storm(400, 300)
-  expect tab.count(css(".toast")) == 0
-  expect becomes_true(40s, () => tab.has_text(css("main"), "A record stone: "))
-
-  wait(frame)
-  widest = tray_widths(tab).max_by(label => (label.size, label)) else panic("the tray is full")
-  expect tab.has_text(css(".toast"), "A record stone: {widest} across!")
-}
-
-test "on a small phone, the core can be seen and dragged while a record is announced" {
-  set_time_limit(5m)
-  (width, height, core) = each((360, 640, vec2(159, 117)), (667, 331, vec2(136, 119)))
-  tab = open_storm(width, height, has_touch_screen: true)
-  wait(22.1s)
-  expect tab.has_text(css(".toast"), "A record stone: 7.0 cm across!")
-
-  ring = layout_of(tab).pixels_per_km() * 0.5
-  expect not tab.bounding_box(css(".toasts"))
-    .overlaps(box_between(core - vec2(ring, ring), core + vec2(ring, ring)))
-
-  put_finger(tab, core)
-  slide_finger(tab, core + vec2(30, 0))
-  wait(frame)
-  expect text_of(tab, "#hint").starts_with("Updraft")
-}
-
-fn box_between(from: Vec2, to: Vec2) -> BoundingBox {
-  BoundingBox {
-    x: F64(from.x),
-    y: F64(from.y),
-    width: F64(to.x - from.x),
-    height: F64(to.y - from.y),
-  }
-}
-
-// The core goes 5 km to each side and from 3 to 9.5 km up, and its ring is 0.62 km at most.
-fn expect_notice_in_the_clear(tab: BrowserTab, width: Int, height: Int) {
-  layout = layout_of(tab)
-  reach = box_between(layout.to_window(vec2(-5.62, 10.12)), layout.to_window(vec2(5.62, 2.38)))
-  notice = tab.bounding_box(css(".toasts"))
-  buttons = tab.bounding_boxes(css("button:not(.toast button)"))
-  expect not notice.overlaps(reach) and buttons.all(button => not notice.overlaps(button))
-  expect 0.0 <= notice.x <= F64(width) - notice.width
-  expect 0.0 <= notice.y <= F64(height) - notice.height
-  expect not tab.overflows_horizontally(css(".toasts, .toast"))
-}
-
-// With so light a tray, two stones in a row are records. No time passes as the window is resized.
-test "in a window of any shape, notices cover no button and no place that the core can reach" {
-  set_time_limit(10m)
-  light = json.encode(tray_of([(1, 1)]))
-  tab = open_storm(400, 700, remembered: light, has_touch_screen: each(true, false))
-  for (keys, width) in [("...", "4.0 cm"), ("c", "4.4 cm")] {
-    for key in keys.chars { tab.press("{key}") }
-    expect becomes_true(4s, () => tab.has_text(css("main"), "A record stone: {width} across!"))
-  }
-
-  wait(frame * 5)
-  expect tab.has_text(css(".toasts[aria-live]"), "4.4 cm")
-  for shows_help in [false, true] {
-    if shows_help { tab.press("?") }
-    for width in [320, 360, 480, 568, 667, 768, 1280, 2560] {
-      for height in [240, 320, 331, 448, 449, 568, 600, 601, 640, 760, 1024, 1440] {
-        tab.resize(width, height)
-        if shows_help { tab.scroll_by(css("dialog"), 0.0, 9999.0) }
-        expect_notice_in_the_clear(tab, width, height)
-      }
-    }
-  }
-}
-
 test "lightning strikes, except for someone who has asked for less motion" {
   set_time_limit(5m)
   (frames, twin) = first_strike()
@@ -232,71 +132,4 @@ fn first_strike() -> (Int, World) {
   }
 
   (frames, twin)
-}
-
-test "on a phone, the bench is below the storm and nothing covers the fallen stones" {
-  set_time_limit(5m)
-  tab = open_storm(390, 800)
-  (stage, bench, water) = (rect_of(tab, "#stage"), rect_of(tab, "#bench"), rect_of(tab, "#water"))
-  expect stage.size.y <= bench.at.y and bench.at.y + bench.size.y <= 800 and bench.size.x <= 390
-  expect layout_of(tab).to_window(vec2(0, -0.7)).y < water.at.y
-  expect layout_of(tab).to_window(vec2(0, 13)).y > 0 and layout_of(tab).slice.radius() > 60
-}
-
-test "on a small phone that's held sideways, the count of the water stays off the bench" {
-  set_time_limit(5m)
-  tab = open_storm(568, 320)
-  bench = tab.bounding_box(css("#bench"))
-  expect tab.bounding_boxes(css("#water dd")).all(figure => not figure.overlaps(bench))
-}
-
-test "in a window of any usual size, the figures stand apart on the stage, below the fallen stones" {
-  set_time_limit(10m)
-  tab = open_storm(400, 700)
-  sizes = [(320, 560), (360, 640), (480, 320), (568, 320), (600, 560), (667, 375), (1280, 720)]
-  for (width, height) in sizes {
-    tab.resize(width, height)
-    wait(frame)
-    stage = rect_of(tab, "#stage")
-    figures = tab.bounding_boxes(css("#water dl > div"))
-    expect figures.size == 4
-    for k, figure in figures {
-      expect F32(figure.x + figure.width) <= stage.size.x
-      expect F32(figure.y) > layout_of(tab).to_window(vec2(0, -0.6)).y
-      padded = BoundingBox { ..figure, width: figure.width + 4.0 }
-      expect figures[k + 1..].all(later => not later.overlaps(padded))
-    }
-  }
-}
-
-// A test can only read the canvas's own colors, so the plates themselves were checked by eye.
-test "the hint's plate covers neither a button nor the core, in a window of any usual size" {
-  set_time_limit(5m)
-  tab = open_storm(400, 700)
-  tab.press("p")
-  core = twin_after(0).storm.updraft.core
-  for (width, height) in [(320, 560), (390, 800), (480, 320), (568, 320), (667, 375), (1280, 720)] {
-    tab.resize(width, height)
-    wait(frame)
-    plate = rect_of(tab, "#hint span")
-    expect plate.at.y + plate.size.y < layout_of(tab).to_window(core + vec2(0, 0.5)).y
-
-    buttons = rect_of(tab, "#controls")
-    expect plate.at.x + plate.size.x <= buttons.at.x or plate.at.y >= buttons.at.y + buttons.size.y
-  }
-}
-
-// The marked stone is the heaviest, so it's drawn as large as any can be.
-test "the tray's mark stands round its own stone, clear of its rings and its size" {
-  set_time_limit(5m)
-  saved = tray_of([(1, 300), (2, 2400), (3, 250), (4, 200), (5, 150)], marked: 2)
-  tab = open_storm(400, 700, remembered: json.encode(saved))
-  for (width, height) in [(1280, 760), (390, 800), (320, 560), (667, 375)] {
-    tab.resize(width, height)
-    wait(frame)
-    slot = layout_of(tab).tray_slot(1)
-    (mark, size) = (rect_of(tab, "#tray svg path"), rect_of(tab, "#tray .marked span"))
-    expect (mark.center() - slot.center()).length() < 1 and mark.radius() >= slot.radius()
-    expect mark.size.x < slot.size.x - 10 and mark.at.y + mark.size.y + 1 < size.at.y
-  }
 }

@@ -1,7 +1,9 @@
 // Following a stone: starting and stopping, watching it grow, and bringing it in. Choosing one by a
 // press is in presses.tests.
+import json
 import shading { Vec2, direction, vec2 }
 import test_tabs { BrowserTab, becomes_true, css, wait }
+import ./bench/saved_tray { tray_of }
 import ./bench/specimen { Specimen }
 import ./bench/words
 import ./browsing {
@@ -319,4 +321,19 @@ test "a stone that's pressed while paused is followed to the ground, and marked 
   expect tab.attribute("Read stone {lowest.id}, {width}, which you followed", "aria-pressed")
     == "true"
   expect tab.attribute("Follow", "aria-pressed") == "false" and text_of(tab, "#whereabouts") == ""
+}
+
+// The marked stone is the heaviest, so it's drawn as large as any can be.
+test "the tray's mark stands round its own stone, clear of its rings and its size" with test_tabs {
+  set_time_limit(5m)
+  saved = tray_of([(1, 300), (2, 2400), (3, 250), (4, 200), (5, 150)], marked: 2)
+  tab = open_storm(400, 700, remembered: json.encode(saved))
+  for (width, height) in [(1280, 760), (390, 800), (320, 560), (667, 375)] {
+    tab.resize(width, height)
+    wait(frame)
+    slot = layout_of(tab).tray_slot(1)
+    (mark, size) = (rect_of(tab, "#tray svg path"), rect_of(tab, "#tray .marked span"))
+    expect (mark.center() - slot.center()).length() < 1 and mark.radius() >= slot.radius()
+    expect mark.size.x < slot.size.x - 10 and mark.at.y + mark.size.y + 1 < size.at.y
+  }
 }
