@@ -14,14 +14,23 @@ const replay_moments_per_second: F32 = 26
 // A person is taken to be still reading for this long after they last touched the bench.
 const linger_seconds: F32 = 5
 
-// `moment` is the waypoint that's being shown, and `fraction` is how far the replay has got toward
-// the next. `since_cut` is how long the stone has been open. If a person chose it, `watch_left` is
-// how long they're taken to go on looking once the replay has ended.
-data Replay { moment: Size = 0, fraction: F32 = 0, since_cut: F32 = 0, watch_left: F32 = 0 }
+// The stone that has the bench, and how far a person has got with it. To open a stone is to replace
+// all of this, so nothing is left over from the last.
+data Open {
+  id: StoneId?,
+  // The waypoint that's being shown, and how far the replay has got toward the next.
+  moment: Size = 0,
+  fraction: F32 = 0,
+  since_cut: F32 = 0,
+  // If a person chose it, they're taken to go on looking for this long once the replay has ended.
+  watch_left: F32 = 0,
+  // They're taken to go on reading for this long once they've let go.
+  linger: F32 = 0,
+}
 
-// A followed stone has no journey to replay yet, so it's shown open, at its latest moment.
-fn Replay.at_newest(specimen: Specimen) -> Replay {
-  Replay { moment: specimen.last_moment(), since_cut: cutting_seconds }
+// A followed stone has no journey to replay yet, so it's shown already cut, at its latest moment.
+fn Open.at_newest(specimen: Specimen) -> Open {
+  Open { id: specimen.id, moment: specimen.last_moment(), since_cut: cutting_seconds }
 }
 
 // What keeps the replay still. A pointer rests at an offset in the cut face, or is held a share of
@@ -34,10 +43,8 @@ pub type Bench {
   pub readonly followed: Specimen? = none,
   // This is the last stone that was followed to the tray.
   pub readonly marked: StoneId? = none,
-  open_id: StoneId? = none,
-  replay: Replay = Replay {},
+  open: Open = Open { id: none },
   hold: Hold = :free,
-  linger: F32 = 0,
 }
   claim @tray.size <= 5
   claim every later in 0..@tray.size {
@@ -48,13 +55,13 @@ pub type Bench {
   claim if @marked is some(id) { @has(id) }
 
   // Once she has a stone, or one is being followed, one is always open.
-  claim (@tray.is_empty() and @followed is none) == (@open_id is none)
-  claim if @open_id is some(id) { @has(id) or id == @followed?.id }
+  claim (@tray.is_empty() and @followed is none) == (@open.id is none)
+  claim if @open.id is some(id) { @has(id) or id == @followed?.id }
 
   // The moment that's being shown is one that the open stone has.
-  claim every kept in @tray { kept.id != @open_id or @replay.moment < kept.stone.path.size }
-  claim if @followed is some(followed) and followed.id == @open_id {
-    @replay.moment < followed.stone.path.size
+  claim every kept in @tray { kept.id != @open.id or @open.moment < kept.stone.path.size }
+  claim if @followed is some(followed) and followed.id == @open.id {
+    @open.moment < followed.stone.path.size
   }
 
   // The heaviest stone that she has ever had is still there, or else one that's just as heavy.
@@ -77,39 +84,37 @@ pub fn Bench.from_saved(saved: SavedTray, below: StoneId) -> Bench {
 
   tray = saved.specimens(below)
   Bench {
-    open_id: tray.last()?.id,
+    open: Open { id: tray.last()?.id, since_cut: cutting_seconds },
     tray,
     marked: saved.marked.map(id => saved.new_id(id, below)),
-    replay: Replay { since_cut: cutting_seconds },
   }
 }
 
 pub fn Bench.has(self, id: StoneId) -> Bool { @tray.any(kept => kept.id == id) }
 
-pub fn Bench.open_slot(self) -> Size? { @tray.find_where(specimen => specimen.id == @open_id) }
+pub fn Bench.open_slot(self) -> Size? { @tray.find_where(specimen => specimen.id == @open.id) }
 
 pub fn Bench.shows_followed(self) -> Bool {
-  @followed is some(followed) and followed.id == @open_id
+  @followed is some(followed) and followed.id == @open.id
 }
 
 pub fn Bench.specimen(self) -> read Specimen? {
-  if @followed is some(followed) and followed.id == @open_id { return followed }
-  @tray.get(try @open_slot())
+  if @shows_followed() { @followed } else { @tray.get(try @open_slot()) }
 }
 
-pub fn Bench.moment(self) -> Int { @replay.moment }
+pub fn Bench.moment(self) -> Int { @open.moment }
 
-pub fn Bench.playhead(self) -> F32 { F32(@replay.moment) + @replay.fraction }
+pub fn Bench.playhead(self) -> F32 { F32(@open.moment) + @open.fraction }
 
 pub fn Bench.ring(self) -> Int? { (try @specimen()).stone.ring_at(@moment()) }
 
 // How far the halves have come apart, from 0.0 to 1.0.
-pub fn Bench.parting(self) -> F32 { min(@replay.since_cut / cutting_seconds, 1) }
+pub fn Bench.parting(self) -> F32 { min(@open.since_cut / cutting_seconds, 1) }
 
-pub fn Bench.is_being_read(self) -> Bool { @hold is not :free or @linger > 0 }
+pub fn Bench.is_being_read(self) -> Bool { @hold is not :free or @open.linger > 0 }
 
 // Whether a person is reading the open stone, or watching the replay of one that they chose.
-pub fn Bench.is_in_use(self) -> Bool { @is_being_read() or @replay.watch_left > 0 }
+pub fn Bench.is_in_use(self) -> Bool { @is_being_read() or @open.watch_left > 0 }
 
 pub fn Bench.is_replaying(self) -> Bool {
   @specimen() is some(specimen) and @moment() < specimen.last_moment()
@@ -124,13 +129,13 @@ pub fn Bench.heaviest(self) -> Size { @tray.map(specimen => specimen.stone.mass)
 pub fn Bench.receive(edit self, take specimen: Specimen) -> StoneId? {
   proved require not @has(specimen.id)
   claim (result is none) == (old @tray.size < tray_size)
-  claim result != old specimen.id and result != @open_id
+  claim result != old specimen.id and result != @open.id
   claim if result is some(id) { (old self).has(id) }
   claim @marked == if old @followed?.id == old specimen.id { old specimen.id } else { old @marked }
   claim every gone in old @tray {
     every kept in old @tray {
       gone.id != result
-        or kept.id == @open_id
+        or kept.id == @open.id
         or kept.id == @marked
         or gone.stone.mass <= kept.stone.mass
     }
@@ -141,16 +146,16 @@ pub fn Bench.receive(edit self, take specimen: Specimen) -> StoneId? {
     @followed,
     if old @followed?.id == old specimen.id { none } else { old @followed },
   )
-  claim if (old @is_in_use() or @followed is not none) and old @open_id is not none {
-    @open_id == old @open_id
+  claim if (old @is_in_use() or @followed is not none) and old @open.id is not none {
+    @open.id == old @open.id
   } else {
-    @open_id == old specimen.id
+    @open.id == old specimen.id
   }
 
   id = specimen.id
   was_followed = id == @followed?.id
   is_following = @followed is not none and not was_followed
-  to_read = if @is_in_use() or is_following { @open_id else id } else { id }
+  to_read = if @is_in_use() or is_following { @open.id else id } else { id }
   marked = if was_followed { some(id) } else { @marked }
   spare = if @tray.size < tray_size { none } else { some(@lightest_apart_from(to_read, marked)) }
 
@@ -167,8 +172,8 @@ pub fn Bench.receive(edit self, take specimen: Specimen) -> StoneId? {
   @tray.retain(kept => kept.id != spare)
   @tray.push(specimen)
   if was_followed { @followed = none }
-  (@open_id, @marked) = (to_read, marked)
-  if to_read == id { @replay = Replay {} }
+  @marked = marked
+  if to_read == id { @open = Open { id } }
   spare
 }
 
@@ -194,14 +199,15 @@ fn Bench.lightest_apart_from(self, open: StoneId, marked: StoneId?) -> StoneId {
 
 // Opens the stone that a person chose, if it's still on the tray, and replays its journey.
 pub fn Bench.cut(edit self, id: StoneId) {
-  claim if @has(id) { @open_id == id and @is_in_use() }
+  claim if @has(id) { @open.id == id and @is_in_use() }
 
   if not @has(id) { return }
-  (@open_id, @replay, @linger) = (id, Replay { watch_left: linger_seconds }, 0)
+  @open = Open { id, watch_left: linger_seconds }
   @hold_afresh()
 }
 
-// When another stone is opened, only a pointer that's resting on the face keeps its hold.
+// The hold is all that can outlast the open stone. When a person's choice opens another, only a
+// pointer that's resting on the face keeps it.
 fn Bench.hold_afresh(edit self) {
   if @hold is :pointer(offset) { @point_at(offset) } else { @point_away() }
 }
@@ -211,7 +217,7 @@ pub fn Bench.follow(edit self, take specimen: Specimen) {
   proved require not @has(specimen.id)
   claim identical(@followed, some(old specimen)) and @shows_followed()
 
-  (@open_id, @replay, @linger) = (specimen.id, Replay.at_newest(specimen), 0)
+  @open = Open.at_newest(specimen)
   @followed = specimen
   @hold_afresh()
 }
@@ -222,7 +228,7 @@ pub fn Bench.grow(edit self, take specimen: Specimen) {
     and before.id == specimen.id
     and before.stone.path.size <= specimen.stone.path.size
   claim identical(@followed, some(old specimen))
-  claim if old @hold is :in_place { @open_id == old @open_id and @moment() == old @moment() }
+  claim if old @hold is :in_place { @open.id == old @open.id and @moment() == old @moment() }
 
   @followed = specimen
 
@@ -244,24 +250,24 @@ fn Bench.look_under_pointer(edit self) {
 fn Bench.return_to_followed(edit self) {
   if @is_in_use() { return }
   followed = @followed else return
-  (@open_id, @replay) = (followed.id, Replay.at_newest(followed))
+  @open = Open.at_newest(followed)
 }
 
 pub fn Bench.stop_following(edit self) {
   claim @followed is none
-  claim if not old @shows_followed() { @open_id == old @open_id and @moment() == old @moment() }
+  claim if not old @shows_followed() { @open.id == old @open.id and @moment() == old @moment() }
 
   was_shown = @shows_followed()
   @followed = none
   if not was_shown { return }
-  (@open_id, @replay, @linger) = (@tray.last()?.id, Replay {}, 0)
+  @open = Open { id: @tray.last()?.id }
   @hold_afresh()
 }
 
 pub fn Bench.show_moment(edit self, moment: Int) {
   specimen = @specimen() else return
-  (@replay.moment, @replay.fraction) = (moment.clamp(0, specimen.last_moment()), 0)
-  @linger = linger_seconds
+  (@open.moment, @open.fraction) = (moment.clamp(0, specimen.last_moment()), 0)
+  @open.linger = linger_seconds
 }
 
 // Moves this many rings outward, to a moment when that ring was growing.
@@ -290,11 +296,11 @@ pub fn Bench.point_at(edit self, offset: Vec2) {
 }
 
 pub fn Bench.hold_in_place(edit self) {
-  if @open_id is not none { @hold = :in_place }
+  if @open.id is not none { @hold = :in_place }
 }
 
 pub fn Bench.hold_chart(edit self, share: F32) {
-  if @open_id is none { return }
+  if @open.id is none { return }
   @hold = :chart(share)
   @look_under_pointer()
 }
@@ -305,20 +311,20 @@ pub fn Bench.drag_chart(edit self, share: F32) {
 
 pub fn Bench.point_away(edit self) { @hold = :free }
 
-pub fn Bench.stop_reading(edit self) { (@hold, @linger, @replay.watch_left) = (:free, 0, 0) }
+pub fn Bench.stop_reading(edit self) { (@hold, @open.linger, @open.watch_left) = (:free, 0, 0) }
 
 pub fn Bench.step(edit self, seconds: F32) {
   claim if @followed is some(followed) and not @is_in_use() {
     @shows_followed() and @moment() == followed.last_moment()
   }
 
-  @replay.since_cut += seconds
-  if not @is_replaying() { @replay.watch_left = max(@replay.watch_left - seconds, 0) }
-  if @hold is :free { @linger = max(@linger - seconds, 0) }
+  @open.since_cut += seconds
+  if not @is_replaying() { @open.watch_left = max(@open.watch_left - seconds, 0) }
+  if @hold is :free { @open.linger = max(@open.linger - seconds, 0) }
   @return_to_followed()
   if @is_being_read() or @parting() < 1 { return }
   last = (@specimen() else return).last_moment()
-  ahead = @replay.fraction + seconds * replay_moments_per_second
-  @replay.moment += ahead.to_int_clamped(0, last - @replay.moment)
-  @replay.fraction = if @replay.moment < last { fract(ahead) } else { 0 }
+  ahead = @open.fraction + seconds * replay_moments_per_second
+  @open.moment += ahead.to_int_clamped(0, last - @open.moment)
+  @open.fraction = if @open.moment < last { fract(ahead) } else { 0 }
 }
