@@ -122,10 +122,10 @@ pub fn Bench.is_replaying(self) -> Bool {
 
 pub fn Bench.heaviest(self) -> Size { @tray.map(specimen => specimen.stone.mass).max() else 0 }
 
-// Puts a new stone on the tray, and opens it unless that would interrupt a reader or take the bench
-// from a followed stone. If it's the followed stone itself, it takes the mark, and following ends.
-// If there's no room, this returns the stone that has to go: the lightest, apart from the new, the
-// open and the marked ones.
+// Puts a new stone on the tray, and opens it unless the open one keeps the bench. If it's the
+// followed stone, it takes the mark, and following ends. If there's no room, this returns the stone
+// that has to go: the lightest of those that aren't new, in use or marked. One that was only
+// showing isn't spared, since the new one takes the bench from it.
 pub fn Bench.receive(edit self, take specimen: Specimen) -> StoneId? {
   proved require not @has(specimen.id)
   claim (result is none) == (old @tray.size < tray_size)
@@ -152,32 +152,27 @@ pub fn Bench.receive(edit self, take specimen: Specimen) -> StoneId? {
     @open.id == old specimen.id
   }
 
+  // What's open and what's marked are settled first, since they decide which stone can go.
   id = specimen.id
-  was_followed = id == @followed?.id
-  is_following = @followed is not none and not was_followed
-  to_read = if @is_in_use() or is_following { @open.id else id } else { id }
-  marked = if was_followed { some(id) } else { @marked }
-  spare = if @tray.size < tray_size { none } else { some(@lightest_apart_from(to_read, marked)) }
-
-  // Another stone was there to choose, so one at least as heavy as the spare stays.
-  prove if spare is not none {
-    any kept in @tray {
-      kept.id != spare and kept.id != to_read and kept.id != marked
-    }
-  } by {
-    prove @tray[0].id != @tray[1].id and @tray[0].id != @tray[2].id and @tray[1].id != @tray[2].id
-    prove @tray[0].id != @tray[3].id and @tray[1].id != @tray[3].id and @tray[2].id != @tray[3].id
-  }
+  is_the_followed = id == @followed?.id
+  open = if @keeps_bench_from(id) { @open } else { Open { id } }
+  marked = if is_the_followed { some(id) } else { @marked }
+  spare = if @tray.size < tray_size { none } else { some(@lightest_apart_from(open.id, marked)) }
 
   @tray.retain(kept => kept.id != spare)
   @tray.push(specimen)
-  if was_followed { @followed = none }
-  @marked = marked
-  if to_read == id { @open = Open { id } }
+  (@open, @marked) = (open, marked)
+  if is_the_followed { @followed = none }
   spare
 }
 
-fn Bench.lightest_apart_from(self, open: StoneId, marked: StoneId?) -> StoneId {
+// A new stone doesn't interrupt the reader of another, or take the bench while another is followed.
+fn Bench.keeps_bench_from(self, new_id: StoneId) -> Bool {
+  if @open.id is none or @open.id == new_id { return false }
+  @is_in_use() or (@followed is some(followed) and followed.id != new_id)
+}
+
+fn Bench.lightest_apart_from(self, open: StoneId?, marked: StoneId?) -> StoneId {
   proved require @tray.size == tray_size
   claim never panics
   claim result != open and result != marked and @has(result)
@@ -190,8 +185,15 @@ fn Bench.lightest_apart_from(self, open: StoneId, marked: StoneId?) -> StoneId {
     }
   }
 
-  others = @tray.filter(kept => kept.id != open and kept.id != marked)
+  // Another stone was there to choose, so one that's at least as heavy stays.
+  claim any kept in @tray { kept.id != result and kept.id != open and kept.id != marked }
+
+  // The prover knows that the ids differ, but doesn't count them. Of four that differ, at most two
+  // are open or marked, which leaves one to choose and another to stay.
   prove @tray[0].id != @tray[1].id and @tray[0].id != @tray[2].id and @tray[1].id != @tray[2].id
+  prove @tray[0].id != @tray[3].id and @tray[1].id != @tray[3].id and @tray[2].id != @tray[3].id
+
+  others = @tray.filter(kept => kept.id != open and kept.id != marked)
   lightest = others.min_by(kept => (kept.stone.mass, kept.id)) else panic("a full tray has several")
   prove every kept in @tray { kept.id != lightest.id or identical(kept, lightest) }
   lightest.id
