@@ -49,7 +49,7 @@ test "a stone from the highest core fits the chart, and even its hairline ring c
   tab = open_storm(960, 730)
   specimen = grow_and_cut(tab, vec2(0, 12), high_stone)
 
-  // The top of the path is at the top of the chart, and is marked in the sky too.
+  // The top of the path is at the top of the chart, and has a dot in the sky too.
   peak = highest_moment(specimen.stone)
   wait(1.5s)
   turn_to_moment(tab, peak)
@@ -61,7 +61,7 @@ test "a stone from the highest core fits the chart, and even its hairline ring c
   expect is_white(color_near(tab, hail.position_of(specimen.stone.path[peak].place)))
   expect_chart_labels(tab, F32(specimen.stone.path[peak].place.height) / 1000)
 
-  // The outermost ring's outline is clear of the thin one.
+  // The outermost ring's border is clear of the thin one.
   turn_to_moment(tab, specimen.last_moment())
   draw_frame(tab)
   expect_rings(tab, specimen)

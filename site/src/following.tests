@@ -146,8 +146,8 @@ fn draw_when(tab: BrowserTab, edit twin: World, is_wanted: fn(Vec2) -> Bool) -> 
   twin.layout.to_window(place_of_followed(twin))
 }
 
-// The mark has a corner on each diagonal.
-fn has_mark_at(tab: BrowserTab, point: Vec2) -> Bool {
+// The viewfinder has a corner on each diagonal.
+fn has_viewfinder_at(tab: BrowserTab, point: Vec2) -> Bool {
   [vec2(1, 1), vec2(1, -1), vec2(-1, 1), vec2(-1, -1)].all(way => {
     [8, 9, 10, 11].any(k => is_green(color_of(tab, point + way * F32(k))))
   })
@@ -171,7 +171,7 @@ test "on a phone, an arrow points to a followed stone that's off the stage, unti
   expect twin.layout.pan == 0 and has_core_at(tab, vec2(5, 6))
 
   back = draw_when(tab, edit twin, place => place.x < 5.5)
-  expect has_mark_at(tab, back)
+  expect has_viewfinder_at(tab, back)
   expect List.filled_by(120, k => vec2(382, F32(k * 4))).all(at => not is_green(color_of(tab, at)))
 
   // A trail is 48 waypoints long, so any part of the path that's older is drawn only for following.
@@ -209,7 +209,7 @@ test "the core's ring shows all the way round, in front of a followed path or on
   expect_whole_ring(tab, twin)
 }
 
-// A path's amber outline might pass for the ring, but it's yellower.
+// A path's amber border might pass for the ring, but it's yellower.
 fn expect_whole_ring(tab: BrowserTab, twin: World) {
   (core, layout) = (twin.storm.updraft.core, layout_of(tab))
   radius = twin.storm.updraft.ring_radius(F32(twin.storm.time))

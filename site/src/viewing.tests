@@ -24,13 +24,13 @@ test "a ring points to its own stretch of the path, and the storm dims behind it
   point_at(tab, middle_of_ring(tab, specimen, ring))
   wait(1s)
   draw_frame(tab)
-  expect is_marked(tab, middle_of(specimen.stretch(ring)))
-  expect not is_marked(tab, middle_of(specimen.stretch(other_ring)))
+  expect has_border_in_sky(tab, middle_of(specimen.stretch(ring)))
+  expect not has_border_in_sky(tab, middle_of(specimen.stretch(other_ring)))
   expect brightness(color_near(tab, middle_of(specimen.stretch(other_ring)))) > 130
   expect color_near(tab, vec2(7, 7.5)).b < 100
   expect_pointer_line(tab, specimen)
-  expect is_outlined(tab, specimen, specimen.edges(ring).0)
-  expect not is_outlined(tab, specimen, specimen.edges(other_ring).1)
+  expect has_border_in_face(tab, specimen, specimen.edges(ring).0)
+  expect not has_border_in_face(tab, specimen, specimen.edges(other_ring).1)
 
   // The slider goes the other way, from a moment of the path to its ring.
   turn_to_moment(tab, specimen.stone.layers[other_ring].from)
@@ -38,7 +38,7 @@ test "a ring points to its own stretch of the path, and the storm dims behind it
   wait(frame)
   draw_frame(tab)
   expect ring_name(tab) == words.ring_name(specimen, other_ring)
-  expect is_marked(tab, middle_of(specimen.stretch(other_ring)))
+  expect has_border_in_sky(tab, middle_of(specimen.stretch(other_ring)))
 }
 
 // The slider says which moment is being read. A line joins its ice to its place in the storm, and
@@ -59,15 +59,15 @@ fn expect_pointer_line(tab: BrowserTab, specimen: Specimen) {
 }
 
 // Whether the cut face has an amber line at this depth, on the side away from the pointer line.
-fn is_outlined(tab: BrowserTab, specimen: Specimen, depth: F32) -> Bool {
+fn has_border_in_face(tab: BrowserTab, specimen: Specimen, depth: F32) -> Bool {
   point = layout_of(tab).from_slice(specimen.outline().point_at(depth, vec2(1, 0)))
   [-1, 0, 1].any(k => is_amber(color_of(tab, point + vec2(F32(k), 0))))
 }
 
 fn middle_of(stretch: [Waypoint]) -> Vec2 { hail.position_of(stretch[stretch.size / 2].place) }
 
-// Whether the marker's amber outline passes within a few pixels of a place.
-fn is_marked(tab: BrowserTab, place: Vec2) -> Bool {
+// Whether a stretch's amber border passes within a few pixels of a place.
+fn has_border_in_sky(tab: BrowserTab, place: Vec2) -> Bool {
   center = layout_of(tab).to_window(place)
   [vec2(1, 0), vec2(-1, 0), vec2(0, 1), vec2(0, -1)].any(side => {
     is_amber(color_of(tab, center + side * 4)) or is_amber(color_of(tab, center + side * 5))
@@ -103,7 +103,7 @@ test "after an arrow key and a pause, a ring points to its stretch of the path w
   wait(frame * 9)
   draw_frame(tab)
   expect ring_name(tab) == "Ring 5 of 9: clear ice"
-  expect is_marked(tab, middle_of(specimen.stretch(4)))
+  expect has_border_in_sky(tab, middle_of(specimen.stretch(4)))
   expect_pointer_line(tab, specimen)
 }
 

@@ -176,7 +176,7 @@ pub fn World.handle(edit self, input: Input) {
     :toggle_pause => @is_paused = not @is_paused
     :toggle_follow => @toggle_follow()
     :point_into_slice(point) => @bench.point_at(@layout.to_slice(point))
-    :hold_ring => @bench.hold_in_place()
+    :hold_ring => @bench.hold_ring()
     :hold_chart(share) => @bench.hold_chart(share)
     :drag_chart(share) => @bench.drag_chart(share)
     :point_away => @bench.point_away()
@@ -288,7 +288,7 @@ fn World.step_storm(edit self, seconds: F32) {
   if stone != followed.stone { @bench.grow(Specimen(followed.id, stone)) }
 }
 
-// A key's hold on the core doesn't run out during a pause, but nobody is steering by it.
+// An arrow key's nudge doesn't run out during a pause, but nobody is steering by it.
 fn World.is_being_steered(self) -> Bool {
   if @is_paused { @hands.has_a_pointer() } else { @hand() is not none }
 }

@@ -90,7 +90,7 @@ pub type Deed =
   | fetch
   | fetch_next(Side)
   | point(i8)
-  | hold
+  | hold_ring
   | hold_chart(i8)
   | turn(i8)
   | point_away
@@ -107,7 +107,7 @@ pub fn input_for(deed: Deed, world: World) -> Input {
     :fetch => :fetch_largest
     :fetch_next(side) => :fetch_next(side)
     :point(x) => :point_into_slice(world.layout.from_slice(vec2(F32(x) / 100, 0)))
-    :hold => :hold_ring
+    :hold_ring => :hold_ring
     :hold_chart(x) => :hold_chart(F32(x) / 100)
     :turn(count) => :turn_rings(count)
     :point_away => :point_away

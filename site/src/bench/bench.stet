@@ -34,8 +34,8 @@ fn Open.at_newest(specimen: Specimen) -> Open {
 }
 
 // What keeps the replay still. A pointer rests at an offset in the cut face, or is held a share of
-// the way along the chart. A key holds whichever moment is being shown.
-type Hold = free | pointer(Vec2) | chart(F32) | in_place
+// the way along the chart. A key holds the ring, at whichever moment is being shown.
+type Hold = free | pointer(Vec2) | chart(F32) | ring
 
 pub type Bench {
   pub readonly tray: List<Specimen> = [],
@@ -230,7 +230,7 @@ pub fn Bench.grow(edit self, take specimen: Specimen) {
     and before.id == specimen.id
     and before.stone.path.size <= specimen.stone.path.size
   claim identical(@followed, some(old specimen))
-  claim if old @hold is :in_place { @open.id == old @open.id and @moment() == old @moment() }
+  claim if old @hold is :ring { @open.id == old @open.id and @moment() == old @moment() }
 
   @followed = specimen
 
@@ -244,7 +244,7 @@ fn Bench.look_under_pointer(edit self) {
   match @hold {
     :pointer(offset) => @point_at(offset)
     :chart(share) => @show_moment((share * F32(last)).round().to_int_clamped())
-    :free | :in_place => {}
+    :free | :ring => {}
   }
 }
 
@@ -297,8 +297,8 @@ pub fn Bench.point_at(edit self, offset: Vec2) {
   @hold = :pointer(offset)
 }
 
-pub fn Bench.hold_in_place(edit self) {
-  if @open.id is not none { @hold = :in_place }
+pub fn Bench.hold_ring(edit self) {
+  if @open.id is not none { @hold = :ring }
 }
 
 pub fn Bench.hold_chart(edit self, share: F32) {

@@ -50,7 +50,7 @@ test "a stone that's opened under a resting pointer shows the ring that the poin
 
 test "opening another stone lets go of a ring that a key was holding" {
   var bench = bench_with(four_rings())
-  bench.hold_in_place()
+  bench.hold_ring()
   _ = bench.receive(weighing(2, 900))
   expect bench.specimen()?.id == 1
 
@@ -165,7 +165,7 @@ test "an empty bench ignores its controls" {
   var bench = Bench()
   bench.point_at(vec2(0.5, 0))
   bench.turn_rings(1)
-  bench.hold_in_place()
+  bench.hold_ring()
   bench.show_moment(9)
   bench.cut(4)
   bench.step(0.1)
@@ -195,7 +195,7 @@ test "a followed stone's newest ring is named, and one that a key holds stays as
   expect ring_named(bench) == "Ring 3 of 3: clear ice"
 
   bench.turn_rings(-1)
-  bench.hold_in_place()
+  bench.hold_ring()
   run_for(edit bench, 20s)
   bench.grow(pellet_after(6))
   expect ring_named(bench) == "Ring 2 of 4: white ice"
@@ -227,7 +227,7 @@ test "a pointer that rests on a growing stone names whichever ring is under it" 
 
 test "a stone that's opened has the bench while it's in use, but one that she finds never does" {
   var bench = bench_with(four_rings())
-  bench.hold_in_place()
+  bench.hold_ring()
   bench.follow(pellet_after(1))
   _ = bench.receive(weighing(2, 900))
   expect bench.specimen()?.id == 9 and bench.open_slot() is none and not bench.is_in_use()
@@ -250,7 +250,7 @@ test "when following stops, the bench goes back to the tray, and a stone that's 
 
   bench.follow(pellet_after(7))
   for id in [1, 2] { _ = bench.receive(weighing(id, 900)) }
-  bench.hold_in_place()
+  bench.hold_ring()
   bench.stop_following()
   expect bench.specimen()?.id == 2 and not bench.is_in_use()
 

@@ -1,4 +1,5 @@
-// Draws the followed stone's path so far, and its mark, which is an arrow while it's off the stage.
+// Draws the followed stone's path so far, and the viewfinder round it, which becomes an arrow while
+// it's off the stage.
 import shading { Rgb, Vec2, black, vec2 }
 import ../balls
 import ../layout { Layout }
@@ -31,7 +32,7 @@ pub fn path(world: World) -> List<Ribbon> {
 }
 
 // This is in the window's pixels, so it's as plain on a phone, and doesn't dim with the storm.
-pub fn mark(world: World) -> List<Ribbon> {
+pub fn viewfinder(world: World) -> List<Ribbon> {
   followed = world.bench.followed else return []
   place = world.storm.position_of(followed.id) else return []
   point = world.layout.to_window(place)
@@ -44,7 +45,7 @@ pub fn mark(world: World) -> List<Ribbon> {
   casings(strokes, 1.2) + strokes
 }
 
-// The four corners of a square, as in a viewfinder.
+// The four corners of a square.
 fn corners(center: Vec2, reach: F32) -> List<Ribbon> {
   [vec2(1, 1), vec2(1, -1), vec2(-1, 1), vec2(-1, -1)].flat_map(way => {
     corner = center + way * reach

@@ -8,7 +8,7 @@ import ../chart { Chart, Guide }
 import ../layout { Rect }
 import ../storm/hail
 import ../world { World }
-import ./light { clear_ice, marker, white_ice }
+import ./light { clear_ice, reading_amber, white_ice }
 import ./ribbons { Ribbon }
 import ./stones
 
@@ -47,13 +47,13 @@ fn pointer_line(from: Vec2, to: Vec2, words: [Rect], opacity: F32) -> List<Ribbo
     from: from.mix(to, F32(k) / F32(count)),
     to: from.mix(to, F32(k + 1) / F32(count)),
     half_width: 0.6,
-    color: marker.with_alpha(opacity),
+    color: reading_amber.with_alpha(opacity),
   })
 
   pieces.filter(piece => words.all(box => not box.has(piece.from) and not box.has(piece.to)))
 }
 
-// The whole path is colored by the ice that formed along it, and one ring's stretch is outlined.
+// The whole path is colored by the ice that formed along it, and one ring's stretch has a border.
 fn path(specimen: Specimen, ring: Int, points: [Vec2], weight: F32, opacity: F32) -> List<Ribbon> {
   layer = specimen.stone.layers[ring]
   var pieces = List<Ribbon>()
@@ -67,7 +67,7 @@ fn path(specimen: Specimen, ring: Int, points: [Vec2], weight: F32, opacity: F32
     opacity * 0.85,
     moment => color_at(specimen, moment),
   )
-  add_line(edit pieces, points, layer.from, layer.to, 3.4 * weight, opacity, _ => marker)
+  add_line(edit pieces, points, layer.from, layer.to, 3.4 * weight, opacity, _ => reading_amber)
   add_line(edit pieces, points, layer.from, layer.to, 2.2 * weight, opacity * 0.8, _ => black)
   add_line(
     edit pieces,
@@ -137,7 +137,7 @@ fn draw_dots(edit pass: g.RenderPass, dots: [Dot]) {
     (pixel, dot) => {
       outside = (pixel.position_2d() - dot.at).length() - dot.radius
       white
-        .mix(marker, smoothstep(-2.8, -1.8, outside))
+        .mix(reading_amber, smoothstep(-2.8, -1.8, outside))
         .mix(black, smoothstep(-0.5, 0.5, outside))
         .with_alpha(smoothstep(1.8, 0.4, outside) * dot.opacity)
     },

@@ -5,17 +5,18 @@ import shading { Rgb, Vec2, cos, exp, rgb, smoothstep, vec2 }
 
 const evening_seconds: F32 = 420
 
-// The two kinds of ice have these colors wherever they're marked.
+// The two kinds of ice have these colors wherever they're traced.
 pub const white_ice: Rgb = rgb(1, 0.9, 0.8)
 pub const clear_ice: Rgb = rgb(0.05, 0.72, 0.9)
 
-// This marks the ring that's being read, and its stretch of the path.
-pub const marker: Rgb = rgb(1, 0.68, 0.07)
+// This borders the ring that's being read, and its stretch of the path. What leads up to reading
+// has it too: the arrowhead over a stone that's asked for, and the blade.
+pub const reading_amber: Rgb = rgb(1, 0.68, 0.07)
 
-// This marks the stone that's being followed. The style sheet has the same green.
+// This is for the viewfinder round the followed stone. The style sheet has it for the tray's mark.
 pub const followed_green: Rgb = rgb(0.38, 1, 0.15)
 
-// This marks the stretches where a stone gathered nothing.
+// This is for the stretches where a stone gathered nothing.
 pub const no_ice: Rgb = rgb(0.3, 0.3, 0.38)
 
 // `dusk` and the lightning's `flash` run from 0.0 to 1.0, and `pixel` is a pixel's size in

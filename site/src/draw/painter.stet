@@ -64,7 +64,7 @@ pub fn Painter.draw(edit self, world: World, canvas: HTMLCanvasElement, shows_li
       balls.aloft(storm),
       any_path_shown,
     )
-    ribbons.draw(edit pass, followed.mark(world), 0.7)
+    ribbons.draw(edit pass, followed.viewfinder(world), 0.7)
   })
 }
 
@@ -84,7 +84,7 @@ fn Painter.render_scene(self, edit frame: g.Frame, world: World, light: Light) -
     wind.draw_core(edit pass, storm.updraft, light)
     stones.draw(edit pass, balls.on_the_ground(storm) + balls.aloft(storm), light)
     figure.draw(edit pass, world.watcher.pose, light)
-    ribbons.draw(edit pass, stones.mark(storm, world.asked_for), light.pixel)
+    ribbons.draw(edit pass, stones.arrowhead(storm, world.asked_for), light.pixel)
   })
 }
 

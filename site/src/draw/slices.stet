@@ -8,14 +8,14 @@ import shading {
 import ../bench/bench { Bench }
 import ../bench/specimen { Outline, Specimen }
 import ../layout { Layout, Rect }
-import ./light { marker }
+import ./light { reading_amber }
 import ./shapes { rough_noise }
 
 // A face is sampled at this many depths, which is more than it has pixels along its radius.
 const band_count = 320
 
 // `slot` is the stone's place on the tray, and a followed stone's comes after those. The ring
-// that's marked lies between the depths `inner` and `outer`, which are equal if none is.
+// that has a border lies between the depths `inner` and `outer`, which are equal if none has.
 data Face {
   center: Vec2,
   radius: F32,
@@ -93,7 +93,7 @@ fn Face.color_at(self, offset: Vec2, bands: gpu.Buffer<F32>) -> Rgba {
   // Two samples smooth the rings of a small face, which are thinner than its pixels.
   frayed = depth + (noise(offset * 26) - 0.5) * 0.014
   milk = (@milkiness(frayed - pixel * 0.35, bands) + @milkiness(frayed + pixel * 0.35, bands)) / 2
-  face = @with_marks(ice(offset, depth, milk), depth)
+  face = @with_border(ice(offset, depth, milk), depth)
   @under_halves(halo.mix(face, cover).with_alpha(cover), offset)
 }
 
@@ -116,11 +116,11 @@ fn ice(offset: Vec2, depth: F32, milk: F32) -> Rgb {
   glass.mix(frost, milk.pow(1.4)) + rim + sheen
 }
 
-fn Face.with_marks(self, color: Rgb, depth: F32) -> Rgb {
+fn Face.with_border(self, color: Rgb, depth: F32) -> Rgb {
   if @outer == @inner { return color }
   from_inner = if @inner == 0 { 1 } else { (depth - @inner).abs() }
   line = smoothstep(1.7, 0.5, min(from_inner, (depth - @outer).abs()) * @radius)
-  color.mix(marker, line * smoothstep(0.8, 1, @parting))
+  color.mix(reading_amber, line * smoothstep(0.8, 1, @parting))
 }
 
 // The stone arrives whole. A blade runs down it, and the near half falls away to either side.
@@ -134,7 +134,7 @@ fn Face.under_halves(self, face: Rgba, offset: Vec2) -> Rgba {
   knobs = rough_noise(on_half * 4.5) - rough_noise(on_half * 4.5 + vec2(0.15, 0.2))
   lit = saturate(0.55 - on_half.dot(vec2(0.35, 0.42)) - knobs * 1.3)
   blade = smoothstep(0.02, 0, on_half.x.abs()) * smoothstep(0.1, 0, on_half.y + 1 - @parting * 6)
-  skin = rgb(0.04, 0.16, 0.3).mix(rgb(0.75, 0.88, 1), lit * lit).mix(marker, blade)
+  skin = rgb(0.04, 0.16, 0.3).mix(rgb(0.75, 0.88, 1), lit * lit).mix(reading_amber, blade)
   face.mix(skin.opaque(), smoothstep(1.01, 0.99, depth) * (1 - gap * gap))
 }
 

@@ -10,12 +10,12 @@ import ../rules/stone { Waypoint }
 import ../rules/water { StoneId }
 import ../storm/hail
 import ../storm/storm { Storm }
-import ./light { Light, clear_ice, marker, no_ice, white_ice }
+import ./light { Light, clear_ice, no_ice, reading_amber, white_ice }
 import ./ribbons { Ribbon }
 
 const trail_waypoints = 48
 
-// The color that marks what was happening to a stone at a point of its path.
+// The color that shows what was happening to a stone at a point of its path.
 pub fn color_of(point: Waypoint) -> Rgb {
   if point.frozen == 0 { return no_ice }
   if point.place.ice() == Ice.white { white_ice } else { clear_ice }
@@ -46,7 +46,7 @@ pub fn trails(storm: Storm) -> List<Ribbon> {
 }
 
 // An arrowhead hangs over the stone that a person has asked for, until it's picked up.
-pub fn mark(storm: Storm, asked_for: StoneId?) -> List<Ribbon> {
+pub fn arrowhead(storm: Storm, asked_for: StoneId?) -> List<Ribbon> {
   fallen = storm.fallen.first_where(stone => stone.id == asked_for) else return []
   tip = fallen.at() + vec2(0, 0.3)
   [vec2(-0.18, 0.22), vec2(0.18, 0.22)].map(arm => {
@@ -54,7 +54,7 @@ pub fn mark(storm: Storm, asked_for: StoneId?) -> List<Ribbon> {
       from: tip,
       to: tip + arm,
       half_width: 0.04,
-      color: (marker * 2).opaque(),
+      color: (reading_amber * 2).opaque(),
       overlap: 0.03,
     }
   })

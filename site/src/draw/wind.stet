@@ -1,4 +1,4 @@
-// Shows the air: droplets that streak along with the wind, the ring that marks the core, and the
+// Shows the air: droplets that streak along with the wind, the ring round the core, and the
 // two heights at which the ice changes.
 import gpu
 import graphics as g
