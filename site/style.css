@@ -12,31 +12,37 @@ main { --followed: #a6ff6b; --bench-width: min(22rem, 55%); --bench-height: 0px;
 #stage { position: relative; min-width: 0; min-height: 0; pointer-events: none; }
 #stage > [role=alert] { position: absolute; inset: 45% 1rem auto; text-align: center; }
 
+/* The masthead flows round the buttons, and a notice lies over the water's plate, so they share these. */
+main {
+  --words-left: 1.1rem;
+  --controls-top: 0.7rem; --controls-right: 0.4rem; --control-count: 3;
+  /* This only records the look's size for a button. On a touch screen they're larger. */
+  --control-size: 2rem;
+  --water-bottom: 0.6rem; --water-width: 25rem; --plate-rim: 0.25rem;
+}
+
 #masthead, .isotherm, #water { position: absolute; text-shadow: 0 1px 3px #050a18, 0 0 10px #050a1899; }
-#masthead { inset: 0.7rem 0.4rem auto 1.1rem; container-type: inline-size; }
-/* The words flow round the buttons. */
-#masthead::before { content: ""; float: right; width: 6.4rem; height: 2rem; }
+#masthead { inset: var(--controls-top) var(--controls-right) auto var(--words-left); container-type: inline-size; }
+/* This stands in for the buttons, with a small gap. */
+#masthead::before { content: ""; float: right; width: calc(var(--control-count) * var(--control-size) + 0.4rem); height: var(--control-size); }
 #masthead h1 { font-size: clamp(1.15rem, 2.2vw, 1.7rem); line-height: 1.25; }
+@container (width < 20rem) { #masthead h1 { font-size: 1rem; } }
 #hint { font-size: 0.85rem; color: #dbe6f7; font-variant-numeric: tabular-nums; }
 /* These lie over sunlit cloud and over the pond, so each has a dark plate behind it. */
 #hint span, #water { border-radius: 0.3rem; background: #0b1428c4; }
 #hint span { margin-left: -0.3rem; padding: 0.1rem 0.3rem; -webkit-box-decoration-break: clone; box-decoration-break: clone; }
-#water { box-shadow: 0 0 0 0.25rem #0b1428c4; }
-#controls { position: absolute; top: 0.7rem; right: 0.4rem; display: flex; pointer-events: auto; }
+#water { box-shadow: 0 0 0 var(--plate-rim) #0b1428c4; }
+#controls { position: absolute; top: var(--controls-top); right: var(--controls-right); display: flex; pointer-events: auto; }
 #controls > button { color: #eef3fb; touch-action: none; }
 #controls > button[aria-pressed=true] { color: var(--followed); background: #0b1428cc; }
 dialog { user-select: text; background: #0d1729; }
 dialog h2 { outline: none; }
 dialog ul { margin: 0.75rem 0; padding-left: 1.1rem; }
-.toasts { --toasts-inset: 4.5rem auto auto 1.1rem; width: auto; }
-.toast { color: #ffd84d; background: #0d1729; }
-/* A stack of notices would reach the core, and a new record makes the last one stale. */
-.toast ~ .toast { display: none; }
 .isotherm { right: 0.25rem; translate: 0 calc(-100% - 3px); padding: 0 0.4rem; border-radius: 0.6rem; font-size: 0.72rem; background: #0b142866; }
 .isotherm.white { color: #fff3e6; }
 .isotherm.clear { color: #8fe6fa; }
 
-#water { inset: auto auto 0.6rem 1.1rem; width: min(25rem, 100% - 2.2rem); container-type: inline-size; }
+#water { inset: auto auto var(--water-bottom) var(--words-left); width: min(var(--water-width), 100% - 2 * var(--words-left)); container-type: inline-size; }
 #water dl { display: grid; grid-template-columns: repeat(4, 1fr); gap: 0 0.4rem; margin: 0 0 0.25rem; font-size: 0.75rem; line-height: 1.25; white-space: nowrap; }
 #water dl > div { display: block; }
 #water dt { color: inherit; }
@@ -46,10 +52,33 @@ dialog ul { margin: 0.75rem 0; padding-left: 1.1rem; }
 #water .rain { color: #8cc2ff; }
 #water .shares { display: flex; gap: 2px; height: 4px; }
 #water .shares span { border-radius: 2px; background: currentColor; }
+/* Here the figures take two rows, and a notice that lies over them has to be taller. */
 @container (width < 20rem) {
   #water dl { grid-template-columns: 1fr 1fr; line-height: 1.1; }
   #water dt { font-size: inherit; }
-  #masthead h1 { font-size: 1rem; }
+  .toast { --plate-height: 4.3rem; }
+}
+
+/* A record's notice goes below the masthead, if there's room for it above the core's reach. */
+.toasts { --plate-height: 3.1rem; --toasts-inset: 4.5rem auto auto var(--words-left); width: auto; }
+.toast { color: #ffd84d; background: #0d1729; }
+/* A stack of notices would reach the core, and a new record makes the last one stale. */
+.toast ~ .toast { display: none; }
+/* On a low stage it covers the water's plate instead. Its padding is the plate's rim, so that it's
+   as wide inside as #water, and the one container query above serves both. */
+@media (max-aspect-ratio: 1/1), (max-height: 37.5rem) {
+  .toasts {
+    --toasts-inset: auto auto calc(var(--bench-height) + var(--water-bottom) - var(--plate-rim)) calc(var(--words-left) - var(--plate-rim));
+    width: calc(min(var(--water-width), 100% - var(--bench-width) - 2 * var(--words-left)) + 2 * var(--plate-rim));
+    padding-inline: var(--plate-rim); container-type: inline-size;
+  }
+  .toast { min-height: var(--plate-height); margin: 0 calc(-1 * var(--plate-rim)); padding: 0.2rem 0.2rem 0.2rem 0.6rem; gap: 0; font-size: 0.85rem; line-height: 1.2; }
+  /* This leaves room for the help's button. */
+  dialog .toasts { max-width: calc(100% - 13.5rem); }
+}
+/* Here the bench leaves hardly any stage, so it keeps to the left of the core and the buttons. */
+@media (max-aspect-ratio: 1/1) and (max-height: 28rem) {
+  .toasts { --toasts-inset: 0.4rem auto auto 0.4rem; width: calc(50% - 2rem); }
 }
 
 #bench {
@@ -100,18 +129,4 @@ dialog ul { margin: 0.75rem 0; padding-left: 1.1rem; }
 }
 @media (max-aspect-ratio: 1/1) {
   main { --bench-width: 0px; --bench-height: max(19.5rem, 33%); grid-template: minmax(0, 1fr) var(--bench-height) / minmax(0, 1fr); }
-}
-
-/* On a low stage there's no room above the core's reach, so a notice goes over the water's figures. */
-@media (max-aspect-ratio: 1/1), (max-height: 37.5rem) {
-  .toasts { --toasts-inset: auto auto calc(var(--bench-height) + 0.35rem) 0.85rem; width: min(25.5rem, 100% - var(--bench-width) - 1.7rem); container-type: inline-size; }
-  .toast { min-height: 3.1rem; margin: 0; padding: 0.2rem 0.2rem 0.2rem 0.6rem; gap: 0; font-size: 0.85rem; line-height: 1.2; }
-  /* The figures take two rows at this width. */
-  @container (width < 20.5rem) { .toast { min-height: 4.3rem; } }
-  /* This leaves room for the help's button. */
-  dialog .toasts { max-width: calc(100% - 13.5rem); }
-}
-/* Here the bench leaves hardly any stage, so a notice keeps to the left of the core and the buttons. */
-@media (max-aspect-ratio: 1/1) and (max-height: 28rem) {
-  .toasts { --toasts-inset: 0.4rem auto auto 0.4rem; width: calc(50% - 2rem); }
 }

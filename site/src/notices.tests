@@ -3,7 +3,9 @@ import json
 import shading { Vec2, vec2 }
 import test_tabs { BoundingBox, BrowserTab, becomes_true, css, wait }
 import ./bench/saved_tray { tray_of }
-import ./browsing { frame, layout_of, open_storm, put_finger, slide_finger, text_of, tray_widths }
+import ./browsing {
+  frame, layout_of, open_storm, put_finger, rect_of, slide_finger, text_of, tray_widths,
+}
 
 with test_tabs
 
@@ -77,5 +79,22 @@ test "in a window of any shape, notices cover no button and no place that the co
         expect_notice_in_the_clear(tab, width, height)
       }
     }
+  }
+}
+
+// The plate reaches four pixels past the figures, which take two rows in a window under 356 wide.
+test "on a low stage, a notice covers the water's figures, whether they take one row or two" {
+  set_time_limit(5m)
+  tab = open_storm(400, 700, remembered: json.encode(tray_of([(1, 1)])))
+  tab.press("c")
+  expect becomes_true(4s, () => tab.count(css(".toast")) == 1)
+
+  wait(frame * 5)
+  for (width, height) in [(320, 560), (355, 700), (356, 700), (667, 375), (1280, 600)] {
+    tab.resize(width, height)
+    (notice, water) = (rect_of(tab, ".toast"), rect_of(tab, "#water"))
+    expect notice.at.x.is_near(water.at.x - 4, 0.1) and notice.size.x.is_near(water.size.x + 8, 0.1)
+    expect (notice.at.y + notice.size.y).is_near(water.at.y + water.size.y + 4, 0.1)
+    expect water.at.y - 8 < notice.at.y <= water.at.y - 4
   }
 }
