@@ -10,10 +10,9 @@ import ./bench/saved_tray { SavedTray }
 import ./bench/words
 import ./draw/painter { Painter }
 import ./layout { Layout, Rect }
+import ./pacer { Pacer, step_seconds }
 import ./report { Report }
 import ./world { Input, World }
-
-const step_seconds = 1.0 / 60.0
 
 // Figures that changed at every frame would be a blur.
 const report_milliseconds = 90.0
@@ -65,38 +64,46 @@ task find_gpu {
 
 // Returns once the GPU that the painter was made on has been lost.
 fn play(edit world: World, canvas: HTMLCanvasElement) {
-  // A pointer may have let go while there was no GPU, so its press mustn't be left waiting either.
-  @inputs = []
-  world.handle(:release_all)
-  world.handle(:point_away)
-
+  let_go(edit world)
   lost_before = @gpus_lost
   var painter = Painter(world.storm)
-  var last_frame = await Window.next_frame(), unspent = step_seconds / 4.0
-  var last_report = last_frame - report_milliseconds
+  first_frame = await Window.next_frame()
+  var pacer = Pacer(first_frame), last_report = first_frame - report_milliseconds
   loop {
     now = await Window.next_frame()
     if @gpus_lost != lost_before { return }
 
-    graphics.resize_to_display(canvas, most_pixels: 2_600_000)
-    world.arrange(measure_layout())
-    needs_report = @inputs.any(input => input is not (:move(_, _) | :drag_chart(_)))
-    for input in replace(edit @inputs, []) { world.handle(input) }
-
-    // Steps are all the same length. A hidden tab gets no frames, so the gap is limited.
-    unspent = min(unspent + (now - last_frame) / 1000.0, 6.25 * step_seconds)
-    last_frame = now
-    while unspent >= step_seconds {
-      advance(edit world)
-      unspent -= step_seconds
-    }
-
-    painter.draw(world, canvas, not Window.matches_media("(prefers-reduced-motion: reduce)"))
+    fit_to_window(edit world, canvas)
+    needs_report = handle_inputs(edit world)
+    for _ in 0..pacer.steps_due(now) { advance(edit world) }
+    painter.draw(world, canvas, shows_lightning())
     if needs_report or now - last_report >= report_milliseconds {
       (@report, last_report) = (Report.of(world), now)
     }
   }
 }
+
+// A pointer may have let go while there was no GPU, so its press mustn't be left waiting either.
+fn let_go(edit world: World) {
+  @inputs = []
+  world.handle(:release_all)
+  world.handle(:point_away)
+}
+
+fn fit_to_window(edit world: World, canvas: HTMLCanvasElement) {
+  graphics.resize_to_display(canvas, most_pixels: 2_600_000)
+  world.arrange(measure_layout())
+}
+
+// Returns whether the words should answer at once. They don't for a move or a drag, since those can
+// come at every frame.
+fn handle_inputs(edit world: World) -> Bool {
+  needs_report = @inputs.any(input => input is not (:move(_, _) | :drag_chart(_)))
+  for input in replace(edit @inputs, []) { world.handle(input) }
+  needs_report
+}
+
+fn shows_lightning() -> Bool { not Window.matches_media("(prefers-reduced-motion: reduce)") }
 
 fn advance(edit world: World) {
   (record, newest) = (world.bench.heaviest(), world.bench.tray.last()?.id)
