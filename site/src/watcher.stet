@@ -10,6 +10,12 @@ const stooping_seconds: F32 = 0.6
 // She waits this long between stones, so that there's time to read each one.
 const resting_seconds: F32 = 21
 
+// A record cuts her rest down to this, which still lets the last stone be seen to open.
+const shortest_rest_seconds: F32 = 4
+
+// This is time enough to cross the whole field and stoop, so she leaves a stone that has less.
+const longest_fetch_seconds: F32 = 5
+
 // She stands this far west of the core, where the hail misses her.
 const safe_distance: F32 = 3.4
 
@@ -80,9 +86,12 @@ pub fn Watcher.step(
 
 // A stone that's heavier than `record` is worth cutting her rest short for.
 fn Watcher.choose(self, storm: Storm, record: Int) -> StoneId? {
-  within_reach = storm.fallen.filter(fallen => fallen.lifetime - fallen.age > 5)
+  within_reach = storm.fallen.filter(fallen => fallen.lifetime - fallen.age > longest_fetch_seconds)
   heaviest = try within_reach.max_by(fallen => storm.water.stone(fallen.id).mass)
-  if @rested > 4 and storm.water.stone(heaviest.id).mass > record { return heaviest.id }
+  if @rested > shortest_rest_seconds and storm.water.stone(heaviest.id).mass > record {
+    return heaviest.id
+  }
+
   if @rested < resting_seconds { return none }
   within_reach.max_by(fallen => interest(storm, fallen))?.id
 }

@@ -126,6 +126,16 @@ pub fn Water.sweep(edit self, id: StoneId, place: Place, puff: PuffId, wanted: M
   @droplets[puff] -= stone.pass_through(place, min(wanted, @droplets[puff]))
 }
 
+// A stone moves on to a place, and sweeps up nothing. That's a sweep which wants no droplets, so it
+// doesn't matter which puff is named.
+pub fn Water.pass_dry(edit self, id: StoneId, place: Place) {
+  proved require @stones.has(id)
+  claim @droplets == old @droplets and @rain == old @rain
+
+  any_puff = 0
+  @sweep(id, place, any_puff, 0)
+}
+
 // A stone melts away, and joins the fallen rain.
 pub fn Water.melt(edit self, id: StoneId) {
   proved require @stones.has(id)

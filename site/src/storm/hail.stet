@@ -136,7 +136,7 @@ fn Flier.sweep(self, edit water: Water, cloud: Cloud, seconds: F32) {
   }
 
   droplets = cloud.droplets_at(water, @at)
-  puff = droplets.wettest else return water.sweep(@id, place_of(@at), 0, 0)
+  puff = droplets.wettest else return water.pass_dry(@id, place_of(@at))
   mass = water.stone(@id).mass
   growth = growth_rate * droplets.richness * fall_speed(mass) * seconds
   wanted = F32(mass) * ((1 + growth / diameter(mass)).powi(3) - 1)

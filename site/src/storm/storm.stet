@@ -14,6 +14,10 @@ pub const beat_seconds: F32 = 0.1
 // Stones come to rest no farther east or west than this, since a narrow window shows little more.
 pub const field_edge: F32 = 6.5
 
+// A stone that's asked for lasts at least this long. She needs under five seconds to fetch it, so
+// it's still whole when she gets there, though stones shrink away in their last three.
+const preserved_seconds: F32 = 12
+
 // A stone that has reached the ground at `x`. It bounces on to `rest`, which is a little nearer
 // the viewer, and melts once its `age` reaches its `lifetime`.
 pub data Fallen { id: StoneId, x: F32, rest: Vec2, lifetime: F32, age: F32 = 0 }
@@ -123,7 +127,7 @@ fn Storm.land(edit self, flier: Flier) {
   claim hail.ends_at(@water.stones.get(flier.id), vec2(flier.at.x, 0))
   claim every id: StoneId { id == flier.id or @kept(id) == (old self).kept(id) }
 
-  @water.sweep(flier.id, hail.place_of(vec2(flier.at.x, 0)), 0, 0)
+  @water.pass_dry(flier.id, hail.place_of(vec2(flier.at.x, 0)))
   lifetime = 4 + hail.diameter(@water.stone(flier.id).mass) * 6
   rest = vec2(within_field(flier.at.x + @dice.between(-2.4, 2.4)), @dice.between(-0.5, 0.1))
   @fallen.push(Fallen { id: flier.id, x: flier.at.x, rest, lifetime })
@@ -206,7 +210,9 @@ pub fn Storm.preserve(edit self, id: StoneId) {
   claim every other: StoneId { @kept(other) == (old self).kept(other) }
 
   for edit stone in @fallen {
-    if stone.id == id { stone.lifetime = max(stone.lifetime, stone.age + 12) }
+    if stone.id == id {
+      stone.lifetime = max(stone.lifetime, stone.age + preserved_seconds)
+    }
   }
 }
 
