@@ -11,6 +11,14 @@ import ./rules/water { StoneId }
 import ./storm/storm { beat_seconds }
 import ./world { World, press_at, run_for }
 
+fn expect_grapes_second_ring(tab: BrowserTab) {
+  expect text_of(tab, "#bench h2") == "As big as a grape"
+  expect summary(tab) == "2.6 cm · 8.107 g · 2 trips up · 31 min"
+  expect ring_name(tab) == "Ring 2 of 4: clear ice"
+  expect text_of(tab, "#ring p")
+    == "1.261 g of droplets spread out before freezing, 4.5 to 5.9 km up, at −9 to −19 °C."
+}
+
 test "the tray's first stone is a grape, and its second ring is clear" with test_tabs {
   set_time_limit(5m)
   tab = open_desktop()
@@ -18,11 +26,23 @@ test "the tray's first stone is a grape, and its second ring is clear" with test
   tab.click(css("#tray button:first-of-type"))
   tab.press("]")
   wait(frame)
-  expect text_of(tab, "#bench h2") == "As big as a grape"
-  expect summary(tab) == "2.6 cm · 8.107 g · 2 trips up · 31 min"
-  expect ring_name(tab) == "Ring 2 of 4: clear ice"
-  expect text_of(tab, "#ring p")
-    == "1.261 g of droplets spread out before freezing, 4.5 to 5.9 km up, at −9 to −19 °C."
+  expect_grapes_second_ring(tab)
+}
+
+test "the README's example runs as shown, even for someone who takes their time" with test_tabs {
+  set_time_limit(5m)
+  tab = open_desktop()
+  wait(15s)
+  tab.press("p")
+  tab.click(css("#tray button:first-of-type"))
+  wait(20s)
+  for _ in 0..3 { tab.press("[") }
+  wait(frame)
+  expect ring_name(tab) == "Ring 1 of 4: white ice"
+
+  tab.press("]")
+  wait(frame)
+  expect_grapes_second_ring(tab)
 }
 
 // The point of the cut face that's in the middle of a ring, straight below the center.
